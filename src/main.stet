@@ -1,0 +1,37 @@
+// brooms --listen HOST:PORT [--data DIR]
+//
+// The Unbroken Brooms, a game for a plain line-by-line client. README.md says how to play.
+import cli
+import net
+import system
+import tasks
+import server/listener
+import server/saved_state
+import ./state { database }
+import ./talk
+
+data Options is cli.Cli {
+  listen: net.Address,  // where players connect
+  data: cli.File?,      // the folder that holds the brooms' memories (data by default)
+}
+
+fn run_listener(address: net.Address) {
+  has_listened = listener.serve(
+    address.host,
+    address.port,
+    talk.options,
+    port => Console.line("listening on {address.line_with_port(port)}"),
+    connection => talk.handle_connection(edit connection),
+    talk.send_goodbye,
+  )
+  if not has_listened { tasks.quit(1) }
+}
+
+fn main() {
+  system.private_file_modes()
+  options = cli.read<Options>("brooms")
+  folder: Path = options.data?.path() else "data"
+  with saved_state.Store = database.open_in(folder, saved_state.Options {}) {
+    database.upkeep().run(() => run_listener(options.listen))
+  }
+}
