@@ -1,0 +1,105 @@
+// What a broom knows about how riders lean, and how it turns that into a prediction.
+import ./herd { Broom }
+
+pub table Lean | letter: Str {
+  left         | "L"
+  right        | "R"
+  forward      | "F"
+}
+
+// Whose leans were counted.
+pub type Subject = anyone | rider(Text)
+
+// A moment to watch for: `subject` has just made the leans in `pattern`, which has a letter for
+// each, oldest first. The empty pattern fits every tick.
+pub data Cue { subject: Subject, pattern: Text }
+
+// How often each lean has followed a cue.
+pub data Counts { left: Size = 0, right: Size = 0, forward: Size = 0 }
+
+// A trick is what a stablemate had felt for itself when it last passed this cue on.
+pub data Trick { teacher: Broom, counts: Counts }
+
+// All that one broom knows about one cue. `catches` is how many riders it has caught by it.
+pub data Habit { felt: Counts = Counts {}, tricks: List<Trick> = [], catches: Size = 0 }
+
+// The lean that a broom expects, with a copy of the habit as it stood at the time.
+pub data Prediction { lean: Lean, cue: Cue, habit: Habit }
+
+pub fn Counts.of(self, lean: Lean) -> Size {
+  match lean {
+    :left => @left
+    :right => @right
+    :forward => @forward
+  }
+}
+
+pub fn Counts.add(edit self, lean: Lean) {
+  claim every other: Lean {
+    @of(other) == (old self).of(other) + if other == lean { 1 } else { 0 }
+  }
+
+  match lean {
+    :left => @left += 1
+    :right => @right += 1
+    :forward => @forward += 1
+  }
+}
+
+pub fn Counts.total(self) -> Int { @left + @right + @forward }
+
+// The lean that was counted more often than each of the others, if there is one.
+pub fn Counts.favorite(self) -> Lean? {
+  claim every lean: Lean { (result == some(lean)) == leads(self, lean) }
+
+  if @left > max(@right, @forward) { return :left }
+  if @right > max(@left, @forward) { return :right }
+  if @forward > max(@left, @right) { return :forward }
+  none
+}
+
+spec fn leads(counts: Counts, lean: Lean) -> Bool {
+  (lean == :left or counts.of(lean) > counts.left)
+    and (lean == :right or counts.of(lean) > counts.right)
+    and (lean == :forward or counts.of(lean) > counts.forward)
+}
+
+// The broom's own counts and those of its tricks, added up.
+pub fn Habit.counts(self) -> Counts {
+  claim result.left == @felt.left + @tricks.sum(trick => trick.counts.left)
+  claim result.right == @felt.right + @tricks.sum(trick => trick.counts.right)
+  claim result.forward == @felt.forward + @tricks.sum(trick => trick.counts.forward)
+
+  Counts {
+    left: @felt.left + @tricks.sum(trick => trick.counts.left),
+    right: @felt.right + @tricks.sum(trick => trick.counts.right),
+    forward: @felt.forward + @tricks.sum(trick => trick.counts.forward),
+  }
+}
+
+// The chance that the prediction is right, in thousandths. Two imagined leans each way keep a
+// single lucky sighting from outranking a long record.
+pub fn Prediction.sureness(self) -> Int {
+  counts = @habit.counts()
+  1000 * (counts.of(@lean) + 2) / (counts.total() + 6)
+}
+
+// Returns a prediction for each of these habits that favors one lean.
+pub fn readings(known: [(Cue, Habit)]) -> List<Prediction> {
+  known.filter_map(((cue, habit)) => {
+    Prediction { lean: try habit.counts().favorite(), cue, habit }
+  })
+}
+
+// Picks the surest prediction, or the first of those that are equally sure.
+pub fn predict(known: [(Cue, Habit)]) -> Prediction? {
+  // A prediction carries one of the given habits unchanged, and names its most common lean.
+  claim if result is some(chosen) {
+    known.has((chosen.cue, chosen.habit)) and leads(chosen.habit.counts(), chosen.lean)
+  }
+
+  // A broom holds back only when none of the habits favors a lean.
+  claim (result is none) == known.all(((_, habit)) => habit.counts().favorite() is none)
+
+  readings(known).max_by(prediction => prediction.sureness())
+}
