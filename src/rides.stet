@@ -1,0 +1,93 @@
+// The rules of one ride. A lean can only be played on a Turn, which already holds the broom's buck.
+import codec
+import sha256
+import ./habits { Lean, Prediction }
+import ./herd { Broom }
+
+pub const full_ride = 40         // A broom that hasn't thrown its rider by this tick lands.
+pub const streak_to_recover = 5  // This many ticks in a row without a catch win back one grip.
+const seal_digits = 16
+
+pub type FullGrip = Int where it >= 1
+
+// A broom with no prediction just hovers. The salt keeps the seal from giving the buck away.
+pub data Buck { prediction: Prediction?, salt: Text }
+
+pub fn Buck.opening(self) -> Text { "{@prediction?.lean.name else "hover"} {@salt}" }
+
+// This is shown before the rider leans, and the opening afterward, so that anyone can check it.
+pub fn Buck.seal(self) -> Text {
+  codec.hex(sha256.sha256(@opening())).first_bytes(seal_digits)
+}
+
+pub data Tick { buck: Buck, lean: Lean }
+
+pub fn Tick.is_catch(self) -> Bool {
+  claim result == (@buck.prediction is some(prediction) and prediction.lean == @lean)
+
+  @buck.prediction?.lean == @lean
+}
+
+pub type Ride {
+  pub readonly broom: Broom,
+  pub readonly rider: Text,
+  pub readonly full_grip: FullGrip,
+  pub readonly grip: Size,
+  pub readonly ticks: List<Tick> = [],
+  streak: Size = 0,
+}
+  claim @grip <= @full_grip and @ticks.size <= full_ride
+
+  // Nobody falls except to a catch, or before they've been caught once for each grip they had.
+  claim if @grip == 0 { @ticks.size > 0 and @ticks[@ticks.size - 1].is_catch() }
+  claim @ticks.count(tick => tick.is_catch()) >= @full_grip - @grip
+
+pub fn Ride.new(broom: Broom, rider: Str, full_grip: FullGrip) -> Ride {
+  Ride { broom, rider, full_grip, grip: full_grip }
+}
+
+pub fn Ride.has_fallen(self) -> Bool { @grip == 0 }
+
+pub fn Ride.is_over(self) -> Bool { @has_fallen() or @ticks.size == full_ride }
+
+// The latest `count` leans as a pattern, or none if there haven't been that many.
+pub fn Ride.pattern(self, count: Size) -> Text? {
+  if count > @ticks.size { return none }
+  @ticks.last_items(count).map(tick => tick.lean.letter).join("")
+}
+
+// A ride whose broom has committed to its next buck.
+pub type Turn { pub readonly ride: Ride, pub readonly buck: Buck }
+  claim not @ride.is_over()
+
+pub fn Ride.commit(take self, take buck: Buck) -> Turn {
+  require not @is_over()
+  claim result.buck == old buck and result.ride == old self
+
+  Turn { ride: self, buck }
+}
+
+pub fn Turn.play(self, lean: Lean) -> Ride {
+  // Whatever the lean, it meets the buck that was committed, and earlier ticks stay as they were.
+  claim result.ticks == @ride.ticks + [Tick { buck: @buck, lean }]
+  claim result.broom == @ride.broom and result.rider == @ride.rider
+
+  // A predicted lean costs one grip, and no other lean costs any.
+  claim if @buck.prediction?.lean == lean {
+    result.grip == @ride.grip - 1
+  } else {
+    result.grip >= @ride.grip
+  }
+
+  tick = Tick { buck: @buck, lean }
+  ticks = @ride.ticks + [tick]
+  if tick.is_catch() {
+    return Ride { ..@ride, ticks, grip: @ride.grip - 1, streak: 0 }
+  }
+
+  if @ride.streak + 1 < streak_to_recover {
+    return Ride { ..@ride, ticks, streak: @ride.streak + 1 }
+  }
+
+  Ride { ..@ride, ticks, grip: min(@ride.grip + 1, @ride.full_grip), streak: 0 }
+}
