@@ -9,3 +9,5 @@ pub table Broom | title: Str | span: Size | first_stall: Int | temper: Str {
   nettle        | "Nettle"   | 3          | 3                | "a retired racer"
   hemlock       | "Hemlock"  | 4          | 2                | "older than the shed"
 }
+
+pub const longest_span: Size = Broom.all.map(broom => broom.span).max() else panic("no brooms")
