@@ -7,6 +7,7 @@ import system
 import tasks
 import server/listener
 import server/saved_state
+import ./paddock { Present }
 import ./state { database }
 import ./talk
 
@@ -31,7 +32,8 @@ fn main() {
   system.private_file_modes()
   options = cli.read<Options>("brooms")
   folder: Path = options.data?.path() else "data"
-  with saved_state.Store = database.open_in(folder, saved_state.Options {}) {
+  with saved_state.Store = database.open_in(folder, saved_state.Options {}),
+      Present = paddock.new() {
     database.upkeep().run(() => run_listener(options.listen))
   }
 }

@@ -1,18 +1,51 @@
 // Handles one connection: it reads each line, parses it, and sends the reply.
 import net
+import shared_state
 import server/listener
 import ./boards
 import ./command
+import ./paddock { Present }
 import ./state { database }
 
 const max_line_size = 400
 
 pub const options: listener.Options = listener.Options {
   files_per_connection: 0,
+  idle_timeout: 5m,
   shutdown_timeout: 4s,
 }
 
+const banner = """
+  ~~~ THE UNBROKEN BROOMS ~~~
+  Six wild brooms drift about the paddock. They have never forgotten a rider.
+  """
+
+// However the connection ends, even in a panic, its Pass is dropped, and that frees the name.
+unique type Pass { name: Text } cleanup leave(name)
+
+fn leave(name: Str) { shared_state.change(Present, (here, _) => here.leave(name)) }
+
+// Asks for a name until it gets one that's free. Returns none if the player quits.
+fn admit(edit connection: listener.Connection) -> Pass? {
+  var remark: Text = banner
+  loop {
+    connection.send("{remark}\nWhat's your name, apprentice?\n")
+    connection.mark_idle()
+    line = connection.read_line(max_line_size).utf8_lossy()
+    if line.trim().equals_no_case_ascii("quit") { return none }
+    name = command.parse_name(line) catch unclear {
+      remark = unclear.hint
+      continue
+    }
+
+    if shared_state.change(Present, (here, _) => here.enter(name)) { return Pass { name } }
+    remark = "Someone called {name} is here already."
+  }
+}
+
 pub fn handle_connection(edit connection: listener.Connection) {
+  pass = admit(edit connection) else return
+  connection.send("Welcome, {pass.name}.\n{command.help}\n")
   loop {
     connection.mark_idle()
     line = connection.read_line(max_line_size).utf8_lossy()
