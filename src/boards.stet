@@ -2,11 +2,12 @@
 import ./herd { Broom }
 import ./state { State }
 
-pub fn brooms(state: State) -> Text {
-  var lines: List<Text> = ["Broom    Stall  Remembers     Temper"]
+pub fn brooms(state: State, riders: Map<Broom, Text>) -> Text {
+  var lines: List<Text> = ["Broom    Stall  Remembers     Notes"]
   for broom in Broom.all {
     stall = "{state.stall_of(broom)}".pad_end(7)
-    lines.push("{broom.title.pad_end(9)}{stall}{memory_of(broom).pad_end(14)}{broom.temper}")
+    doing = if riders.get(broom) is some(rider) { "out with {rider}" } else { "{broom.temper}" }
+    lines.push("{broom.title.pad_end(9)}{stall}{memory_of(broom).pad_end(14)}{doing}")
   }
 
   lines.join("\n")

@@ -1,15 +1,19 @@
 // What a player can type.
+import ./habits { Lean }
 import ./herd { Broom }
 
 const max_name_size = 16
 
-pub type Command = brooms | help | quit
+pub type Command = lean(Lean) | mount(Broom) | dismount | brooms | help | quit
 
 // Explains what was wrong with a line.
 pub data Unclear { hint: Text }
 
 pub const help = """
   brooms               list the herd
+  ride BROOM           mount a broom
+  l, r, f              lean left, right or forward. If the broom expected it, you lose grip
+  off                  dismount
   help, quit
   """
 
@@ -27,9 +31,19 @@ pub fn parse_name(line: Str) -> Text fails Unclear {
   name
 }
 
+fn parse_broom(word: Str) -> Broom fails Unclear {
+  Broom.from_name(word)
+    else fail Unclear { hint: "The brooms are {Broom.all.map(broom => broom.name).join(", ")}." }
+}
+
 pub fn parse(line: Str) -> Command fails Unclear {
   lowered = line.lower_ascii()
   match lowered.words().list() {
+    ["l"] | ["left"] => :lean(:left)
+    ["r"] | ["right"] => :lean(:right)
+    ["f"] | ["forward"] => :lean(:forward)
+    ["ride", broom] => :mount(parse_broom(broom))
+    ["off"] => :dismount
     ["brooms"] => :brooms
     ["help"] | ["?"] => :help
     ["quit"] => :quit
@@ -38,6 +52,8 @@ pub fn parse(line: Str) -> Command fails Unclear {
 }
 
 expect parse("  BROOMS ") == :brooms
+expect parse("Ride Nettle") == :mount(:nettle)
+expect parse("ride mop") fails Unclear { .. }
 expect parse("brooms now") fails Unclear { .. }
 expect parse_name(" Ann7 ") == "ann7"
 

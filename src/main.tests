@@ -1,6 +1,6 @@
 // These tests run the real main on a simulated network, disk and clock.
 import tasks
-import server/scenarios { close, send_sigterm, write_bytes }
+import server/scenarios { close, power_loss, send_sigterm, set_disk_fault, start, write_bytes }
 
 with scenarios
 
@@ -56,5 +56,78 @@ test "a shutdown says goodbye" {
     join(["ann"])
     send_sigterm()
     expect heard("ann") == "The paddock is closing. The brooms will remember you.\n"
+  })
+}
+
+// ## Riding
+
+// Mounts the broom and sends each letter as a lean. Returns all that the rider is told.
+fn ride(name: Str, broom: Str, letters: Str) -> Text {
+  var told = send(name, "ride {broom}")
+  for letter in letters.chars { told.add(send(name, "{letter}")) }
+  told
+}
+
+test "a rider who keeps leaning one way is thrown, and the broom is free again" {
+  with_server(() => {
+    join(["ann", "bo"])
+    expect ride("ann", "clover", "").contains("Tick 1  grip ###  buck sealed ")
+    expect send("ann", "l")
+      .starts_with("ann leans left. Clover hovers, watching.\nTick 2  grip ###")
+    expect send("ann", "l").contains("CAUGHT!\nTick 3  grip ##-")
+    expect send("ann", "r").contains("Clover expected left")
+    expect send("ann", "l").contains("grip #--")
+    expect send("ann", "l").contains("Clover throws ann into the hay on tick 5!")
+    expect send("ann", "l").starts_with("You aren't on a broom.")
+    expect ride("bo", "clover", "").starts_with("You swing onto Clover")
+  })
+}
+
+test "nobody else can take, steer or end a ride" {
+  with_server(() => {
+    join(["ann", "bo"])
+    _ = ride("ann", "clover", "l")
+    expect send("bo", "ride clover") == "Someone is riding Clover already.\n"
+    expect send("bo", "l").starts_with("You aren't on a broom.")
+    expect send("bo", "off") == "You aren't on a broom.\n"
+    expect send("bo", "brooms").contains("out with ann")
+    close("bo")
+    expect send("ann", "ride nettle") == "You're still on Clover.\n"
+    expect send("ann", "off").starts_with("ann slides off Clover after 1 tick.")
+  })
+}
+
+test "of riders who reach for a broom at once, one gets it" {
+  with_server(() => {
+    names: List<Str> = ["ann", "bo", "cy"]
+    join(names)
+    replies = simulate(only: [], () => tasks.map(names, name => send(name, "ride nettle")))
+    expect replies.count(reply => reply.contains("You swing onto Nettle")) == 1
+  })
+}
+
+test "a broom remembers through a dropped connection, a new rider and a power failure" {
+  with_server(() => {
+    join(["ann", "bo"])
+    _ = ride("ann", "clover", "ff")
+    close("ann")
+    _ = heard("bo")
+    expect ride("bo", "clover", "l").contains("Clover expected forward")
+
+    power_loss()
+    start([])
+    join(["cy"])
+    expect ride("cy", "clover", "f").contains("CAUGHT!")
+  })
+}
+
+test "a tick that can't be saved calls the ride off, and reveals nothing" {
+  with_server(() => {
+    join(["ann"])
+    _ = ride("ann", "clover", "l")
+    set_disk_fault(:full)
+    expect send("ann", "l") == "That tick may not have been saved, so the ride is called off.\n"
+    set_disk_fault(:ok)
+    expect ride("ann", "clover", "l").contains("CAUGHT!")
   })
 }

@@ -2,10 +2,9 @@
 import net
 import shared_state
 import server/listener
-import ./boards
 import ./command
 import ./paddock { Present }
-import ./state { database }
+import ./player { Player }
 
 const max_line_size = 400
 
@@ -20,7 +19,8 @@ const banner = """
   Six wild brooms drift about the paddock. They have never forgotten a rider.
   """
 
-// However the connection ends, even in a panic, its Pass is dropped, and that frees the name.
+// However the connection ends, even in a panic, its Pass is dropped, and that frees the name and
+// the broom.
 unique type Pass { name: Text } cleanup leave(name)
 
 fn leave(name: Str) { shared_state.change(Present, (here, _) => here.leave(name)) }
@@ -46,6 +46,7 @@ fn admit(edit connection: listener.Connection) -> Pass? {
 pub fn handle_connection(edit connection: listener.Connection) {
   pass = admit(edit connection) else return
   connection.send("Welcome, {pass.name}.\n{command.help}\n")
+  var player = Player(pass.name)
   loop {
     connection.mark_idle()
     line = connection.read_line(max_line_size).utf8_lossy()
@@ -54,11 +55,8 @@ pub fn handle_connection(edit connection: listener.Connection) {
       continue
     }
 
-    match wish {
-      :brooms => connection.send("{boards.brooms(database.state())}\n")
-      :help => connection.send("{command.help}\n")
-      :quit => return connection.send("Mind the gate on your way out.\n")
-    }
+    connection.send("{player.run(wish)}\n")
+    if wish is :quit { return }
   }
 }
 

@@ -1,0 +1,50 @@
+// The words for a ride as it happens.
+import ./habits { Lean }
+import ./rides { Ride, Tick, Turn }
+
+fn grip_bar(ride: Ride) -> Text {
+  "#".repeat(ride.grip) + "-".repeat(ride.full_grip - ride.grip)
+}
+
+// All that a rider is told before leaning.
+pub fn prompt(turn: Turn) -> Text {
+  ride = turn.ride
+  "Tick {ride.ticks.size + 1}  grip {grip_bar(ride)}  buck sealed {turn.buck.seal()}  (l/r/f)"
+}
+
+// Tells how `tick` took a ride from `before` to `after`.
+pub fn tick(before: Ride, tick: Tick, after: Ride) -> Text {
+  title = before.broom.title
+  leaned = "{before.rider} leans {tick.lean.name}."
+  prediction =
+    tick.buck.prediction else return "{leaned} {title} hovers, watching.{recovery(before, after)}"
+  if tick.is_catch() {
+    return "{leaned} {title} saw it coming and {counter(tick.lean)}. CAUGHT!"
+  }
+
+  "{leaned} {title} expected {prediction.lean.name}, and {counter(prediction.lean)} for nothing.{recovery(before, after)}"
+}
+
+table counter(expected: Lean) -> Str {
+  :left    => "rolls"
+  :right   => "corkscrews"
+  :forward => "nosedives"
+}
+
+fn recovery(before: Ride, after: Ride) -> Str {
+  if after.grip > before.grip { " Grip regained!" } else { "" }
+}
+
+// Tells how a ride ended. One that isn't over was ended by its rider.
+pub fn ending(ride: Ride) -> Text {
+  title = ride.broom.title
+  if ride.has_fallen() {
+    return "{title} throws {ride.rider} into the hay on tick {ride.ticks.size}!"
+  }
+
+  if ride.is_over() {
+    return "{title} gives up and lands. {ride.rider} rode all {ride.ticks.size} ticks!"
+  }
+
+  "{ride.rider} slides off {title} after {ride.ticks.size.with_noun("tick", "ticks")}."
+}

@@ -1,0 +1,79 @@
+// Carries out one player's commands. A ride in progress belongs to its rider's connection alone.
+import codec
+import shared_state
+import server/rules
+import ./boards
+import ./command { Command }
+import ./habits { Lean }
+import ./herd { Broom }
+import ./narration
+import ./paddock { Present }
+import ./rides { Buck, Ride, Tick, Turn }
+import ./state { database }
+
+const salt_size = 12
+const starting_grip = 3
+
+pub type Player { pub readonly name: Text, turn: Turn? = none }
+
+pub fn Player.new(name: Str) -> Player { Player { name } }
+
+// Returns the reply.
+pub fn Player.run(edit self, wish: Command) -> Text {
+  match wish {
+    :lean(lean) => @lean(lean)
+    :mount(broom) => @mount(broom)
+    :dismount => @dismount()
+    :brooms => boards.brooms(database.state(), shared_state.read(Present, here => here.riders))
+    :help => command.help
+    :quit => "Mind the gate on your way out."
+  }
+}
+
+fn Player.mount(edit self, broom: Broom) -> Text {
+  if @turn is some(turn) { return "You're still on {turn.ride.broom.title}." }
+  if not shared_state.change(Present, (here, _) => here.mount(@name, broom)) {
+    return "Someone is riding {broom.title} already."
+  }
+
+  prompt = @begin_turn(Ride(broom, @name, starting_grip))
+  "You swing onto {broom.title}, {broom.temper}. Don't lean the way it expects.\n{prompt}"
+}
+
+// Has the broom commit to its next buck, and returns the prompt that shows the seal.
+fn Player.begin_turn(edit self, take ride: Ride) -> Text {
+  prediction = database.state().memories.predict(ride)
+  turn = ride.commit(Buck { prediction, salt: codec.hex(Random.bytes(salt_size)) })
+  @turn = turn
+  narration.prompt(turn)
+}
+
+fn Player.lean(edit self, lean: Lean) -> Text {
+  turn = @turn.take() else return "You aren't on a broom. Try: ride clover"
+  tick = Tick { buck: turn.buck, lean }
+  ride = turn.play(lean)
+
+  // The buck is only revealed once the broom is sure to remember this tick.
+  database.change(rules.no_caller(), (state, _) => state.memories.record(turn.ride, tick)) catch e {
+    Log.line("can't save a tick: {e}")
+    @step_down()
+    return "That tick may not have been saved, so the ride is called off."
+  }
+
+  story = narration.tick(turn.ride, tick, ride)
+  "{story}\n{if ride.is_over() { @end_ride(ride) } else { @begin_turn(ride) }}"
+}
+
+fn Player.dismount(edit self) -> Text {
+  turn = @turn.take() else return "You aren't on a broom."
+  @end_ride(turn.ride)
+}
+
+fn Player.end_ride(self, ride: Ride) -> Text {
+  @step_down()
+  narration.ending(ride)
+}
+
+fn Player.step_down(self) {
+  shared_state.change(Present, (here, _) => here.dismount(@name))
+}
