@@ -4,7 +4,15 @@ import ./herd { Broom }
 
 const max_name_size = 16
 
-pub type Command = lean(Lean) | mount(Broom) | dismount | brooms | help | quit
+pub type Command =
+  | lean(Lean)
+  | mount(Broom)
+  | dismount
+  | replay(rider: Text?)
+  | seals(rider: Text?)
+  | brooms
+  | help
+  | quit
 
 // Explains what was wrong with a line.
 pub data Unclear { hint: Text }
@@ -14,6 +22,8 @@ pub const help = """
   ride BROOM           mount a broom
   l, r, f              lean left, right or forward. If the broom expected it, you lose grip
   off                  dismount
+  replay [RIDER]       see the latest ride again, with the counts behind each buck
+  seals [RIDER]        check that each of its bucks was chosen before the lean
   help, quit
   """
 
@@ -44,6 +54,10 @@ pub fn parse(line: Str) -> Command fails Unclear {
     ["f"] | ["forward"] => :lean(:forward)
     ["ride", broom] => :mount(parse_broom(broom))
     ["off"] => :dismount
+    ["replay"] => :replay(none)
+    ["replay", rider] => :replay(parse_name(rider))
+    ["seals"] => :seals(none)
+    ["seals", rider] => :seals(parse_name(rider))
     ["brooms"] => :brooms
     ["help"] | ["?"] => :help
     ["quit"] => :quit

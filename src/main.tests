@@ -1,4 +1,6 @@
 // These tests run the real main on a simulated network, disk and clock.
+import codec
+import sha256
 import tasks
 import server/scenarios { close, power_loss, send_sigterm, set_disk_fault, start, write_bytes }
 
@@ -129,5 +131,55 @@ test "a tick that can't be saved calls the ride off, and reveals nothing" {
     expect send("ann", "l") == "That tick may not have been saved, so the ride is called off.\n"
     set_disk_fault(:ok)
     expect ride("ann", "clover", "l").contains("CAUGHT!")
+  })
+}
+
+// ## Replays
+
+test "a fall ends with a replay that shows the habit and its counts" {
+  with_server(() => {
+    join(["ann", "bo"])
+    replay = """
+      --- Replay: ann on Thistle ---
+      tick  lean     expected       L    R    F  counted for
+         1  left     -
+         2  right    left           1    0    0  ann at any time
+         3  left     -
+         4  right    left           2    1    0  ann at any time
+         5  left     left !!        1    0    0  ann after R
+         6  right    right !!       0    2    0  ann after L
+         7  left     left !!        2    0    0  ann after R
+      What gave ann away: leaning left after R, caught on ticks 5, 7.
+      By then Thistle knew that ann had done so 2 of 2 times.
+      """
+    expect ride("ann", "thistle", "lrlrlrl").contains("on tick 7!\n{replay}\n")
+    expect send("bo", "replay ann") == "{replay}\n"
+    expect send("bo", "replay") == "bo hasn't finished a ride yet.\n"
+  })
+}
+
+test "a ride that ends with a dropped connection can be replayed" {
+  with_server(() => {
+    join(["ann", "bo"])
+    _ = ride("ann", "clover", "lr")
+    close("ann")
+    _ = heard("bo")
+    expect send("bo", "replay ann")
+      .ends_with("2  right    left           1    0    0  ann at any time\n")
+  })
+}
+
+test "the seal shown before a lean opens to the buck that met it, whichever lean that is" {
+  with_server(() => {
+    join(["ann"])
+    _ = ride("ann", "clover", "f")
+    prompt = send("ann", "f").lines()[1]
+    _ = send("ann", each("l", "r", "f"))
+    _ = send("ann", "off")
+
+    opening = send("ann", "seals").lines()[3].split('"').get(1) else panic("no opening")
+    expect opening.starts_with("forward ")
+    expect prompt.contains("buck sealed {codec.hex(sha256.sha256(opening)).first_bytes(16)} ")
+    expect not prompt.contains("forward")
   })
 }

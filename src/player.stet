@@ -8,6 +8,7 @@ import ./habits { Lean }
 import ./herd { Broom }
 import ./narration
 import ./paddock { Present }
+import ./replays { Replay }
 import ./rides { Buck, Ride, Tick, Turn }
 import ./state { database }
 
@@ -24,10 +25,16 @@ pub fn Player.run(edit self, wish: Command) -> Text {
     :lean(lean) => @lean(lean)
     :mount(broom) => @mount(broom)
     :dismount => @dismount()
+    :replay(rider) => show_latest_ride(rider else @name, replay => replay.text())
+    :seals(rider) => show_latest_ride(rider else @name, replay => replay.seals())
     :brooms => boards.brooms(database.state(), shared_state.read(Present, here => here.riders))
     :help => command.help
     :quit => "Mind the gate on your way out."
   }
+}
+
+fn show_latest_ride(rider: Str, show: fn(Replay) -> Text) -> Text {
+  show(database.state().replays.get(rider) else return "{rider} hasn't finished a ride yet.")
 }
 
 fn Player.mount(edit self, broom: Broom) -> Text {
@@ -54,7 +61,10 @@ fn Player.lean(edit self, lean: Lean) -> Text {
   ride = turn.play(lean)
 
   // The buck is only revealed once the broom is sure to remember this tick.
-  database.change(rules.no_caller(), (state, _) => state.memories.record(turn.ride, tick)) catch e {
+  database.change(rules.no_caller(), (state, _) => {
+    state.memories.record(turn.ride, tick)
+    if ride.is_over() { state.finish(ride) }
+  }) catch e {
     Log.line("can't save a tick: {e}")
     @step_down()
     return "That tick may not have been saved, so the ride is called off."
@@ -64,14 +74,21 @@ fn Player.lean(edit self, lean: Lean) -> Text {
   "{story}\n{if ride.is_over() { @end_ride(ride) } else { @begin_turn(ride) }}"
 }
 
-fn Player.dismount(edit self) -> Text {
+pub fn Player.dismount(edit self) -> Text {
   turn = @turn.take() else return "You aren't on a broom."
+  if turn.ride.ticks.is_empty() { return @end_ride(turn.ride) }
+  database.change(rules.no_caller(), (state, _) => state.finish(turn.ride)) catch e {
+    Log.line("can't save the end of a ride: {e}")
+    return "{@end_ride(turn.ride)}\nIts replay may not have been saved."
+  }
+
   @end_ride(turn.ride)
 }
 
 fn Player.end_ride(self, ride: Ride) -> Text {
   @step_down()
-  narration.ending(ride)
+  ending = narration.ending(ride)
+  if ride.has_fallen() { "{ending}\n{Replay.of(ride).text()}" } else { ending }
 }
 
 fn Player.step_down(self) {

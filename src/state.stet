@@ -3,12 +3,17 @@ import server/saved_state
 import server/store
 import ./herd { Broom }
 import ./memories { Memories }
+import ./replays { Replay }
+import ./rides { Ride }
 
 pub type State {
   pub memories: Memories = Memories(),
 
   // By the broom's name. A broom that has never been moved has no row.
   stalls: store.Table<Text, Int> = store.Table(),
+
+  // Each rider's latest ride.
+  pub readonly replays: store.Table<Text, Replay> = store.Table(),
 }
 
 pub State is store.Tables
@@ -23,3 +28,5 @@ pub State is saved_state.Stored {
 }
 
 pub fn State.stall_of(self, broom: Broom) -> Int { @stalls.get(broom.name) else broom.first_stall }
+
+pub fn State.finish(edit self, ride: Ride) { @replays.put(ride.rider, Replay.of(ride)) }

@@ -47,6 +47,16 @@ pub fn handle_connection(edit connection: listener.Connection) {
   pass = admit(edit connection) else return
   connection.send("Welcome, {pass.name}.\n{command.help}\n")
   var player = Player(pass.name)
+  converse(edit connection, edit player) catch reason {
+    _ = player.dismount()
+    fail reason
+  }
+
+  _ = player.dismount()
+}
+
+// Returns when the player quits.
+fn converse(edit connection: listener.Connection, edit player: Player) {
   loop {
     connection.mark_idle()
     line = connection.read_line(max_line_size).utf8_lossy()

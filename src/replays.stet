@@ -1,0 +1,111 @@
+// A finished ride, shown again with the counts behind each buck.
+import ./habits { Counts, Cue, Lean, Prediction }
+import ./herd { Broom }
+import ./rides { Ride, Tick }
+
+pub data Replay { broom: Broom, rider: Text, has_fallen: Bool, ticks: List<Tick> }
+
+pub fn Replay.of(ride: Ride) -> Replay {
+  claim result.ticks == ride.ticks and result.has_fallen == ride.has_fallen()
+
+  // Every fall has a habit to blame.
+  claim if ride.has_fallen() { giveaway(result.ticks) is not none }
+
+  Replay { broom: ride.broom, rider: ride.rider, has_fallen: ride.has_fallen(), ticks: ride.ticks }
+}
+
+// Whether the rider was caught on this tick making the same lean after the same pattern.
+fn is_caught_by(tick: Tick, habit: Prediction) -> Bool {
+  tick.buck.prediction is some(used)
+    and used.lean == tick.lean
+    and used.lean == habit.lean
+    and used.cue.pattern == habit.cue.pattern
+}
+
+fn times_caught(ticks: [Tick], habit: Prediction) -> Int {
+  ticks.count(tick => is_caught_by(tick, habit))
+}
+
+// The habit that caught the rider most often, as the broom knew it at its last catch. Of two that
+// caught equally often, it's the later.
+fn giveaway(ticks: [Tick]) -> Prediction? {
+  claim (result is not none) == ticks.any(tick => tick.is_catch())
+  claim if result is some(blamed) {
+    ticks.any(tick => tick.is_catch() and tick.buck.prediction == some(blamed))
+  }
+
+  var blamed: Prediction? = none, most = 0
+  for tick in ticks {
+    habit = tick.buck.prediction else continue
+    times = times_caught(ticks, habit)
+    if tick.is_catch() and (blamed is none or times >= most) {
+      blamed = habit
+      most = times
+    }
+  }
+
+  blamed
+}
+
+// ## Text
+
+pub fn Replay.text(self) -> Text {
+  var lines: List<Text> = [
+    "--- Replay: {@rider} on {@broom.title} ---",
+    "tick  lean     expected       L    R    F  counted for",
+  ]
+  for index, tick in @ticks { lines.append(tick_rows(index + 1, tick)) }
+  if @has_fallen { lines.append(@verdict()) }
+  lines.join("\n")
+}
+
+fn tick_rows(number: Int, tick: Tick) -> List<Text> {
+  start = "{"{number}".pad_start(4)}  {tick.lean.name.pad_end(9)}"
+  prediction = tick.buck.prediction else return ["{start}-"]
+  expected = "{prediction.lean.name}{if tick.is_catch() { " !!" } else { "" }}".pad_end(11)
+  ["{start}{expected}{columns(prediction.habit.counts())}  {describe(prediction.cue)}"]
+}
+
+fn Replay.verdict(self) -> List<Text> {
+  blamed = giveaway(@ticks) else panic("a fall ends with a catch")
+  var numbers = List<Text>()
+  for index, tick in @ticks {
+    if is_caught_by(tick, blamed) { numbers.push("{index + 1}") }
+  }
+
+  counts = blamed.habit.counts()
+  who = match blamed.cue.subject {
+    :anyone => "riders"
+    :rider(name) => name
+  }
+
+  [
+    "What gave {@rider} away: leaning {blamed.lean.name} {occasion(blamed.cue)}, caught on {if numbers.size == 1 { "tick" } else { "ticks" }} {numbers.join(", ")}.",
+    "By then {@broom.title} knew that {who} had done so {counts.of(blamed.lean)} of {counts.total().with_noun("time", "times")}.",
+  ]
+}
+
+// Lists what each seal was made from.
+pub fn Replay.seals(self) -> Text {
+  var lines: List<Text> = ["Each seal is the start of the SHA-256 of the text in quotes."]
+  for index, tick in @ticks {
+    lines.push("{"{index + 1}".pad_start(4)}  {tick.buck.seal()}  \"{tick.buck.opening()}\"")
+  }
+
+  lines.join("\n")
+}
+
+fn columns(counts: Counts) -> Text {
+  Lean.all.map(lean => " " + "{counts.of(lean)}".pad_start(4)).join("")
+}
+
+fn occasion(cue: Cue) -> Text {
+  if cue.pattern.is_empty() { "at any time" } else { "after {cue.pattern}" }
+}
+
+fn describe(cue: Cue) -> Text {
+  match cue.subject {
+    :anyone => "anyone {occasion(cue)}"
+    :rider(name) => "{name} {occasion(cue)}"
+  }
+}
