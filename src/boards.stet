@@ -1,18 +1,42 @@
 // The lists that a player can ask for.
+import unicode
 import ./herd { Broom }
 import ./state { State }
+import ./trust
 
-pub fn brooms(state: State, riders: Map<Broom, Text>) -> Text {
-  var lines: List<Text> = ["Broom    Stall  Remembers     Notes"]
+const ranks_shown = 10
+
+pub fn brooms(state: State, riders: Map<Broom, Text>, viewer: Str) -> Text {
+  apprentice = state.apprentice(viewer)
+  var rows: List<List<Text>> = [["Broom", "Stall", "Remembers", "Your trust", "Your best", "Notes"]]
   for broom in Broom.all {
-    stall = "{state.stall_of(broom)}".pad_end(7)
-    doing = if riders.get(broom) is some(rider) { "out with {rider}" } else { "{broom.temper}" }
-    lines.push("{broom.title.pad_end(9)}{stall}{memory_of(broom).pad_end(14)}{doing}")
+    bond = apprentice.bond(broom)
+    rows.push([
+      broom.title,
+      "{state.stall_of(broom)}",
+      memory_of(broom),
+      "{bond.trust} ({trust.standing(bond.trust).name})",
+      "{bond.longest_ride}",
+      if riders.get(broom) is some(rider) { "out with {rider}" } else { "{broom.temper}" },
+    ])
   }
 
-  lines.join("\n")
+  lined_up(rows)
 }
 
 fn memory_of(broom: Broom) -> Text {
   if broom.span == 0 { "totals only" } else { "last {broom.span.with_noun("lean", "leans")}" }
 }
+
+pub fn ranks(state: State) -> Text {
+  best = state.best_apprentices(ranks_shown)
+  if best.is_empty() { return "Nobody has ridden yet." }
+  var rows: List<List<Text>> = [["Apprentice", "Tamed", "Trust"]]
+  for (name, apprentice) in best {
+    rows.push([name, "{apprentice.tamed()} of {Broom.all.size}", "{apprentice.total_trust()}"])
+  }
+
+  lined_up(rows)
+}
+
+fn lined_up(rows: [List<Text>]) -> Text { unicode.format_table(rows, []).trim_end() }

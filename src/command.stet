@@ -11,6 +11,7 @@ pub type Command =
   | replay(rider: Text?)
   | seals(rider: Text?)
   | brooms
+  | ranks
   | help
   | quit
 
@@ -18,12 +19,13 @@ pub type Command =
 pub data Unclear { hint: Text }
 
 pub const help = """
-  brooms               list the herd
-  ride BROOM           mount a broom
+  brooms               list the herd, and how far each broom trusts you
+  ride BROOM           mount a broom. Every 10 ticks that you stay on earn its trust
   l, r, f              lean left, right or forward. If the broom expected it, you lose grip
   off                  dismount
   replay [RIDER]       see the latest ride again, with the counts behind each buck
   seals [RIDER]        check that each of its bucks was chosen before the lean
+  ranks                list the most trusted apprentices
   help, quit
   """
 
@@ -59,6 +61,7 @@ pub fn parse(line: Str) -> Command fails Unclear {
     ["seals"] => :seals(none)
     ["seals", rider] => :seals(parse_name(rider))
     ["brooms"] => :brooms
+    ["ranks"] => :ranks
     ["help"] | ["?"] => :help
     ["quit"] => :quit
     else => fail Unclear { hint: "That isn't a command. Type help to see them." }

@@ -183,3 +183,41 @@ test "the seal shown before a lean opens to the buck that met it, whichever lean
     expect not prompt.contains("forward")
   })
 }
+
+// ## Trust
+
+test "a long ride earns trust, which outlasts a fall and a restart, and then gives more grip" {
+  with_server(() => {
+    join(["ann", "bo"])
+
+    // Clover only knows totals, so it never catches a rider who keeps all three level.
+    told = ride("ann", "clover", "lrf".repeat(13) + "l")
+    expect told.count("Clover's trust in ann rises") == 4
+    expect told.contains("30 ticks! Clover's trust in ann rises to 3. Clover is now curious")
+    expect told.contains("Clover gives up and lands. ann rode all 40 ticks!")
+    expect ride("ann", "clover", "llll").contains("throws ann into the hay on tick 4!")
+    expect ride("bo", "clover", "r").contains("grip ###  ")
+
+    power_loss()
+    start([])
+    close("ann")
+    join(["ann"])
+    expect send("ann", "brooms").contains("4 (curious)  40")
+    expect send("ann", "ranks")
+      == "Apprentice  Tamed   Trust\nann         0 of 6  4\nbo          0 of 6  0\n"
+    expect ride("ann", "clover", "").contains("grip ####  ")
+  })
+}
+
+test "short rides earn nothing, however many there are, and nor does a fall on the tenth tick" {
+  with_server(() => {
+    join(["ann"])
+    for _ in 0..2 {
+      _ = ride("ann", "clover", "lrflrflrf")
+      _ = send("ann", "off")
+    }
+
+    expect ride("ann", "clover", "lrflrfllll").contains("throws ann into the hay on tick 10!")
+    expect send("ann", "ranks").ends_with("0 of 6  0\n")
+  })
+}

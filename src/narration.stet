@@ -1,6 +1,7 @@
 // The words for a ride as it happens.
 import ./habits { Lean }
-import ./rides { Ride, Tick, Turn }
+import ./rides { Ride, Turn }
+import ./trust
 
 fn grip_bar(ride: Ride) -> Text {
   "#".repeat(ride.grip) + "-".repeat(ride.full_grip - ride.grip)
@@ -12,8 +13,9 @@ pub fn prompt(turn: Turn) -> Text {
   "Tick {ride.ticks.size + 1}  grip {grip_bar(ride)}  buck sealed {turn.buck.seal()}  (l/r/f)"
 }
 
-// Tells how `tick` took a ride from `before` to `after`.
-pub fn tick(before: Ride, tick: Tick, after: Ride) -> Text {
+// Tells of the tick that took a ride from `before` to `after`.
+pub fn latest_tick(before: Ride, after: Ride) -> Text {
+  tick = after.latest_tick()
   title = before.broom.title
   leaned = "{before.rider} leans {tick.lean.name}."
   prediction =
@@ -33,6 +35,15 @@ table counter(expected: Lean) -> Str {
 
 fn recovery(before: Ride, after: Ride) -> Str {
   if after.grip > before.grip { " Grip regained!" } else { "" }
+}
+
+// `total` includes the trust that was just earned.
+pub fn trust_earned(ride: Ride, total: Size) -> Text {
+  title = ride.broom.title
+  news = "{ride.ticks.size} ticks! {title}'s trust in {ride.rider} rises to {total}."
+  standing = trust.standing(total)
+  if standing.from != total { return news }
+  "{news} {title} is now {standing.name}, and will allow {standing.grip} grip."
 }
 
 // Tells how a ride ended. One that isn't over was ended by its rider.

@@ -9,11 +9,11 @@ import ./herd { Broom }
 import ./narration
 import ./paddock { Present }
 import ./replays { Replay }
-import ./rides { Buck, Ride, Tick, Turn }
+import ./rides { Buck, Ride, Turn }
 import ./state { database }
+import ./trust
 
 const salt_size = 12
-const starting_grip = 3
 
 pub type Player { pub readonly name: Text, turn: Turn? = none }
 
@@ -27,7 +27,10 @@ pub fn Player.run(edit self, wish: Command) -> Text {
     :dismount => @dismount()
     :replay(rider) => show_latest_ride(rider else @name, replay => replay.text())
     :seals(rider) => show_latest_ride(rider else @name, replay => replay.seals())
-    :brooms => boards.brooms(database.state(), shared_state.read(Present, here => here.riders))
+    :brooms => {
+      boards.brooms(database.state(), shared_state.read(Present, here => here.riders), @name)
+    }
+    :ranks => boards.ranks(database.state())
     :help => command.help
     :quit => "Mind the gate on your way out."
   }
@@ -43,7 +46,7 @@ fn Player.mount(edit self, broom: Broom) -> Text {
     return "Someone is riding {broom.title} already."
   }
 
-  prompt = @begin_turn(Ride(broom, @name, starting_grip))
+  prompt = @begin_turn(Ride(broom, @name, trust.standing(@trust_of(broom)).grip))
   "You swing onto {broom.title}, {broom.temper}. Don't lean the way it expects.\n{prompt}"
 }
 
@@ -57,20 +60,20 @@ fn Player.begin_turn(edit self, take ride: Ride) -> Text {
 
 fn Player.lean(edit self, lean: Lean) -> Text {
   turn = @turn.take() else return "You aren't on a broom. Try: ride clover"
-  tick = Tick { buck: turn.buck, lean }
   ride = turn.play(lean)
 
   // The buck is only revealed once the broom is sure to remember this tick.
-  database.change(rules.no_caller(), (state, _) => {
-    state.memories.record(turn.ride, tick)
-    if ride.is_over() { state.finish(ride) }
-  }) catch e {
+  database.change(rules.no_caller(), (state, _) => state.record(turn.ride, ride)) catch e {
     Log.line("can't save a tick: {e}")
     @step_down()
     return "That tick may not have been saved, so the ride is called off."
   }
 
-  story = narration.tick(turn.ride, tick, ride)
+  var story = narration.latest_tick(turn.ride, ride)
+  if trust.is_earned(ride) {
+    story.add("\n{narration.trust_earned(ride, @trust_of(ride.broom))}")
+  }
+
   "{story}\n{if ride.is_over() { @end_ride(ride) } else { @begin_turn(ride) }}"
 }
 
@@ -89,6 +92,10 @@ fn Player.end_ride(self, ride: Ride) -> Text {
   @step_down()
   ending = narration.ending(ride)
   if ride.has_fallen() { "{ending}\n{Replay.of(ride).text()}" } else { ending }
+}
+
+fn Player.trust_of(self, broom: Broom) -> Size {
+  database.state().apprentice(@name).bond(broom).trust
 }
 
 fn Player.step_down(self) {

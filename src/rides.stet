@@ -50,6 +50,8 @@ pub fn Ride.has_fallen(self) -> Bool { @grip == 0 }
 
 pub fn Ride.is_over(self) -> Bool { @has_fallen() or @ticks.size == full_ride }
 
+pub fn Ride.latest_tick(self) -> Tick { @ticks.last() else panic("the ride hasn't begun") }
+
 // The latest `count` leans as a pattern, or none if there haven't been that many.
 pub fn Ride.pattern(self, count: Size) -> Text? {
   if count > @ticks.size { return none }

@@ -5,12 +5,24 @@ import ./herd { Broom }
 import ./memories { Memories }
 import ./replays { Replay }
 import ./rides { Ride }
+import ./trust { Apprentice, Bond }
+
+data Ranking { by_trust: store.Index<(Int, Int)> }
+
+Ranking is store.Indexes<Text, Apprentice> {
+  fn add_keys(edit self, _name: Text, apprentice: Apprentice) {
+    @by_trust.add((-apprentice.tamed(), -apprentice.total_trust()))
+  }
+}
 
 pub type State {
-  pub memories: Memories = Memories(),
+  pub readonly memories: Memories = Memories(),
 
   // By the broom's name. A broom that has never been moved has no row.
   stalls: store.Table<Text, Int> = store.Table(),
+
+  // By the rider's name. A rider gets a row with their first lean.
+  apprentices: store.Table<Text, Apprentice, store.InMemory, Ranking> = store.Table(),
 
   // Each rider's latest ride.
   pub readonly replays: store.Table<Text, Replay> = store.Table(),
@@ -24,9 +36,35 @@ pub State is saved_state.Stored {
   // This runs after every change, and nothing is saved if a rule is broken.
   fn rules(before: State, after: State, edit tx: saved_state.Tx) {
     tx.guard_rule("a broom never forgets", after.memories.forgets_nothing(before.memories))
+
+    keeps_trust = after.apprentices.all_changes(before.apprentices, (_, old_row, new_row) => {
+      earlier = old_row else return true
+      later = new_row else return false
+      Broom.all.all(broom => later.bond(broom).trust >= earlier.bond(broom).trust)
+    })
+
+    tx.guard_rule("trust is never lost", keeps_trust)
   }
 }
 
 pub fn State.stall_of(self, broom: Broom) -> Int { @stalls.get(broom.name) else broom.first_stall }
+
+pub fn State.apprentice(self, name: Str) -> Apprentice { @apprentices.get(name) else Apprentice {} }
+
+// Those who have tamed the most brooms come first, and then those with the most trust.
+pub fn State.best_apprentices(self, count: Size) -> List<(Text, Apprentice)> {
+  @apprentices.all_by(it => it.by_trust).limit(count).to_list()
+}
+
+// Saves all that follows from the tick that took a ride from `before` to `after`.
+pub fn State.record(edit self, before: Ride, after: Ride) {
+  @memories.record(before, after.latest_tick())
+
+  var apprentice = @apprentice(after.rider)
+  apprentice.bonds.get_or_insert(after.broom.name, Bond {}).credit(after)
+  @apprentices.put(after.rider, apprentice)
+
+  if after.is_over() { @finish(after) }
+}
 
 pub fn State.finish(edit self, ride: Ride) { @replays.put(ride.rider, Replay.of(ride)) }
