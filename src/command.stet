@@ -10,6 +10,7 @@ pub type Command =
   | dismount
   | replay(rider: Text?)
   | seals(rider: Text?)
+  | swap(Broom, Broom)
   | brooms
   | ranks
   | help
@@ -25,6 +26,7 @@ pub const help = """
   off                  dismount
   replay [RIDER]       see the latest ride again, with the counts behind each buck
   seals [RIDER]        check that each of its bucks was chosen before the lean
+  swap BROOM BROOM     have two brooms trade stalls. Stablemates share their best tricks
   ranks                list the most trusted apprentices
   help, quit
   """
@@ -60,6 +62,7 @@ pub fn parse(line: Str) -> Command fails Unclear {
     ["replay", rider] => :replay(parse_name(rider))
     ["seals"] => :seals(none)
     ["seals", rider] => :seals(parse_name(rider))
+    ["swap", one, other] => :swap(parse_broom(one), parse_broom(other))
     ["brooms"] => :brooms
     ["ranks"] => :ranks
     ["help"] | ["?"] => :help

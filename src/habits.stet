@@ -26,6 +26,17 @@ pub data Habit { felt: Counts = Counts {}, tricks: List<Trick> = [], catches: Si
 // The lean that a broom expects, with a copy of the habit as it stood at the time.
 pub data Prediction { lean: Lean, cue: Cue, habit: Habit }
 
+pub fn Cue.occasion(self) -> Text {
+  if @pattern.is_empty() { "at any time" } else { "after {@pattern}" }
+}
+
+pub fn Cue.describe(self) -> Text {
+  match @subject {
+    :anyone => "anyone {@occasion()}"
+    :rider(name) => "{name} {@occasion()}"
+  }
+}
+
 pub fn Counts.of(self, lean: Lean) -> Size {
   match lean {
     :left => @left
@@ -75,6 +86,19 @@ pub fn Habit.counts(self) -> Counts {
     right: @felt.right + @tricks.sum(trick => trick.counts.right),
     forward: @felt.forward + @tricks.sum(trick => trick.counts.forward),
   }
+}
+
+// Replaces the teacher's earlier trick, so that no lean is counted twice. Returns true if there
+// was none.
+pub fn Habit.learn(edit self, trick: Trick) -> Bool {
+  claim @tricks.has(trick) and @tricks.count(kept => kept.teacher == trick.teacher) == 1
+  claim every known in old @tricks { known.teacher == trick.teacher or @tricks.has(known) }
+  claim @felt == old @felt
+
+  is_new = not @tricks.any(known => known.teacher == trick.teacher)
+  @tricks.retain(known => known.teacher != trick.teacher)
+  @tricks.push(trick)
+  is_new
 }
 
 // The chance that the prediction is right, in thousandths. Two imagined leans each way keep a

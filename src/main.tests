@@ -221,3 +221,43 @@ test "short rides earn nothing, however many there are, and nor does a fall on t
     expect send("ann", "ranks").ends_with("0 of 6  0\n")
   })
 }
+
+// ## The shed
+
+test "a broom catches a rider that it has never carried, by its stablemate's trick" {
+  with_server(() => {
+    join(["ann"])
+    told = ride("ann", "bramble", "llrrffllrrf") + send("ann", "off")
+    expect told.contains("In the shed, Bramble shows Clover a trick: watch ann after LR (1 catch).")
+
+    // Clover couldn't have found a pattern of two leans by itself.
+    expect ride("ann", "clover", "flrr").contains("CAUGHT!")
+    _ = send("ann", "off")
+    expect send("ann", "replay").contains("of those came from Bramble's trick")
+
+    // Nettle is in another stall.
+    expect not ride("ann", "nettle", "flrr").contains("CAUGHT!")
+  })
+}
+
+test "brooms that trade stalls learn from their new stablemates" {
+  with_server(() => {
+    join(["ann", "bo"])
+    _ = ride("ann", "clover", "ffff")
+    expect send("ann", "swap clover bramble") == "Pick brooms from two different stalls.\n"
+    _ = ride("bo", "sorrel", "")
+    expect send("ann", "swap clover sorrel") == "Wait until both brooms are back in the shed.\n"
+    _ = send("bo", "off")
+    expect send("ann", "swap clover sorrel").contains("Clover shows Nettle a trick")
+    expect send("ann", "brooms").contains("Clover   3")
+    expect ride("ann", "nettle", "f").contains("CAUGHT!")
+  })
+}
+
+test "a broom that is out on a ride hears no tricks" {
+  with_server(() => {
+    join(["ann", "bo"])
+    _ = ride("bo", "bramble", "")
+    expect not ride("ann", "clover", "ffff").contains("In the shed")
+  })
+}

@@ -1,8 +1,10 @@
 // What the herd remembers. Only this module can change it.
 import server/store
-import ./habits { Counts, Cue, Habit, Lean, Prediction, Subject }
+import ./habits { Counts, Cue, Habit, Lean, Prediction, Subject, Trick }
 import ./herd { Broom }
 import ./rides { Ride, Tick }
+
+const tricks_per_subject = 2
 
 // The broom's name, the rider's name or "" for anyone, and the pattern.
 type HabitKey = (Text, Text, Text)
@@ -60,12 +62,70 @@ pub fn Memories.record(edit self, ride: Ride, tick: Tick) {
   }
 }
 
+// ## Tricks
+
+// A trick that a broom has just heard from this teacher for the first time.
+pub data Lesson { teacher: Broom, learner: Broom, cue: Cue, catches: Size }
+
+// All that a broom knows about one subject.
+pub fn Memories.habits_of(self, broom: Broom, subject: Subject) -> List<(Cue, Habit)> {
+  rows = @habits.all().under((broom.name, subject_key(subject))).to_list()
+  rows.map(((key, habit)) => (Cue { subject, pattern: key.2 }, habit))
+}
+
+// The habits that have made the most catches. A tie goes to the longer pattern.
+fn Memories.best_tricks(self, broom: Broom, subject: Subject) -> List<(Cue, Habit)> {
+  var successful = @habits_of(broom, subject).filter(((_, habit)) => habit.catches > 0)
+  successful.sort_by(((cue, habit)) => (-habit.catches, -cue.pattern.size))
+  successful.truncate(tricks_per_subject)
+  successful
+}
+
+// Has two brooms teach each other their best tricks against this rider, and against anyone.
+pub fn Memories.exchange(edit self, one: Broom, other: Broom, rider: Str) -> List<Lesson> {
+  require one != other
+
+  var lessons = List<Lesson>()
+  for (teacher, learner) in [(one, other), (other, one)] {
+    for (cue, habit) in @best_tricks(teacher, :rider(rider)) + @best_tricks(teacher, :anyone) {
+      key = habit_key(learner, cue)
+      var learned = @habits.get(key) else Habit {}
+
+      // Only what the teacher felt itself is passed on, or counts would echo from stall to stall.
+      is_new = learned.learn(Trick { teacher, counts: habit.felt })
+      @habits.put(key, learned)
+      if is_new {
+        lessons.push(Lesson { teacher, learner, cue, catches: habit.catches })
+      }
+    }
+  }
+
+  lessons
+}
+
 // ## Rules for every change
 
 pub fn Memories.forgets_nothing(self, before: Memories) -> Bool {
   @habits.all_changes(before.habits, (_, old_habit, new_habit) => {
     earlier = old_habit else return true
-    new_habit is some(later) and is_within(earlier.felt, later.felt)
+    later = new_habit else return false
+    is_within(earlier.felt, later.felt) and earlier.tricks.all(trick => {
+      later.tricks.any(
+        kept => kept.teacher == trick.teacher and is_within(trick.counts, kept.counts)
+      )
+    })
+  })
+}
+
+// Whether each trick holds only leans that its teacher, another broom, has felt.
+pub fn Memories.has_only_true_tricks(self, before: Memories) -> Bool {
+  @habits.all_changes(before.habits, (key, _, new_habit) => {
+    habit = new_habit else return true
+    (learner, subject, pattern) = key
+    habit.tricks.all(trick => {
+      source = @habits.get((trick.teacher.name, subject, pattern)) else return false
+      trick.teacher.name != learner and is_within(trick.counts, source.felt)
+    })
   })
 }
 

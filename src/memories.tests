@@ -61,3 +61,40 @@ test "the rule against forgetting refuses a lowered count or a removed habit" {
   expect not lowered.forgets_nothing(before)
   expect not removed.forgets_nothing(before)
 }
+
+test "stablemates exchange their most successful tricks, and nothing that never caught anyone" {
+  var memories = Memories()
+  for (pattern, catches) in [("", 1), ("L", 5), ("R", 0), ("LL", 3)] {
+    memories.habits.put(("bramble", "ann", pattern), Habit { felt: Counts { left: 9 }, catches })
+  }
+
+  memories.habits.put(("clover", "", ""), Habit { felt: Counts { right: 2 }, catches: 1 })
+  memories.habits.put(("clover", "ann", ""), Habit { felt: Counts { right: 1 } })
+  lessons = memories.exchange(:clover, :bramble, "ann")
+  expect lessons.map(lesson => "{lesson.learner.name}: {lesson.cue.describe()}")
+    == ["bramble: anyone at any time", "clover: ann after L", "clover: ann after LL"]
+  expect memories.exchange(:clover, :bramble, "ann") == []
+}
+
+test "telling a trick again, or hearing it back, adds nothing" {
+  var memories = Memories()
+  _ = memories.ride(:clover, "ann", "FFF")
+  _ = memories.exchange(:clover, :nettle, "ann")
+  _ = memories.ride(:nettle, "ann", "F")
+  for _ in 0..3 { _ = memories.exchange(:clover, :nettle, "ann") }
+  expect memories.predict(Ride(each(:clover, :nettle), "ann", 3))?.habit.counts()
+    == Counts { forward: 4 }
+}
+
+test "the rules refuse a trick that its teacher never felt, and one that is dropped" {
+  var before = Memories()
+  _ = before.ride(:clover, "ann", "LL")
+  var taught = copy before, boasted = copy before, dropped = copy before
+  _ = taught.exchange(:clover, :nettle, "ann")
+  boast = Trick { teacher: :clover, counts: Counts { left: 3 } }
+  boasted.habits.put(("nettle", "ann", ""), Habit { tricks: [boast] })
+  dropped.habits.put(("nettle", "ann", ""), Habit {})
+  expect taught.has_only_true_tricks(before)
+  expect not boasted.has_only_true_tricks(before)
+  expect not dropped.forgets_nothing(taught)
+}

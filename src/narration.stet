@@ -1,5 +1,6 @@
 // The words for a ride as it happens.
 import ./habits { Lean }
+import ./memories { Lesson }
 import ./rides { Ride, Turn }
 import ./trust
 
@@ -58,4 +59,15 @@ pub fn ending(ride: Ride) -> Text {
   }
 
   "{ride.rider} slides off {title} after {ride.ticks.size.with_noun("tick", "ticks")}."
+}
+
+// Returns a line for each lesson, each with a line break before it.
+pub fn lessons(taught: [Lesson]) -> Text {
+  lines = taught.map(lesson => {
+    record = lesson.catches.with_noun("catch", "catches")
+    trick = "watch {lesson.cue.describe()} ({record})"
+    "\nIn the shed, {lesson.teacher.title} shows {lesson.learner.title} a trick: {trick}."
+  })
+
+  lines.join("")
 }

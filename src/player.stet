@@ -1,16 +1,18 @@
 // Carries out one player's commands. A ride in progress belongs to its rider's connection alone.
 import codec
+import error
 import shared_state
 import server/rules
 import ./boards
 import ./command { Command }
 import ./habits { Lean }
 import ./herd { Broom }
+import ./memories { Lesson }
 import ./narration
 import ./paddock { Present }
 import ./replays { Replay }
 import ./rides { Buck, Ride, Turn }
-import ./state { database }
+import ./state { database, SwapRefusal }
 import ./trust
 
 const salt_size = 12
@@ -27,6 +29,7 @@ pub fn Player.run(edit self, wish: Command) -> Text {
     :dismount => @dismount()
     :replay(rider) => show_latest_ride(rider else @name, replay => replay.text())
     :seals(rider) => show_latest_ride(rider else @name, replay => replay.seals())
+    :swap(one, other) => @swap(one, other)
     :brooms => {
       boards.brooms(database.state(), shared_state.read(Present, here => here.riders), @name)
     }
@@ -63,7 +66,7 @@ fn Player.lean(edit self, lean: Lean) -> Text {
   ride = turn.play(lean)
 
   // The buck is only revealed once the broom is sure to remember this tick.
-  database.change(rules.no_caller(), (state, _) => state.record(turn.ride, ride)) catch e {
+  lessons = save_tick(turn.ride, ride) catch e {
     Log.line("can't save a tick: {e}")
     @step_down()
     return "That tick may not have been saved, so the ride is called off."
@@ -74,25 +77,57 @@ fn Player.lean(edit self, lean: Lean) -> Text {
     story.add("\n{narration.trust_earned(ride, @trust_of(ride.broom))}")
   }
 
-  "{story}\n{if ride.is_over() { @end_ride(ride) } else { @begin_turn(ride) }}"
+  "{story}\n{if ride.is_over() { @end_ride(ride, lessons) } else { @begin_turn(ride) }}"
+}
+
+// A ride's last tick is saved together with its replay and the talk in the shed.
+fn save_tick(before: Ride, after: Ride) -> List<Lesson> {
+  out = brooms_out()
+  database.change(rules.no_caller(), (state, _) => {
+    state.record(before, after)
+    if after.is_over() { state.finish(after, out) } else { List<Lesson>() }
+  })
 }
 
 pub fn Player.dismount(edit self) -> Text {
   turn = @turn.take() else return "You aren't on a broom."
-  if turn.ride.ticks.is_empty() { return @end_ride(turn.ride) }
-  database.change(rules.no_caller(), (state, _) => state.finish(turn.ride)) catch e {
+  if turn.ride.ticks.is_empty() { return @end_ride(turn.ride, []) }
+  out = brooms_out()
+  lessons = database.change(rules.no_caller(), (state, _) => state.finish(turn.ride, out)) catch e {
     Log.line("can't save the end of a ride: {e}")
-    return "{@end_ride(turn.ride)}\nIts replay may not have been saved."
+    return "{@end_ride(turn.ride, [])}\nIts replay may not have been saved."
   }
 
-  @end_ride(turn.ride)
+  @end_ride(turn.ride, lessons)
 }
 
-fn Player.end_ride(self, ride: Ride) -> Text {
+fn Player.end_ride(self, ride: Ride, lessons: [Lesson]) -> Text {
   @step_down()
-  ending = narration.ending(ride)
-  if ride.has_fallen() { "{ending}\n{Replay.of(ride).text()}" } else { ending }
+  var story = narration.ending(ride)
+  if ride.has_fallen() { story.add("\n{Replay.of(ride).text()}") }
+  story + narration.lessons(lessons)
 }
+
+fn Player.swap(self, one: Broom, other: Broom) -> Text {
+  if @turn is not none { return "You can't reach the shed from up there." }
+  out = brooms_out()
+  lessons = database.change(rules.no_caller(), (state, _) => {
+    state.swap(one, other, @name, out)
+  }) catch e {
+    return match e {
+      SwapRefusal(:same_stall) => "Pick brooms from two different stalls."
+      SwapRefusal(:being_ridden) => "Wait until both brooms are back in the shed."
+      error.Error(failure) => {
+        Log.line("can't save a swap: {failure}")
+        "That may not have been saved. Type brooms to see the stalls."
+      }
+    }
+  }
+
+  "{@name} has {one.title} and {other.title} trade stalls.{narration.lessons(lessons)}"
+}
+
+fn brooms_out() -> List<Broom> { shared_state.read(Present, here => here.riders.keys()) }
 
 fn Player.trust_of(self, broom: Broom) -> Size {
   database.state().apprentice(@name).bond(broom).trust

@@ -1,5 +1,5 @@
 // A finished ride, shown again with the counts behind each buck.
-import ./habits { Counts, Cue, Lean, Prediction }
+import ./habits { Counts, Lean, Prediction }
 import ./herd { Broom }
 import ./rides { Ride, Tick }
 
@@ -63,7 +63,14 @@ fn tick_rows(number: Int, tick: Tick) -> List<Text> {
   start = "{"{number}".pad_start(4)}  {tick.lean.name.pad_end(9)}"
   prediction = tick.buck.prediction else return ["{start}-"]
   expected = "{prediction.lean.name}{if tick.is_catch() { " !!" } else { "" }}".pad_end(11)
-  ["{start}{expected}{columns(prediction.habit.counts())}  {describe(prediction.cue)}"]
+  habit = prediction.habit
+  var rows: List<Text> = ["{start}{expected}{columns(habit.counts())}  {prediction.cue.describe()}"]
+  for trick in habit.tricks {
+    indent = " ".repeat(start.size + expected.size)
+    rows.push("{indent}{columns(trick.counts)}    of those came from {trick.teacher.title}'s trick")
+  }
+
+  rows
 }
 
 fn Replay.verdict(self) -> List<Text> {
@@ -80,7 +87,7 @@ fn Replay.verdict(self) -> List<Text> {
   }
 
   [
-    "What gave {@rider} away: leaning {blamed.lean.name} {occasion(blamed.cue)}, caught on {if numbers.size == 1 { "tick" } else { "ticks" }} {numbers.join(", ")}.",
+    "What gave {@rider} away: leaning {blamed.lean.name} {blamed.cue.occasion()}, caught on {if numbers.size == 1 { "tick" } else { "ticks" }} {numbers.join(", ")}.",
     "By then {@broom.title} knew that {who} had done so {counts.of(blamed.lean)} of {counts.total().with_noun("time", "times")}.",
   ]
 }
@@ -97,15 +104,4 @@ pub fn Replay.seals(self) -> Text {
 
 fn columns(counts: Counts) -> Text {
   Lean.all.map(lean => " " + "{counts.of(lean)}".pad_start(4)).join("")
-}
-
-fn occasion(cue: Cue) -> Text {
-  if cue.pattern.is_empty() { "at any time" } else { "after {cue.pattern}" }
-}
-
-fn describe(cue: Cue) -> Text {
-  match cue.subject {
-    :anyone => "anyone {occasion(cue)}"
-    :rider(name) => "{name} {occasion(cue)}"
-  }
 }

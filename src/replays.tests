@@ -1,4 +1,4 @@
-import ./habits { Habit }
+import ./habits { Cue, Habit }
 import ./rides { Buck }
 
 // A tick on which the broom expected a lean to the left after this pattern.

@@ -2,7 +2,7 @@
 import server/saved_state
 import server/store
 import ./herd { Broom }
-import ./memories { Memories }
+import ./memories { Lesson, Memories }
 import ./replays { Replay }
 import ./rides { Ride }
 import ./trust { Apprentice, Bond }
@@ -36,6 +36,7 @@ pub State is saved_state.Stored {
   // This runs after every change, and nothing is saved if a rule is broken.
   fn rules(before: State, after: State, edit tx: saved_state.Tx) {
     tx.guard_rule("a broom never forgets", after.memories.forgets_nothing(before.memories))
+    tx.guard_rule("no trick is made up", after.memories.has_only_true_tricks(before.memories))
 
     keeps_trust = after.apprentices.all_changes(before.apprentices, (_, old_row, new_row) => {
       earlier = old_row else return true
@@ -47,7 +48,7 @@ pub State is saved_state.Stored {
   }
 }
 
-pub fn State.stall_of(self, broom: Broom) -> Int { @stalls.get(broom.name) else broom.first_stall }
+// ## Riders
 
 pub fn State.apprentice(self, name: Str) -> Apprentice { @apprentices.get(name) else Apprentice {} }
 
@@ -63,8 +64,32 @@ pub fn State.record(edit self, before: Ride, after: Ride) {
   var apprentice = @apprentice(after.rider)
   apprentice.bonds.get_or_insert(after.broom.name, Bond {}).credit(after)
   @apprentices.put(after.rider, apprentice)
-
-  if after.is_over() { @finish(after) }
 }
 
-pub fn State.finish(edit self, ride: Ride) { @replays.put(ride.rider, Replay.of(ride)) }
+// Keeps a ride's replay, and returns its broom to the shed. `out` is the brooms that have riders.
+pub fn State.finish(edit self, ride: Ride, out: [Broom]) -> List<Lesson> {
+  @replays.put(ride.rider, Replay.of(ride))
+  @share_tricks(ride.broom, ride.rider, out)
+}
+
+// ## The shed
+
+pub fn State.stall_of(self, broom: Broom) -> Int { @stalls.get(broom.name) else broom.first_stall }
+
+pub type SwapRefusal = same_stall | being_ridden
+
+// Has two brooms trade stalls, where each meets its new stablemate.
+pub fn State.swap(edit self, one: Broom, other: Broom, rider: Str, out: [Broom]) -> List<Lesson> {
+  (first, second) = (@stall_of(one), @stall_of(other))
+  if first == second { fail SwapRefusal.same_stall }
+  if out.has(one) or out.has(other) { fail SwapRefusal.being_ridden }
+  @stalls.put(one.name, second)
+  @stalls.put(other.name, first)
+  @share_tricks(one, rider, out) + @share_tricks(other, rider, out)
+}
+
+fn State.share_tricks(edit self, broom: Broom, rider: Str, out: [Broom]) -> List<Lesson> {
+  mate = Broom.all.first_where(it => it != broom and @stall_of(it) == @stall_of(broom))
+    else panic("every stall has two brooms")
+  if out.has(mate) { [] } else { @memories.exchange(broom, mate, rider) }
+}
