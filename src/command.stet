@@ -11,6 +11,9 @@ pub type Command =
   | replay(rider: Text?)
   | seals(rider: Text?)
   | swap(Broom, Broom)
+  | watch(Broom)
+  | unwatch
+  | call(Text)
   | brooms
   | ranks
   | help
@@ -24,6 +27,8 @@ pub const help = """
   ride BROOM           mount a broom. Every 10 ticks that you stay on earn its trust
   l, r, f              lean left, right or forward. If the broom expected it, you lose grip
   off                  dismount
+  watch BROOM          follow its rides, until you unwatch
+  call WORDS           shout advice to the rider and the others who are watching
   replay [RIDER]       see the latest ride again, with the counts behind each buck
   seals [RIDER]        check that each of its bucks was chosen before the lean
   swap BROOM BROOM     have two brooms trade stalls. Stablemates share their best tricks
@@ -50,6 +55,15 @@ fn parse_broom(word: Str) -> Broom fails Unclear {
     else fail Unclear { hint: "The brooms are {Broom.all.map(broom => broom.name).join(", ")}." }
 }
 
+// With a control character, such as CR, a call could pass for the server's own words.
+fn parse_call(words: Str) -> Text fails Unclear {
+  if words.chars.any(char => char.is_unsafe_to_print() or Int(char) < 32) {
+    fail Unclear { hint: "A call has to be plain text." }
+  }
+
+  words
+}
+
 pub fn parse(line: Str) -> Command fails Unclear {
   lowered = line.lower_ascii()
   match lowered.words().list() {
@@ -63,6 +77,9 @@ pub fn parse(line: Str) -> Command fails Unclear {
     ["seals"] => :seals(none)
     ["seals", rider] => :seals(parse_name(rider))
     ["swap", one, other] => :swap(parse_broom(one), parse_broom(other))
+    ["watch", broom] => :watch(parse_broom(broom))
+    ["unwatch"] => :unwatch
+    ["call", _, ..] => :call(parse_call(line.trim()["call".size..].trim()))
     ["brooms"] => :brooms
     ["ranks"] => :ranks
     ["help"] | ["?"] => :help
@@ -74,6 +91,8 @@ pub fn parse(line: Str) -> Command fails Unclear {
 expect parse("  BROOMS ") == :brooms
 expect parse("Ride Nettle") == :mount(:nettle)
 expect parse("ride mop") fails Unclear { .. }
+expect parse(" Call  Go LEFT! ") == :call("Go LEFT!")
+expect parse("call a\rTick 2") fails Unclear { .. }
 expect parse("brooms now") fails Unclear { .. }
 expect parse_name(" Ann7 ") == "ann7"
 

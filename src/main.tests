@@ -2,7 +2,9 @@
 import codec
 import sha256
 import tasks
-import server/scenarios { close, power_loss, send_sigterm, set_disk_fault, start, write_bytes }
+import server/scenarios {
+  close, power_loss, send_sigterm, set_disk_fault, start, wait, write_bytes,
+}
 
 with scenarios
 
@@ -10,8 +12,10 @@ fn with_server(scenario: fn()) {
   scenarios.run(main, settings: ["--listen", "127.0.0.1:8090"], scenario)
 }
 
-// Sends a line on the named connection, which stays open, and returns what arrives.
+// Sends a line on the named connection, which stays open, and returns the reply. Earlier news is
+// skipped.
 fn send(connection: Str, line: Str) -> Text {
+  _ = heard(connection)
   write_bytes(connection, "{line}\n", 5s).bytes().utf8_lossy()
 }
 
@@ -81,7 +85,7 @@ test "a rider who keeps leaning one way is thrown, and the broom is free again" 
     expect send("ann", "l").contains("grip #--")
     expect send("ann", "l").contains("Clover throws ann into the hay on tick 5!")
     expect send("ann", "l").starts_with("You aren't on a broom.")
-    expect ride("bo", "clover", "").starts_with("You swing onto Clover")
+    expect ride("bo", "clover", "").starts_with("bo swings onto Clover")
   })
 }
 
@@ -104,7 +108,7 @@ test "of riders who reach for a broom at once, one gets it" {
     names: List<Str> = ["ann", "bo", "cy"]
     join(names)
     replies = simulate(only: [], () => tasks.map(names, name => send(name, "ride nettle")))
-    expect replies.count(reply => reply.contains("You swing onto Nettle")) == 1
+    expect replies.count(reply => reply.contains("Tick 1  grip")) == 1
   })
 }
 
@@ -179,7 +183,7 @@ test "the seal shown before a lean opens to the buck that met it, whichever lean
 
     opening = send("ann", "seals").lines()[3].split('"').get(1) else panic("no opening")
     expect opening.starts_with("forward ")
-    expect prompt.contains("buck sealed {codec.hex(sha256.sha256(opening)).first_bytes(16)} ")
+    expect prompt.contains("buck sealed {codec.hex(sha256.sha256(opening)).first_bytes(16)}")
     expect not prompt.contains("forward")
   })
 }
@@ -259,5 +263,55 @@ test "a broom that is out on a ride hears no tricks" {
     join(["ann", "bo"])
     _ = ride("bo", "bramble", "")
     expect not ride("ann", "clover", "ffff").contains("In the shed")
+  })
+}
+
+// ## Spectators
+
+test "a spectator sees what the rider sees, and those at the fence get the headlines" {
+  with_server(() => {
+    join(["ann", "bo", "cy", "di"])
+    _ = send("bo", "watch clover")
+    _ = send("di", "watch nettle")
+    told = ride("ann", "clover", "llll")
+    expect told.contains("What gave ann away")
+    expect heard("bo") == told.replace(" Lean l, r or f, but not the way it expects.", "")
+    expect heard("cy") == """
+      ann swings onto Clover, a dozy hearth brush. To see it, type: watch clover
+      Clover throws ann into the hay on tick 4!
+
+      """
+    expect heard("di") == ""
+  })
+}
+
+test "advice reaches the rider and the others who are watching" {
+  with_server(() => {
+    join(["ann", "bo", "cy", "di"])
+    _ = ride("ann", "clover", "l")
+    for name in ["bo", "cy"] {
+      expect send(name, "watch clover") == "You're watching ann on Clover.\n"
+    }
+
+    _ = heard("di")
+    expect send("bo", "call Not LEFT!") == "Heard by 2.\n"
+    for name in ["ann", "cy"] { expect heard(name) == "bo calls: Not LEFT!\n" }
+    expect heard("di") == ""
+    _ = send("cy", "unwatch")
+    expect send("ann", "call thanks") == "Heard by 1.\n"
+    expect send("ann", "watch nettle") == "You need both eyes on your own broom.\n"
+  })
+}
+
+test "a heckler runs out of breath, and the ride goes on" {
+  with_server(() => {
+    join(["ann", "bo"])
+    _ = ride("ann", "clover", "l")
+    _ = send("bo", "watch clover")
+    expect send("bo", "call boo\n".repeat(30)).count("Catch your breath") == 20
+    expect heard("ann") == "bo calls: boo\n".repeat(10)
+    expect send("ann", "r").contains("Tick 3")
+    wait(1s)
+    expect send("bo", "call sorry") == "Heard by 1.\n"
   })
 }

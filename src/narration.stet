@@ -8,10 +8,14 @@ fn grip_bar(ride: Ride) -> Text {
   "#".repeat(ride.grip) + "-".repeat(ride.full_grip - ride.grip)
 }
 
+pub fn mounting(ride: Ride) -> Text {
+  "{ride.rider} swings onto {ride.broom.title}, {ride.broom.temper}."
+}
+
 // All that a rider is told before leaning.
 pub fn prompt(turn: Turn) -> Text {
   ride = turn.ride
-  "Tick {ride.ticks.size + 1}  grip {grip_bar(ride)}  buck sealed {turn.buck.seal()}  (l/r/f)"
+  "Tick {ride.ticks.size + 1}  grip {grip_bar(ride)}  buck sealed {turn.buck.seal()}"
 }
 
 // Tells of the tick that took a ride from `before` to `after`.

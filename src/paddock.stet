@@ -1,8 +1,16 @@
-// Who is here now, and who is on which broom. None of this is saved.
-import shared_state { SharedState, Table, Visitor }
+// Who is here now, who is on which broom, and what each has yet to be told. None of this is saved.
+import shared_state { SharedState, Table, Tx, Visitor }
+import tasks
 import ./herd { Broom }
 
-data Guest {}
+// A guest who falls further behind than this misses news, but keeps their place and their ride.
+const max_outbox_size = 64 << 10
+const news_added = tasks.Notify.new()
+
+data Outbox { text: Text = "", has_overflowed: Bool = false }
+
+// `beside` is the broom that the guest is riding or watching, or none for one at the fence.
+data Guest { beside: Broom? = none, outbox: Outbox = Outbox {} }
 
 pub shared port Present = SharedState<Paddock>
 
@@ -37,6 +45,7 @@ pub fn Paddock.mount(edit self, name: Str, broom: Broom) -> Bool {
 
   if @riders.has(broom) { return false }
   @riders[broom] = name
+  @stand(name, broom)
   true
 }
 
@@ -45,4 +54,38 @@ pub fn Paddock.dismount(edit self, name: Str) {
   claim every broom, rider in old @riders { @riders.has(broom) == (rider != name) }
 
   @riders.retain((_, rider) => rider != name)
+  @stand(name, none)
+}
+
+pub fn Paddock.stand(edit self, name: Str, beside: Broom?) {
+  @guests.at_to_edit(name).beside = beside
+}
+
+pub fn Paddock.place_of(self, name: Str) -> Broom? { @guests.at(name).beside }
+
+// ## News
+
+// Sends text to everyone in one place but the speaker, and returns how many that is.
+pub fn Paddock.tell(edit self, edit tx: Tx, speaker: Str, place: Broom?, text: Str) -> Size {
+  audience = @guests.keys_where((name, guest) => name != speaker and guest.beside == place)
+  for name in audience {
+    if @guests.at(name).outbox.has_overflowed { continue }
+    edit outbox = @guests.at_to_edit(name).outbox
+    outbox.has_overflowed = outbox.text.size + text.size > max_outbox_size
+    outbox.text.add(
+      if outbox.has_overflowed { "(You fell behind, and missed some news.)" } else { text }
+    )
+    outbox.text.add("\n")
+    tx.wake_all(news_for(name))
+  }
+
+  audience.size
+}
+
+pub fn news_for(name: Str) -> tasks.Notify { news_added.derive_from_text(name) }
+
+pub fn Paddock.has_news(self, name: Str) -> Bool { not @guests.at(name).outbox.text.is_empty() }
+
+pub fn Paddock.take_news(edit self, name: Str) -> Text {
+  replace(edit @guests.at_to_edit(name).outbox, Outbox {}).text
 }

@@ -1,6 +1,7 @@
 // Carries out one player's commands. A ride in progress belongs to its rider's connection alone.
 import codec
 import error
+import rate_limit { Bucket, BucketLimit }
 import shared_state
 import server/rules
 import ./boards
@@ -17,12 +18,22 @@ import ./trust
 
 const salt_size = 12
 
-pub type Player { pub readonly name: Text, turn: Turn? = none }
+// How often one player may do the things that others hear of, apart from leaning.
+const pace = BucketLimit { n: 1, per: 1s, burst: 10 }
 
-pub fn Player.new(name: Str) -> Player { Player { name } }
+pub type Player { pub readonly name: Text, turn: Turn? = none, breath: Bucket }
+
+pub fn Player.new(name: Str) -> Player {
+  Player { name, breath: Bucket.full(pace, Clock.monotonic()) }
+}
 
 // Returns the reply.
 pub fn Player.run(edit self, wish: Command) -> Text {
+  if wish is :mount(_) | :swap(_, _) | :call(_)
+      and @breath.try_take(pace, Clock.monotonic()) is :wait(_) {
+    return "Catch your breath, and try again in a second."
+  }
+
   match wish {
     :lean(lean) => @lean(lean)
     :mount(broom) => @mount(broom)
@@ -30,6 +41,9 @@ pub fn Player.run(edit self, wish: Command) -> Text {
     :replay(rider) => show_latest_ride(rider else @name, replay => replay.text())
     :seals(rider) => show_latest_ride(rider else @name, replay => replay.seals())
     :swap(one, other) => @swap(one, other)
+    :watch(broom) => @watch(broom)
+    :unwatch => @watch(none)
+    :call(words) => @call(words)
     :brooms => {
       boards.brooms(database.state(), shared_state.read(Present, here => here.riders), @name)
     }
@@ -49,8 +63,12 @@ fn Player.mount(edit self, broom: Broom) -> Text {
     return "Someone is riding {broom.title} already."
   }
 
-  prompt = @begin_turn(Ride(broom, @name, trust.standing(@trust_of(broom)).grip))
-  "You swing onto {broom.title}, {broom.temper}. Don't lean the way it expects.\n{prompt}"
+  ride = Ride(broom, @name, trust.standing(@trust_of(broom)).grip)
+  news = narration.mounting(ride)
+  prompt = @begin_turn(ride)
+  @tell(none, "{news} To see it, type: watch {broom.name}")
+  @tell(broom, "{news}\n{prompt}")
+  "{news} Lean l, r or f, but not the way it expects.\n{prompt}"
 }
 
 // Has the broom commit to its next buck, and returns the prompt that shows the seal.
@@ -68,7 +86,7 @@ fn Player.lean(edit self, lean: Lean) -> Text {
   // The buck is only revealed once the broom is sure to remember this tick.
   lessons = save_tick(turn.ride, ride) catch e {
     Log.line("can't save a tick: {e}")
-    @step_down()
+    @step_down(ride.broom, "{@name}'s ride is called off.")
     return "That tick may not have been saved, so the ride is called off."
   }
 
@@ -77,7 +95,15 @@ fn Player.lean(edit self, lean: Lean) -> Text {
     story.add("\n{narration.trust_earned(ride, @trust_of(ride.broom))}")
   }
 
-  "{story}\n{if ride.is_over() { @end_ride(ride, lessons) } else { @begin_turn(ride) }}"
+  broom = ride.broom
+  if ride.is_over() {
+    @tell(broom, story)
+    return "{story}\n{@end_ride(ride, lessons)}"
+  }
+
+  story.add("\n{@begin_turn(ride)}")
+  @tell(broom, story)
+  story
 }
 
 // A ride's last tick is saved together with its replay and the talk in the shed.
@@ -102,10 +128,12 @@ pub fn Player.dismount(edit self) -> Text {
 }
 
 fn Player.end_ride(self, ride: Ride, lessons: [Lesson]) -> Text {
-  @step_down()
   var story = narration.ending(ride)
+  @tell(none, story)
   if ride.has_fallen() { story.add("\n{Replay.of(ride).text()}") }
-  story + narration.lessons(lessons)
+  story.add(narration.lessons(lessons))
+  @step_down(ride.broom, story)
+  story
 }
 
 fn Player.swap(self, one: Broom, other: Broom) -> Text {
@@ -124,7 +152,33 @@ fn Player.swap(self, one: Broom, other: Broom) -> Text {
     }
   }
 
-  "{@name} has {one.title} and {other.title} trade stalls.{narration.lessons(lessons)}"
+  news = "{@name} has {one.title} and {other.title} trade stalls.{narration.lessons(lessons)}"
+  @tell(none, news)
+  news
+}
+
+// With none, the player goes back to the fence.
+fn Player.watch(self, place: Broom?) -> Text {
+  if @turn is not none { return "You need both eyes on your own broom." }
+  shared_state.change(Present, (here, _) => here.stand(@name, place))
+  broom = place else return "You wander back to the fence."
+  match shared_state.read(Present, here => here.riders.get(broom)) {
+    some(rider) => "You're watching {rider} on {broom.title}."
+    none => "You're watching {broom.title}, who has no rider yet."
+  }
+}
+
+fn Player.call(self, words: Str) -> Text {
+  listeners = shared_state.change(Present, (here, tx) => {
+    here.tell(edit tx, @name, here.place_of(@name), "{@name} calls: {words}")
+  })
+
+  if listeners == 0 { "Nobody is near enough to hear." } else { "Heard by {listeners}." }
+}
+
+// Tells the others who are beside a broom, or with none, those at the fence.
+fn Player.tell(self, place: Broom?, text: Str) {
+  _ = shared_state.change(Present, (here, tx) => here.tell(edit tx, @name, place, text))
 }
 
 fn brooms_out() -> List<Broom> { shared_state.read(Present, here => here.riders.keys()) }
@@ -133,6 +187,8 @@ fn Player.trust_of(self, broom: Broom) -> Size {
   database.state().apprentice(@name).bond(broom).trust
 }
 
-fn Player.step_down(self) {
+// Frees the broom, once its spectators have been told how the ride ended.
+fn Player.step_down(self, broom: Broom, story: Str) {
+  @tell(broom, story)
   shared_state.change(Present, (here, _) => here.dismount(@name))
 }

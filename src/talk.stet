@@ -57,10 +57,18 @@ pub fn handle_connection(edit connection: listener.Connection) {
 
 // Returns when the player quits.
 fn converse(edit connection: listener.Connection, edit player: Player) {
+  connection.idle_timeout = forever  // A spectator may only listen. TCP keepalive drops a dead one.
   loop {
+    connection.send(shared_state.change(Present, (here, _) => here.take_news(player.name)))
     connection.mark_idle()
-    line = connection.read_line(max_line_size).utf8_lossy()
-    wish = command.parse(line) catch unclear {
+    line = connection.read_line_or(
+      max_line_size,
+      paddock.news_for(player.name),
+      () => shared_state.read(Present, here => here.has_news(player.name)),
+    ) else continue
+
+    if line.trim().is_empty() { continue }
+    wish = command.parse(line.utf8_lossy()) catch unclear {
       connection.send("{unclear.hint}\n")
       continue
     }
