@@ -1,10 +1,12 @@
 // The lists that a player can ask for.
 import unicode
+import ./habits { Prediction }
 import ./herd { Broom }
 import ./state { State }
 import ./trust
 
 const ranks_shown = 10
+const habits_shown = 12
 
 pub fn brooms(state: State, riders: Map<Broom, Text>, viewer: Str) -> Text {
   apprentice = state.apprentice(viewer)
@@ -26,6 +28,42 @@ pub fn brooms(state: State, riders: Map<Broom, Text>, viewer: Str) -> Text {
 
 fn memory_of(broom: Broom) -> Text {
   if broom.span == 0 { "totals only" } else { "last {broom.span.with_noun("lean", "leans")}" }
+}
+
+// The broom's surest habits. Of those that fit a ride, it acts on the one that's listed first.
+pub fn study(state: State, broom: Broom, rider: Str) -> Text {
+  known = state.memories.habits_of(broom, :rider(rider)) + state.memories.habits_of(broom, :anyone)
+  var readings = habits.readings(known)
+  if readings.is_empty() {
+    return "{broom.title} doesn't know what to expect of {rider} yet."
+  }
+
+  readings.sort_by(reading => (-reading.sureness(), -reading.cue.pattern.size))
+
+  var rows: List<List<Text>> = [
+    ["Habit", "Expects", "Sure", "L", "R", "F", "Catches", "Tricks from"],
+  ]
+  for reading in readings.first_items(habits_shown) { rows.push(habit_row(reading)) }
+  var text = "{broom.title} bucks against the first of these that fits.\n{lined_up(rows)}"
+  if readings.size > habits_shown {
+    text.add("\nIt has {readings.size - habits_shown} more that it's no surer of.")
+  }
+
+  text
+}
+
+fn habit_row(reading: Prediction) -> List<Text> {
+  counts = reading.habit.counts()
+  [
+    reading.cue.describe(),
+    reading.lean.name,
+    "{reading.sureness() / 10}%",
+    "{counts.left}",
+    "{counts.right}",
+    "{counts.forward}",
+    "{reading.habit.catches}",
+    reading.habit.tricks.map(trick => trick.teacher.title).join(", "),
+  ]
 }
 
 pub fn ranks(state: State) -> Text {

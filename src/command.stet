@@ -14,6 +14,7 @@ pub type Command =
   | watch(Broom)
   | unwatch
   | call(Text)
+  | study(Broom, rider: Text?)
   | brooms
   | ranks
   | help
@@ -28,6 +29,7 @@ pub const help = """
   l, r, f              lean left, right or forward. If the broom expected it, you lose grip
   off                  dismount
   watch BROOM          follow its rides, until you unwatch
+  study BROOM [RIDER]  see what it expects of anyone, and of its rider or you
   call WORDS           shout advice to the rider and the others who are watching
   replay [RIDER]       see the latest ride again, with the counts behind each buck
   seals [RIDER]        check that each of its bucks was chosen before the lean
@@ -80,6 +82,8 @@ pub fn parse(line: Str) -> Command fails Unclear {
     ["watch", broom] => :watch(parse_broom(broom))
     ["unwatch"] => :unwatch
     ["call", _, ..] => :call(parse_call(line.trim()["call".size..].trim()))
+    ["study", broom] => :study(parse_broom(broom), none)
+    ["study", broom, rider] => :study(parse_broom(broom), parse_name(rider))
     ["brooms"] => :brooms
     ["ranks"] => :ranks
     ["help"] | ["?"] => :help

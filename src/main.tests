@@ -315,3 +315,26 @@ test "a heckler runs out of breath, and the ride goes on" {
     expect send("bo", "call sorry") == "Heard by 1.\n"
   })
 }
+
+test "a spectator who studies a broom can tell what it will do, but its rider can't look" {
+  with_server(() => {
+    join(["ann", "bo"])
+    expect send("bo", "study thistle") == "Thistle doesn't know what to expect of bo yet.\n"
+    _ = ride("ann", "thistle", "lrlrl")
+    study = """
+      Thistle bucks against the first of these that fits.
+      Habit               Expects  Sure  L  R  F  Catches  Tricks from
+      ann after L         right    50%   0  2  0  0
+      ann after R         left     50%   2  0  0  1
+      anyone after L      right    50%   0  2  0  0
+      anyone after R      left     50%   2  0  0  0
+      ann at any time     left     45%   3  2  0  0
+      anyone at any time  left     45%   3  2  0  0
+
+      """
+    expect send("bo", "study thistle") == study
+    expect not send("bo", "study thistle cy").contains("ann")
+    expect send("ann", "study thistle").starts_with("You can't study from up there.")
+    expect send("ann", "f").contains("Thistle expected right")
+  })
+}

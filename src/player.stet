@@ -44,6 +44,7 @@ pub fn Player.run(edit self, wish: Command) -> Text {
     :watch(broom) => @watch(broom)
     :unwatch => @watch(none)
     :call(words) => @call(words)
+    :study(broom, rider) => @study(broom, rider)
     :brooms => {
       boards.brooms(database.state(), shared_state.read(Present, here => here.riders), @name)
     }
@@ -166,6 +167,15 @@ fn Player.watch(self, place: Broom?) -> Text {
     some(rider) => "You're watching {rider} on {broom.title}."
     none => "You're watching {broom.title}, who has no rider yet."
   }
+}
+
+fn Player.study(self, broom: Broom, named: Text?) -> Text {
+  if @turn is not none {
+    return "You can't study from up there. Listen to the spectators!"
+  }
+
+  rider = named else shared_state.read(Present, here => here.riders.get(broom)) else @name
+  boards.study(database.state(), broom, rider)
 }
 
 fn Player.call(self, words: Str) -> Text {
