@@ -138,6 +138,40 @@ test "a tick that can't be saved calls the ride off, and reveals nothing" {
   })
 }
 
+test "a rider who doesn't lean for two minutes gives the broom up, whatever else they send" {
+  with_server(() => {
+    join(["ann", "bo"])
+    _ = ride("ann", "clover", "")
+    wait(100s)
+    _ = send("ann", "l")
+    wait(100s)
+    _ = write_bytes("ann", each("", "help\n", "half a li"), 1s)
+    expect send("bo", "ride clover") == "Someone is riding Clover already.\n"
+    wait(20s)
+    expect heard("ann").starts_with("You've sat still for too long.\nann slides off Clover")
+    expect send("bo", "ride clover").contains("Tick 1")
+  })
+}
+
+test "a line may come in pieces, but one that is too long ends the visit and frees the broom" {
+  with_server(() => {
+    join(["ann", "bo"])
+    _ = write_bytes("ann", "ride clo", 1s)
+    expect send("ann", "ver\r").contains("Tick 1")
+    expect write_bytes("ann", "x".repeat(1002) + each("", "\n"), 1s).bytes()
+      == "That line is too long.\n"
+    expect send("bo", "ride clover").contains("Tick 1")
+  })
+}
+
+test "a spectator may stay silent for a long time" {
+  with_server(() => {
+    join(["bo"])
+    wait(20m)
+    expect send("bo", "ranks") == "Nobody has ridden yet.\n"
+  })
+}
+
 // ## Replays
 
 test "a fall ends with a replay that shows the habit and its counts" {

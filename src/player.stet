@@ -17,14 +17,26 @@ import ./state { database, SwapRefusal }
 import ./trust
 
 const salt_size = 12
+const time_to_lean = 2m  // A rider who takes longer slides off, so that others can have the broom.
 
 // How often one player may do the things that others hear of, apart from leaning.
 const pace = BucketLimit { n: 1, per: 1s, burst: 10 }
 
-pub type Player { pub readonly name: Text, turn: Turn? = none, breath: Bucket }
+pub type Player {
+  pub readonly name: Text,
+  turn: Turn? = none,
+  turn_began: MonotonicTime,
+  breath: Bucket,
+}
 
 pub fn Player.new(name: Str) -> Player {
-  Player { name, breath: Bucket.full(pace, Clock.monotonic()) }
+  now = Clock.monotonic()
+  Player { name, turn_began: now, breath: Bucket.full(pace, now) }
+}
+
+// How much longer the player may take over their next lean.
+pub fn Player.time_left(self) -> Duration {
+  if @turn is none { forever } else { time_to_lean - (Clock.monotonic() - @turn_began) }
 }
 
 // Returns the reply.
@@ -77,6 +89,7 @@ fn Player.begin_turn(edit self, take ride: Ride) -> Text {
   prediction = database.state().memories.predict(ride)
   turn = ride.commit(Buck { prediction, salt: codec.hex(Random.bytes(salt_size)) })
   @turn = turn
+  @turn_began = Clock.monotonic()
   narration.prompt(turn)
 }
 

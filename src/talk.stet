@@ -6,7 +6,7 @@ import ./command
 import ./paddock { Present }
 import ./player { Player }
 
-const max_line_size = 400
+const max_line_size = 1_000
 
 pub const options: listener.Options = listener.Options {
   files_per_connection: 0,
@@ -57,16 +57,15 @@ pub fn handle_connection(edit connection: listener.Connection) {
 
 // Returns when the player quits.
 fn converse(edit connection: listener.Connection, edit player: Player) {
-  connection.idle_timeout = forever  // A spectator may only listen. TCP keepalive drops a dead one.
   loop {
     connection.send(shared_state.change(Present, (here, _) => here.take_news(player.name)))
-    connection.mark_idle()
-    line = connection.read_line_or(
-      max_line_size,
-      paddock.news_for(player.name),
-      () => shared_state.read(Present, here => here.has_news(player.name)),
-    ) else continue
+    time_left = player.time_left()
+    if time_left <= 0s {
+      connection.send("You've sat still for too long.\n{player.dismount()}\n")
+      continue
+    }
 
+    line = next_line(edit connection, player.name, time_left) else continue
     if line.trim().is_empty() { continue }
     wish = command.parse(line.utf8_lossy()) catch unclear {
       connection.send("{unclear.hint}\n")
@@ -76,6 +75,21 @@ fn converse(edit connection: listener.Connection, edit player: Player) {
     connection.send("{player.run(wish)}\n")
     if wish is :quit { return }
   }
+}
+
+// Returns none if there's news or the time runs out first, or if only part of a line has come. A
+// spectator may listen for ever, since TCP keepalive drops a dead one.
+fn next_line(edit connection: listener.Connection, name: Str, timeout: Duration) -> List<u8>? {
+  connection.mark_idle()
+  woken_by = connection.wait_for_more_input_or(
+    paddock.news_for(name),
+    timeout,
+    () => shared_state.read(Present, here => here.has_news(name)),
+  )
+  if woken_by is not :input { return none }
+  if connection.buffered().has('\n') { return connection.read_line(max_line_size) }
+  if connection.buffered_size() > max_line_size + "\r".size { fail listener.EndReason.too_long }
+  none
 }
 
 pub fn send_goodbye(socket: net.Conn, reason: listener.EndReason) {
