@@ -31,9 +31,14 @@ fn memory_of(broom: Broom) -> Text {
 }
 
 // The broom's surest habits. Of those that fit a ride, it acts on the one that's listed first.
-pub fn study(state: State, broom: Broom, rider: Str) -> Text {
+// With `after`, only those that fit these leans are listed.
+pub fn study(state: State, broom: Broom, rider: Str, after: Text?) -> Text {
   known = state.memories.habits_of(broom, :rider(rider)) + state.memories.habits_of(broom, :anyone)
   var readings = habits.readings(known)
+  if after is some(leans) {
+    readings.retain(reading => leans.ends_with(reading.cue.pattern))
+  }
+
   if readings.is_empty() {
     return "{broom.title} doesn't know what to expect of {rider} yet."
   }
@@ -47,6 +52,7 @@ pub fn study(state: State, broom: Broom, rider: Str) -> Text {
   var text = "{broom.title} bucks against the first of these that fits.\n{lined_up(rows)}"
   if readings.size > habits_shown {
     text.add("\nIt has {readings.size - habits_shown} more that it's no surer of.")
+    text.add(" To narrow them: study {broom.name} {rider} after LEANS")
   }
 
   text

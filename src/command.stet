@@ -14,7 +14,7 @@ pub type Command =
   | watch(Broom)
   | unwatch
   | call(Text)
-  | study(Broom, rider: Text?)
+  | study(Broom, rider: Text?, after: Text?)
   | brooms
   | ranks
   | help
@@ -30,6 +30,7 @@ pub const help = """
   off                  dismount
   watch BROOM          follow its rides, until you unwatch
   study BROOM [RIDER]  see what it expects of anyone, and of its rider or you
+    ... after LEANS    only what fits the latest leans, as in: study nettle after llf
   call WORDS           shout advice to the rider and the others who are watching
   replay [RIDER]       see the latest ride again, with the counts behind each buck
   seals [RIDER]        check that each of its bucks was chosen before the lean
@@ -52,9 +53,21 @@ pub fn parse_name(line: Str) -> Text fails Unclear {
   name
 }
 
+fn broom_names() -> Text {
+  "The brooms are {Broom.all.map(broom => broom.name).join(", ")}."
+}
+
 fn parse_broom(word: Str) -> Broom fails Unclear {
-  Broom.from_name(word)
-    else fail Unclear { hint: "The brooms are {Broom.all.map(broom => broom.name).join(", ")}." }
+  Broom.from_name(word) else fail Unclear { hint: broom_names() }
+}
+
+fn parse_leans(word: Str) -> Text fails Unclear {
+  pattern = word.upper_ascii()
+  if not pattern.chars.all(char => Lean.all.any(lean => lean.letter == "{char}")) {
+    fail Unclear { hint: "Write the leans as letters, oldest first, as in: after llf" }
+  }
+
+  pattern
 }
 
 // With a control character, such as CR, a call could pass for the server's own words.
@@ -82,8 +95,13 @@ pub fn parse(line: Str) -> Command fails Unclear {
     ["watch", broom] => :watch(parse_broom(broom))
     ["unwatch"] => :unwatch
     ["call", _, ..] => :call(parse_call(line.trim()["call".size..].trim()))
-    ["study", broom] => :study(parse_broom(broom), none)
-    ["study", broom, rider] => :study(parse_broom(broom), parse_name(rider))
+    ["study", broom] => :study(parse_broom(broom), none, none)
+    ["study", broom, rider] => :study(parse_broom(broom), parse_name(rider), none)
+    ["study", broom, "after", leans] => :study(parse_broom(broom), none, parse_leans(leans))
+    ["study", broom, rider, "after", leans] => {
+      :study(parse_broom(broom), parse_name(rider), parse_leans(leans))
+    }
+    ["ride"] | ["watch"] | ["study"] => fail Unclear { hint: "Which broom? {broom_names()}" }
     ["brooms"] => :brooms
     ["ranks"] => :ranks
     ["help"] | ["?"] => :help
@@ -97,6 +115,8 @@ expect parse("Ride Nettle") == :mount(:nettle)
 expect parse("ride mop") fails Unclear { .. }
 expect parse(" Call  Go LEFT! ") == :call("Go LEFT!")
 expect parse("call a\rTick 2") fails Unclear { .. }
+expect parse("study nettle ann after llf") == :study(:nettle, "ann", "LLF")
+expect parse("study nettle after up") fails Unclear { .. }
 expect parse("brooms now") fails Unclear { .. }
 expect parse_name(" Ann7 ") == "ann7"
 

@@ -367,6 +367,8 @@ test "a spectator who studies a broom can tell what it will do, but its rider ca
 
       """
     expect send("bo", "study thistle") == study
+    narrowed = send("bo", "study thistle after lrlr").lines()
+    expect narrowed.size == 6 and narrowed[2].starts_with("ann after R ")
     expect not send("bo", "study thistle cy").contains("ann")
     expect send("ann", "study thistle").starts_with("You can't study from up there.")
     expect send("ann", "f").contains("Thistle expected right")

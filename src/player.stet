@@ -56,7 +56,7 @@ pub fn Player.run(edit self, wish: Command) -> Text {
     :watch(broom) => @watch(broom)
     :unwatch => @watch(none)
     :call(words) => @call(words)
-    :study(broom, rider) => @study(broom, rider)
+    :study(broom, rider, after) => @study(broom, rider, after)
     :brooms => {
       boards.brooms(database.state(), shared_state.read(Present, here => here.riders), @name)
     }
@@ -182,13 +182,13 @@ fn Player.watch(self, place: Broom?) -> Text {
   }
 }
 
-fn Player.study(self, broom: Broom, named: Text?) -> Text {
+fn Player.study(self, broom: Broom, named: Text?, after: Text?) -> Text {
   if @turn is not none {
     return "You can't study from up there. Listen to the spectators!"
   }
 
   rider = named else shared_state.read(Present, here => here.riders.get(broom)) else @name
-  boards.study(database.state(), broom, rider)
+  boards.study(database.state(), broom, rider, after)
 }
 
 fn Player.call(self, words: Str) -> Text {
