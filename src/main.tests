@@ -374,3 +374,33 @@ test "a spectator who studies a broom can tell what it will do, but its rider ca
     expect send("ann", "f").contains("Thistle expected right")
   })
 }
+
+// ## Races and failures
+
+test "stablemates whose riders fall at once lose no lean, and count none twice" {
+  with_server(() => {
+    join(["ann", "bo"])
+    _ = ride("ann", "clover", "lll")
+    _ = ride("bo", "bramble", "lll")
+    names: List<Str> = ["ann", "bo"]
+    told = simulate(only: [], () => tasks.map(names, name => send(name, "l")))
+    expect told.all(reply => reply.contains("--- Replay"))
+    expect send("ann", "study clover").contains("ann at any time     left     60%   4  0  0  3")
+    expect send("bo", "study bramble").contains("anyone at any time  left     60%   4  0  0  0")
+  })
+}
+
+// This runs many times, with a crash, a power loss or a bad disk at each write in turn.
+test "whatever fails, a tick and its trust are saved together, and one that was shown is kept" {
+  with_server(() => {
+    join(["ann"])
+    _ = ride("ann", "clover", "lrflrflrf")
+    reply = simulate(() => send("ann", "l"))
+
+    join(["bo"])
+    has_tick = send("bo", "study clover ann").contains("4  3  3")
+    has_trust = send("bo", "ranks").ends_with("0 of 6  1\n")
+    expect has_tick == has_trust
+    expect has_tick or not reply.contains("ann leans left")
+  })
+}

@@ -1,3 +1,6 @@
+import ./habits { Counts, Cue, Lean, Prediction }
+import ./rides { Buck }
+
 fn is_allowed(before: State, after: State) -> Bool {
   var tx = saved_state.fake_tx("", Moment.epoch())
   saved_state.run_rules(before, after, edit tx)
@@ -14,4 +17,89 @@ test "a change that takes trust away is refused" {
   expect is_allowed(with_trust(2), with_trust(3))
   expect not is_allowed(with_trust(2), with_trust(1))
   expect not is_allowed(with_trust(2), State {})
+}
+
+// ## An audit of every prediction, against a plain diary of the rides
+
+type Who = ann | bo
+type Step = ride(Broom, Who, List<Lean>) | swap(Broom, Broom)
+
+// One tick. `earlier` is the ride's leans before it.
+data Entry { broom: Broom, rider: Text, earlier: Text, lean: Lean }
+
+// `taught` is how long the diary was when each broom first heard of each cue, and `told` is how
+// long it was each time that two brooms met.
+type Diary {
+  entries: List<Entry> = [],
+  taught: Map<(Broom, Cue), Int> = Map(),
+  told: List<(Broom, Broom, Int)> = [],
+}
+
+// What a broom should have felt of a cue within the diary's first `end` ticks.
+fn Diary.recount(self, broom: Broom, cue: Cue, end: Int) -> Counts {
+  start = if cue.pattern.size <= broom.span { 0 } else { @taught.get((broom, cue)) else end }
+  if start >= end { return Counts {} }
+  leans = @entries[start..end]
+    .filter(entry => entry.broom == broom and entry.earlier.ends_with(cue.pattern))
+    .filter(entry => cue.subject == :anyone or cue.subject == :rider(entry.rider))
+    .map(entry => entry.lean)
+  Counts {
+    left: leans.count(lean => lean == :left),
+    right: leans.count(lean => lean == :right),
+    forward: leans.count(lean => lean == :forward),
+  }
+}
+
+fn Diary.audit(self, broom: Broom, rider: Str, earlier: Str, prediction: Prediction) {
+  cue = prediction.cue
+  expect earlier.ends_with(cue.pattern)
+  expect cue.subject == :anyone or cue.subject == :rider(rider)
+  expect prediction.habit.felt == @recount(broom, cue, @entries.size)
+  for trick in prediction.habit.tricks {
+    expect @told.any(((one, other, end)) => {
+      (one, other) == (broom, trick.teacher) and trick.counts == @recount(trick.teacher, cue, end)
+    })
+  }
+}
+
+fn Diary.visit_shed(edit self, state: State, broom: Broom, lessons: [Lesson]) {
+  for mate in Broom.all.filter(it => it != broom and state.stall_of(it) == state.stall_of(broom)) {
+    @told.extend([(broom, mate, @entries.size), (mate, broom, @entries.size)])
+  }
+
+  for lesson in lessons {
+    _ = @taught.get_or_insert((lesson.learner, lesson.cue), @entries.size)
+  }
+}
+
+test "every count behind a prediction can be recounted from the rides" (steps: List<Step>) {
+  var state = State {}, diary = Diary {}
+  for step in steps {
+    before = copy state
+    match step {
+      :ride(broom, who, leans) => {
+        var ride = Ride(broom, who.name, 5), earlier = ""
+        for lean in leans {
+          if ride.is_over() { break }
+          prediction = state.memories.predict(ride)
+          if prediction is some(made) { diary.audit(broom, who.name, earlier, made) }
+          next = ride.commit(Buck { prediction, salt: "" }).play(lean)
+          state.record(ride, next)
+          diary.entries.push(Entry { broom, rider: who.name, earlier, lean })
+          earlier.add(lean.letter)
+          ride = next
+        }
+
+        lessons = state.finish(ride, [])
+        diary.visit_shed(state, broom, lessons)
+      }
+      :swap(one, other) => {
+        if state.stall_of(one) == state.stall_of(other) { continue }
+        lessons = state.swap(one, other, "ann", [])
+        for broom in [one, other] { diary.visit_shed(state, broom, lessons) }
+      }
+    }
+
+    expect is_allowed(before, state)
+  }
 }
