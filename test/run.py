@@ -1,0 +1,108 @@
+#!/usr/bin/env python3
+# Plays the built server over real sockets: six riders at once before a crowd, with every seal
+# checked, and then a kill and a restart. The test runner sets PROGRAM and PORT.
+import hashlib
+import os
+import random
+import re
+import socket
+import subprocess
+from concurrent.futures import ThreadPoolExecutor
+
+PORT = int(os.environ["PORT"])
+BROOMS = ["clover", "thistle", "sorrel", "bramble", "nettle", "hemlock"]
+RIDES_PER_BROOM = 30
+SPECTATORS = 120
+
+
+def start_server():
+    command = [os.environ["PROGRAM"], "--listen", f"127.0.0.1:{PORT}", "--data", "data"]
+    server = subprocess.Popen(command, stdout=subprocess.PIPE)
+    assert server.stdout.readline().startswith(b"listening")
+    return server
+
+
+def connect():
+    return socket.create_connection(("127.0.0.1", PORT), timeout=30)
+
+
+class Player:
+    def __init__(self, name):
+        self.socket = connect()
+        self.lines = self.socket.makefile("r")
+        assert f"Welcome, {name}." in self.ask(name)
+
+    # A line that isn't a command follows each request, and its reply marks the end.
+    def ask(self, line):
+        self.socket.sendall(f"{line}\nover\n".encode())
+        reply = ""
+        while not (received := self.lines.readline()).startswith("That isn't a command"):
+            assert received, "the server hung up"
+            reply += received
+        return reply
+
+    def quit(self):
+        self.socket.sendall(b"quit\n")
+        self.lines.read()
+        self.lines.close()
+        self.socket.close()
+
+
+# Rides to the end, checks each buck against the seal that came before it, and returns the leans.
+# They favor the left, so that a broom's totals never tie and it always has a first buck.
+def ride(broom, dice):
+    rider = Player(f"on{broom}")
+    told = rider.ask(f"ride {broom}")
+    leans, seals, catches = [], [], []
+    while sealed := re.search(r"buck sealed (\w+)", told):
+        seals.append(sealed[1])
+        leans.append(dice.choice(["left", "left", "right", "forward"]))
+        told = rider.ask(leans[-1])
+        catches.append("CAUGHT!" in told)
+
+    assert f"What gave on{broom} away" in told or "rode all 40 ticks" in told, told
+    openings = re.findall(r'"(.*)"', rider.ask("seals"))
+    assert [hashlib.sha256(text.encode()).hexdigest()[:16] for text in openings] == seals
+    assert [text.split()[0] == lean for text, lean in zip(openings, leans)] == catches
+    rider.quit()
+    return leans
+
+
+def ride_often(broom):
+    dice = random.Random(broom)
+    return [lean for _ in range(RIDES_PER_BROOM) for lean in ride(broom, dice)]
+
+
+server = start_server()
+try:
+    crowd = [Player(f"fan{number}") for number in range(SPECTATORS)]
+    for number, fan in enumerate(crowd):
+        fan.ask(f"watch {BROOMS[number % len(BROOMS)]}")
+    with ThreadPoolExecutor(len(BROOMS)) as pool:
+        leans = dict(zip(BROOMS, pool.map(ride_often, BROOMS)))
+    assert crowd[0].ask("ranks").count("onclover leans") == len(leans["clover"])
+
+    # A web page that posts to this port doesn't get to play.
+    page = connect()
+    page.sendall(b"POST / HTTP/1.1\r\nHost: a\r\n\r\nmallory\nride clover\nl\n")
+    try:
+        assert b"Welcome" not in page.makefile("rb").read()
+    except ConnectionResetError:
+        pass
+
+    server.kill()
+    server.wait()
+    server = start_server()
+
+    # Clover's first buck shows its totals, which have to be every lean that was played on it.
+    rider = Player("onclover")
+    rider.ask("ride clover\nl\noff")
+    rows = rider.ask("replay").splitlines()[2:]
+    total, *tricks = [[int(n) for n in re.findall(r"\d+", row[20:])] for row in rows]
+    felt = [total[i] - sum(trick[i] for trick in tricks) for i in range(3)]
+    assert felt == [leans["clover"].count(lean) for lean in ["left", "right", "forward"]], rows
+
+    server.terminate()
+    assert server.wait(10) == 0
+finally:
+    server.kill()
