@@ -108,8 +108,15 @@ pub fn Memories.exchange(edit self, one: Broom, other: Broom, rider: Str) -> Lis
 pub fn Memories.forgets_nothing(self, before: Memories) -> Bool {
   @habits.all_changes(before.habits, (_, old_habit, new_habit) => {
     earlier = old_habit else return true
+    new_habit is some(later) and is_within(earlier.felt, later.felt)
+  })
+}
+
+pub fn Memories.keeps_tricks(self, before: Memories) -> Bool {
+  @habits.all_changes(before.habits, (_, old_habit, new_habit) => {
+    earlier = old_habit else return true
     later = new_habit else return false
-    is_within(earlier.felt, later.felt) and earlier.tricks.all(trick => {
+    earlier.tricks.all(trick => {
       later.tricks.any(
         kept => kept.teacher == trick.teacher and is_within(trick.counts, kept.counts)
       )

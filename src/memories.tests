@@ -96,5 +96,5 @@ test "the rules refuse a trick that its teacher never felt, and one that is drop
   dropped.habits.put(("nettle", "ann", ""), Habit {})
   expect taught.has_only_true_tricks(before)
   expect not boasted.has_only_true_tricks(before)
-  expect not dropped.forgets_nothing(taught)
+  expect not dropped.keeps_tricks(taught)
 }

@@ -35,7 +35,11 @@ pub const database = saved_state.Database<State>.new()
 pub State is saved_state.Stored {
   // This runs after every change, and nothing is saved if a rule is broken.
   fn rules(before: State, after: State, edit tx: saved_state.Tx) {
-    tx.guard_rule("a broom never forgets", after.memories.forgets_nothing(before.memories))
+    forgets_nothing = after.memories.forgets_nothing(before.memories)
+    kept_memories = tx.keeps_rule("a broom never forgets a lean", forgets_nothing)
+    proved require kept_memories
+
+    tx.guard_rule("a broom never forgets a trick", after.memories.keeps_tricks(before.memories))
     tx.guard_rule("no trick is made up", after.memories.has_only_true_tricks(before.memories))
 
     keeps_trust = after.apprentices.all_changes(before.apprentices, (_, old_row, new_row) => {
@@ -44,7 +48,8 @@ pub State is saved_state.Stored {
       Broom.all.all(broom => later.bond(broom).trust >= earlier.bond(broom).trust)
     })
 
-    tx.guard_rule("trust is never lost", keeps_trust)
+    kept_trust = tx.keeps_rule("trust is never lost", keeps_trust)
+    proved require kept_trust
   }
 }
 
