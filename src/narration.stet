@@ -29,7 +29,8 @@ pub fn latest_tick(before: Ride, after: Ride) -> Text {
     return "{leaned} {title} saw it coming and {counter(tick.lean)}. CAUGHT!"
   }
 
-  "{leaned} {title} expected {prediction.lean.name}, and {counter(prediction.lean)} for nothing.{recovery(before, after)}"
+  wasted = "{counter(prediction.lean)} for nothing"
+  "{leaned} {title} expected {prediction.lean.name}, and {wasted}.{recovery(before, after)}"
 }
 
 table counter(expected: Lean) -> Str {

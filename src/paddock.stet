@@ -4,7 +4,7 @@ import tasks
 import ./herd { Broom }
 
 // A guest who falls further behind than this misses news, but keeps their place and their ride.
-const max_outbox_size = 64 << 10
+pub const max_outbox_size = 64 << 10
 const news_added = tasks.Notify.new()
 
 data Outbox { text: Text = "", has_overflowed: Bool = false }

@@ -86,9 +86,12 @@ fn Replay.verdict(self) -> List<Text> {
     :rider(name) => name
   }
 
+  habit = "leaning {blamed.lean.name} {blamed.cue.occasion()}"
+  when = "{if numbers.size == 1 { "tick" } else { "ticks" }} {numbers.join(", ")}"
+  record = "{counts.of(blamed.lean)} of {counts.total().with_noun("time", "times")}"
   [
-    "What gave {@rider} away: leaning {blamed.lean.name} {blamed.cue.occasion()}, caught on {if numbers.size == 1 { "tick" } else { "ticks" }} {numbers.join(", ")}.",
-    "By then {@broom.title} knew that {who} had done so {counts.of(blamed.lean)} of {counts.total().with_noun("time", "times")}.",
+    "What gave {@rider} away: {habit}, caught on {when}.",
+    "By then {@broom.title} knew that {who} had done so {record}.",
   ]
 }
 

@@ -10,6 +10,7 @@ const max_line_size = 1_000
 
 pub const options: listener.Options = listener.Options {
   files_per_connection: 0,
+  memory_per_connection: 2 * paddock.max_outbox_size,  // One being sent, and one filling up.
   idle_timeout: 5m,
   shutdown_timeout: 4s,
 }
