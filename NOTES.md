@@ -14,3 +14,25 @@
 4. A broom never forgets, whoever rides it next, and even if the server restarts.
 5. Trust comes from long rides alone, and I never lose what I've earned.
 6. While I ride a broom, nobody else can ride it, lean for me or knock me off.
+
+## Other rules
+- A habit only predicts if one lean leads the others. If none that fits does, the broom hovers and
+  catches nobody.
+- A habit's sureness is (count of its lean + 2) / (all its counts + 6). A tie goes to the longer
+  pattern, and then to the rider's own habit.
+- A pattern never runs from one ride into the next.
+- In the shed, each broom teaches its two best tricks against anyone, and its two best against the
+  player who just rode or swapped. A stablemate that's out on a ride misses that exchange.
+- A trick holds only what its teacher felt itself, and replaces that teacher's earlier telling. It may
+  be longer than the learner's memory, and the learner counts that pattern from then on.
+- The habit blamed for a fall is the one that caught the rider most often, or of those, the latest.
+  Its counts are those from before its last catch.
+- The tick that throws a rider earns no trust.
+- Leaving, or two minutes without a lean, is a dismount and not a fall.
+- A crash or a failed save ends a ride with no replay. Its saved ticks and trust are kept.
+- Only each rider's latest ride is kept for `replay` and `seals`. Anyone may see it.
+- A call is heard by those beside the same broom, or by those at the fence if that's where the caller
+  is. A ride's end puts its rider back at the fence.
+- A player may ride, swap or call 10 times in a burst, and then once a second.
+- Someone who falls 64 KB behind misses news and is told so, but keeps their ride.
+- A name is 1 to 16 letters or digits, in any case. A line of over 1,000 bytes ends the connection.
