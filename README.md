@@ -41,7 +41,7 @@ and then `l`, `r`, `l`, `r`, `l`, `r`, `l`, one to a line, ends like this:
 
 ## What's proved
 - A lean meets the buck that its turn already held, and costs grip only if that buck predicted it.
-  Nobody falls except to a catch, or with fewer catches than the grip that they began with.
+  A fall always comes on a catch, and takes at least as many catches as the rider's starting grip.
 - A prediction carries exactly the counts that the broom has on record, and names the lean that was
   counted most often.
 - Every fall has a habit to blame, and it's one that caught the rider on that ride.

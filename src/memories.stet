@@ -45,6 +45,8 @@ pub fn Memories.predict(self, ride: Ride) -> Prediction? {
     @habits.row(habit_key(ride.broom, prediction.cue)) == some(prediction.habit)
   }
 
+  claim if result is some(prediction) { prediction.habit.counts().favorite() == prediction.lean }
+
   habits.predict(cues(ride).filter_map(cue => (cue, try @habits.get(habit_key(ride.broom, cue)))))
 }
 

@@ -51,7 +51,9 @@ pub fn Paddock.mount(edit self, name: Str, broom: Broom) -> Bool {
 
 pub fn Paddock.dismount(edit self, name: Str) {
   // This frees the player's own broom, and nobody else's.
-  claim every broom, rider in old @riders { @riders.has(broom) == (rider != name) }
+  claim every broom, rider in old @riders {
+    if rider == name { not @riders.has(broom) } else { @riders.get(broom) == rider }
+  }
 
   @riders.retain((_, rider) => rider != name)
   @stand(name, none)
