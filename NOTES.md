@@ -28,7 +28,8 @@
 - The habit blamed for a fall is the one that caught the rider most often, or of those, the latest.
   Its counts are those from before its last catch.
 - The tick that throws a rider earns no trust.
-- Leaving, or two minutes without a lean, is a dismount and not a fall.
+- Leaving, two minutes without a lean, or a shutdown is a dismount and not a fall. The ride's replay
+  is kept.
 - A crash or a failed save ends a ride with no replay. Its saved ticks and trust are kept.
 - Only each rider's latest ride is kept for `replay` and `seals`. Anyone may see it.
 - A call is heard by those beside the same broom, or by those at the fence if that's where the caller

@@ -207,6 +207,61 @@ test "a ride that ends with a dropped connection can be replayed" {
   })
 }
 
+test "every ride that a shutdown ends can be replayed, and its tricks are shared" {
+  with_server(() => {
+    join(["ann", "bo"])
+    _ = ride("ann", "clover", "llr")
+    _ = ride("bo", "nettle", "f")
+    set_disk_fault(each(:ok, :slow(500ms)))
+    send_sigterm()
+    expect heard("ann").ends_with("The paddock is closing. The brooms will remember you.\n")
+
+    set_disk_fault(:ok)
+    start([])
+    join(["cy"])
+    expect send("cy", "replay ann") == """
+      --- Replay: ann on Clover ---
+      tick  lean     expected       L    R    F  counted for
+         1  left     -
+         2  left     left !!        1    0    0  ann at any time
+         3  right    left           2    0    0  ann at any time
+
+      """
+    expect send("cy", "seals ann").count("\"") == 2 * 3
+    expect send("cy", "replay bo").ends_with("1  forward  -\n")
+    expect send("cy", "study bramble ann").contains("Clover")
+  })
+}
+
+test "a lean that is being saved as a shutdown begins is in the replay" {
+  with_server(() => {
+    join(["ann"])
+    _ = ride("ann", "clover", "ll")
+    set_disk_fault(:slow(each(500ms, 2s, 4s)))
+    expect write_bytes("ann", "r\n", 100ms).bytes().is_empty()
+    send_sigterm()
+
+    set_disk_fault(:ok)
+    start([])
+    join(["bo"])
+    expect send("bo", "replay ann").lines().last()?.starts_with("   3  right") == true
+  })
+}
+
+test "a rider who has stopped reading still has a replay after a shutdown" {
+  with_server(() => {
+    join(["ann"])
+    _ = ride("ann", "clover", "llr")
+    _ = write_bytes("ann", "help\n".repeat(500), 0s)
+    wait(1s)
+    send_sigterm()
+
+    start([])
+    join(["bo"])
+    expect send("bo", "replay ann").contains("   3  right")
+  })
+}
+
 test "the seal shown before a lean opens to the buck that met it, whichever lean that is" {
   with_server(() => {
     join(["ann"])

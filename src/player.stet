@@ -120,20 +120,25 @@ fn Player.lean(edit self, lean: Lean) -> Text {
   story
 }
 
-// A ride's last tick is saved together with its replay and the talk in the shed.
+// A ride's last tick is saved together with its replay and the talk in the shed. A shutdown cancels
+// every connection, so this and `save_dismount` run as cleanups, or the ride would have no replay.
 fn save_tick(before: Ride, after: Ride) -> List<Lesson> {
   out = brooms_out()
-  database.change(rules.no_caller(), (state, _) => {
+  as_cleanup(() => database.change(rules.no_caller(), (state, _) => {
     state.record(before, after)
     if after.is_over() { state.finish(after, out) } else { List<Lesson>() }
-  })
+  }))
+}
+
+fn save_dismount(ride: Ride) -> List<Lesson> {
+  out = brooms_out()
+  as_cleanup(() => database.change(rules.no_caller(), (state, _) => state.finish(ride, out)))
 }
 
 pub fn Player.dismount(edit self) -> Text {
   turn = @turn.take() else return "You aren't on a broom."
   if turn.ride.ticks.is_empty() { return @end_ride(turn.ride, []) }
-  out = brooms_out()
-  lessons = database.change(rules.no_caller(), (state, _) => state.finish(turn.ride, out)) catch e {
+  lessons = save_dismount(turn.ride) catch e {
     Log.line("can't save the end of a ride: {e}")
     return "{@end_ride(turn.ride, [])}\nIts replay may not have been saved."
   }

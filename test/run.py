@@ -1,6 +1,7 @@
 #!/usr/bin/env python3
 # Plays the built server over real sockets: six riders at once before a crowd, with every seal
-# checked, and then a kill and a restart. The test runner sets PROGRAM and PORT.
+# checked, and then a kill, a shutdown and a restart after each. The test runner sets PROGRAM and
+# PORT.
 import hashlib
 import os
 import random
@@ -101,6 +102,20 @@ try:
     total, *tricks = [[int(n) for n in re.findall(r"\d+", row[20:])] for row in rows]
     felt = [total[i] - sum(trick[i] for trick in tricks) for i in range(3)]
     assert felt == [leans["clover"].count(lean) for lean in ["left", "right", "forward"]], rows
+
+    # A shutdown keeps the rides that it cuts short. Nobody can fall in two ticks.
+    riders = {f"late{broom}": Player(f"late{broom}") for broom in BROOMS}
+    seals = {}
+    for broom, (name, rider) in zip(BROOMS, riders.items()):
+        seals[name] = re.findall(r"buck sealed (\w+)", rider.ask(f"ride {broom}\nl\nr"))[:2]
+    server.terminate()
+    assert server.wait(10) == 0
+
+    server = start_server()
+    visitor = Player("visitor")
+    for name in riders:
+        assert "   2  right" in visitor.ask(f"replay {name}"), name
+        assert re.findall(r'(\w+)  "', visitor.ask(f"seals {name}")) == seals[name]
 
     server.terminate()
     assert server.wait(10) == 0
