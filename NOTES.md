@@ -18,8 +18,8 @@
 ## Other rules
 - A habit only predicts if one lean leads the others. If none that fits does, the broom hovers and
   catches nobody.
-- A habit's sureness is (count of its lean + 2) / (all its counts + 6). A tie goes to the longer
-  pattern, and then to the rider's own habit.
+- A habit's sureness is (count of its lean + 2) / (all its counts + 6), compared exactly. A tie goes
+  to the longer pattern, and then to the rider's own habit. `study` rounds it down to a percentage.
 - A pattern never runs from one ride into the next.
 - In the shed, each broom teaches its two best tricks against anyone, and its two best against the
   player who just rode or swapped. A stablemate that's out on a ride misses that exchange.

@@ -43,7 +43,7 @@ pub fn study(state: State, broom: Broom, rider: Str, after: Text?) -> Text {
     return "{broom.title} doesn't know what to expect of {rider} yet."
   }
 
-  readings.sort_by(reading => (-reading.sureness(), -reading.cue.pattern.size))
+  readings.sort_with((one, other) => one.outranks(other))
 
   var rows: List<List<Text>> = [
     ["Habit", "Expects", "Sure", "L", "R", "F", "Catches", "Tricks from"],
@@ -63,7 +63,7 @@ fn habit_row(reading: Prediction) -> List<Text> {
   [
     reading.cue.describe(),
     reading.lean.name,
-    "{reading.sureness() / 10}%",
+    "{reading.sureness().percent()}%",
     "{counts.left}",
     "{counts.right}",
     "{counts.forward}",

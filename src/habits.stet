@@ -101,11 +101,31 @@ pub fn Habit.learn(edit self, trick: Trick) -> Bool {
   is_new
 }
 
-// The chance that the prediction is right, in thousandths. Two imagined leans each way keep a
-// single lucky sighting from outranking a long record.
-pub fn Prediction.sureness(self) -> Int {
+// The chance that a prediction is right. It stays a fraction, since rounding would make false ties.
+pub data Sureness { chances: Int, out_of: Int } where 0 < chances < out_of
+
+pub fn Sureness.percent(self) -> i128 { 100 * i128(@chances) / i128(@out_of) }
+
+fn Sureness.exceeds(self, other: Sureness) -> Bool {
+  i128(@chances) * i128(other.out_of) > i128(other.chances) * i128(@out_of)
+}
+
+// Two imagined leans each way keep a single lucky sighting from outranking a long record.
+pub fn Prediction.sureness(self) -> Sureness {
   counts = @habit.counts()
-  1000 * (counts.of(@lean) + 2) / (counts.total() + 6)
+  Sureness { chances: counts.of(@lean) + 2, out_of: counts.total() + 6 }
+}
+
+// Whether a broom would sooner act on this prediction than on the other.
+pub fn Prediction.outranks(self, other: Prediction) -> Bool {
+  (mine, theirs) = (@sureness(), other.sureness())
+  if mine.exceeds(theirs) { return true }
+  if theirs.exceeds(mine) { return false }
+  if @cue.pattern.size != other.cue.pattern.size {
+    return @cue.pattern.size > other.cue.pattern.size
+  }
+
+  @cue.subject is :rider(_) and other.cue.subject is :anyone
 }
 
 // Returns a prediction for each of these habits that favors one lean.
@@ -115,7 +135,7 @@ pub fn readings(known: [(Cue, Habit)]) -> List<Prediction> {
   })
 }
 
-// Picks the surest prediction, or the first of those that are equally sure.
+// Picks the prediction that outranks the rest.
 pub fn predict(known: [(Cue, Habit)]) -> Prediction? {
   // A prediction carries one of the given habits unchanged, and names its most common lean.
   claim if result is some(chosen) {
@@ -125,5 +145,11 @@ pub fn predict(known: [(Cue, Habit)]) -> Prediction? {
   // A broom holds back only when none of the habits favors a lean.
   claim (result is none) == known.all(((_, habit)) => habit.counts().favorite() is none)
 
-  readings(known).max_by(prediction => prediction.sureness())
+  var best: Prediction? = none
+  for reading in readings(known) {
+    if best is some(leader) and not reading.outranks(leader) { continue }
+    best = reading
+  }
+
+  best
 }

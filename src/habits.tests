@@ -20,9 +20,25 @@ test "a single sighting doesn't outrank a long record" {
   expect predict([sighting, record])?.lean == :left
 }
 
-test "of two equally sure habits, the first is used" {
-  known = [after("L", Counts { right: 2 }), after("", Counts { left: 2 })]
-  expect predict(known)?.lean == :right
+test "21 of 35 is surer than 12 of 19, though they agree to three places" {
+  longer = after("L", Counts { left: 12, right: 4, forward: 3 })
+  surer = after("", Counts { left: 7, right: 21, forward: 7 })
+  expect predict(each([longer, surer], [surer, longer]))?.lean == :right
+}
+
+test "one lean makes a habit surer, however large its counts are" {
+  many = 1 << 55
+  longer = after("L", Counts { left: many, right: 9 })
+  surer = after("", Counts { right: many, left: 8 })
+  expect predict([longer, surer])?.lean == :right
+}
+
+test "of two equally sure habits, the longer pattern is used, and then the rider's own" {
+  longer = after("L", Counts { right: 2 })
+  shorter = after("", Counts { left: 2 })
+  own = (Cue { subject: :rider("ann"), pattern: "" }, Habit { felt: Counts { forward: 2 } })
+  expect predict(each([longer, shorter], [shorter, longer], [own, longer]))?.lean == :right
+  expect predict(each([own, shorter], [shorter, own]))?.lean == :forward
 }
 
 test "a trick is weighed together with what the broom has felt" {

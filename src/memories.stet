@@ -26,7 +26,7 @@ fn habit_key(broom: Broom, cue: Cue) -> HabitKey {
   (broom.name, subject_key(cue.subject), cue.pattern)
 }
 
-// The cues that fit a ride's next tick. The most particular come first, since those win a tie.
+// The cues that fit a ride's next tick.
 fn cues(ride: Ride) -> List<Cue> {
   var found = List<Cue>()
   for size in reverse 0..=herd.longest_span {

@@ -1,3 +1,4 @@
+import ./boards
 import ./habits { Counts, Cue, Lean, Prediction }
 import ./rides { Buck }
 
@@ -17,6 +18,31 @@ test "a change that takes trust away is refused" {
   expect is_allowed(with_trust(2), with_trust(3))
   expect not is_allowed(with_trust(2), with_trust(1))
   expect not is_allowed(with_trust(2), State {})
+}
+
+// Gives Clover each of these leans as a ride of one tick.
+fn carry(edit state: State, rider: Str, lean: Lean, times: Int) {
+  for _ in 0..times {
+    ride = Ride(:clover, rider, 3)
+    state.record(ride, ride.commit(Buck { prediction: none, salt: "" }).play(lean))
+  }
+}
+
+test "a study lists the surer of two close habits first, and the broom acts on that one" {
+  var state = State {}
+  for (lean, times) in [(Lean.left, 12), (:right, 4), (:forward, 3)] {
+    carry(edit state, "ann", lean, times)
+  }
+
+  for (lean, times) in [(Lean.left, 9), (:right, 4), (:forward, 3)] {
+    carry(edit state, "bo", lean, times)
+  }
+
+  expect boards.study(state, :clover, "ann", none).lines()[2..] == [
+    "anyone at any time  left     56%   21  8  6  0",
+    "ann at any time     left     56%   12  4  3  0",
+  ]
+  expect state.memories.predict(Ride(:clover, "ann", 3))?.cue.subject == :anyone
 }
 
 // ## An audit of every prediction, against a plain diary of the rides
