@@ -88,6 +88,18 @@ pub fn Habit.counts(self) -> Counts {
   }
 }
 
+spec fn sightings(habit: Habit, lean: Lean) -> Int {
+  match lean {
+    :left => habit.felt.left + habit.tricks.sum(trick => trick.counts.left)
+    :right => habit.felt.right + habit.tricks.sum(trick => trick.counts.right)
+    :forward => habit.felt.forward + habit.tricks.sum(trick => trick.counts.forward)
+  }
+}
+
+spec fn all_sightings(habit: Habit) -> Int {
+  sightings(habit, :left) + sightings(habit, :right) + sightings(habit, :forward)
+}
+
 // Replaces the teacher's earlier trick, so that no lean is counted twice. Returns true if there
 // was none.
 pub fn Habit.learn(edit self, trick: Trick) -> Bool {
@@ -118,6 +130,8 @@ pub fn Prediction.sureness(self) -> Sureness {
 
 // Whether a broom would sooner act on this prediction than on the other.
 pub fn Prediction.outranks(self, other: Prediction) -> Bool {
+  claim result == beats(self, other)
+
   (mine, theirs) = (@sureness(), other.sureness())
   if mine.exceeds(theirs) { return true }
   if theirs.exceeds(mine) { return false }
@@ -126,6 +140,17 @@ pub fn Prediction.outranks(self, other: Prediction) -> Bool {
   }
 
   @cue.subject is :rider(_) and other.cue.subject is :anyone
+}
+
+// The order that NOTES.md gives: by sureness, then by the pattern's length, then the rider's own.
+pub spec fn beats(one: Prediction, other: Prediction) -> Bool {
+  mine = (sightings(one.habit, one.lean) + 2) * (all_sightings(other.habit) + 6)
+  theirs = (sightings(other.habit, other.lean) + 2) * (all_sightings(one.habit) + 6)
+  mine > theirs or (mine == theirs and particularity(one.cue) > particularity(other.cue))
+}
+
+spec fn particularity(cue: Cue) -> Int {
+  2 * cue.pattern.size + if cue.subject is :anyone { 0 } else { 1 }
 }
 
 // Returns a prediction for each of these habits that favors one lean.
@@ -145,8 +170,21 @@ pub fn predict(known: [(Cue, Habit)]) -> Prediction? {
   // A broom holds back only when none of the habits favors a lean.
   claim (result is none) == known.all(((_, habit)) => habit.counts().favorite() is none)
 
+  // No other habit is a better guide.
+  claim every (cue, habit) in known {
+    if habit.counts().favorite() is some(lean) {
+      result is some(chosen) and not beats(Prediction { lean, cue, habit }, chosen)
+    }
+  }
+
+  candidates = readings(known)
   var best: Prediction? = none
-  for reading in readings(known) {
+  for done, reading in candidates {
+    invariant (best is none) == (done == 0)
+    invariant if best is some(leader) {
+      candidates.has(leader) and every i in 0..done { not beats(candidates[i], leader) }
+    }
+
     if best is some(leader) and not reading.outranks(leader) { continue }
     best = reading
   }

@@ -26,8 +26,20 @@ fn habit_key(broom: Broom, cue: Cue) -> HabitKey {
   (broom.name, subject_key(cue.subject), cue.pattern)
 }
 
+// Whether a cue is about this rider or anyone, and spells their latest leans.
+spec fn fits(cue: Cue, ride: Ride) -> Bool {
+  (cue.subject is :anyone or (cue.subject is :rider(name) and name == ride.rider))
+    and cue.pattern.size <= herd.longest_span
+    and ride.ends_with(cue.pattern)
+}
+
 // The cues that fit a ride's next tick.
 fn cues(ride: Ride) -> List<Cue> {
+  claim every cue in result { fits(cue, ride) }
+  claim every cue: Cue {
+    if fits(cue, ride) { result.has(cue) }
+  }
+
   var found = List<Cue>()
   for size in reverse 0..=herd.longest_span {
     pattern = ride.pattern(size) else continue
@@ -46,6 +58,17 @@ pub fn Memories.predict(self, ride: Ride) -> Prediction? {
   }
 
   claim if result is some(prediction) { prediction.habit.counts().favorite() == prediction.lean }
+
+  // Its cue fits the ride, and no other habit that fits is a better guide. So the broom only hovers
+  // if none of those favors a lean.
+  claim if result is some(prediction) { fits(prediction.cue, ride) }
+  claim every cue: Cue {
+    if fits(cue, ride)
+        and @habits.row(habit_key(ride.broom, cue)) is some(habit)
+        and habit.counts().favorite() is some(lean) {
+      result is some(chosen) and not habits.beats(Prediction { lean, cue, habit }, chosen)
+    }
+  }
 
   habits.predict(cues(ride).filter_map(cue => (cue, try @habits.get(habit_key(ride.broom, cue)))))
 }

@@ -54,8 +54,34 @@ pub fn Ride.latest_tick(self) -> Tick { @ticks.last() else panic("the ride hasn'
 
 // The latest `count` leans as a pattern, or none if there haven't been that many.
 pub fn Ride.pattern(self, count: Size) -> Text? {
+  claim (result is none) == (count > @ticks.size)
+  claim if result is some(pattern) { pattern.size == count and @ends_with(pattern) }
+
   if count > @ticks.size { return none }
-  @ticks.last_items(count).map(tick => tick.lean.letter).join("")
+  latest = @ticks.last_items(count)
+  var letters = ""
+  for done, tick in latest {
+    invariant letters.size == done
+    invariant every i in 0..done { letters[i] == initial(latest[i].lean) }
+
+    letters.add(tick.lean.letter)
+  }
+
+  letters
+}
+
+// Whether the pattern spells the ride's latest leans, oldest first.
+pub spec fn Ride.ends_with(self, pattern: Str) -> Bool {
+  start = @ticks.size - pattern.size
+  start >= 0 and every i in 0..pattern.size { pattern[i] == initial(@ticks[start + i].lean) }
+}
+
+spec fn initial(lean: Lean) -> u8 {
+  match lean {
+    :left => 'L'
+    :right => 'R'
+    :forward => 'F'
+  }
 }
 
 // A ride whose broom has committed to its next buck.
