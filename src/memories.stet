@@ -33,11 +33,15 @@ spec fn fits(cue: Cue, ride: Ride) -> Bool {
     and ride.ends_with(cue.pattern)
 }
 
-// The cues that fit a ride's next tick.
+// The cues that fit a ride's next tick, each once.
 fn cues(ride: Ride) -> List<Cue> {
   claim every cue in result { fits(cue, ride) }
   claim every cue: Cue {
     if fits(cue, ride) { result.has(cue) }
+  }
+
+  claim every i in 0..result.size {
+    every j in 0..i { result[i] != result[j] }
   }
 
   var found = List<Cue>()
@@ -75,16 +79,71 @@ pub fn Memories.predict(self, ride: Ride) -> Prediction? {
 
 // Counts the tick that follows `ride`.
 pub fn Memories.record(edit self, ride: Ride, tick: Tick) {
-  for cue in cues(ride) {
+  claim @has_counted(old self, ride, tick)
+
+  fitting = cues(ride)
+  for done, cue in fitting {
+    invariant every i in 0..done { @counted_for(fitting[i], old self, ride.broom, tick) }
+    invariant every key: HabitKey {
+      (any i in 0..done { key == habit_key(ride.broom, fitting[i]) })
+        or @habits.row(key) == (old self).habits.row(key)
+    }
+
     key = habit_key(ride.broom, cue)
+    prove every i in 0..done { habit_key(ride.broom, fitting[i]) != key }
 
     // A broom only watches for a pattern beyond its span once a stablemate has pointed it out.
     if cue.pattern.size > ride.broom.span and not @habits.has(key) { continue }
     var habit = @habits.get(key) else Habit {}
+    spec earlier = habit
     habit.felt.add(tick.lean)
     if tick.is_catch() and tick.buck.prediction?.cue == cue { habit.catches += 1 }
+    prove adds_tick(earlier, habit, cue, tick)
     @habits.put(key, habit)
   }
+}
+
+// The tick is counted once in each of its broom's habits that fit, and no other habit has changed.
+pub spec fn Memories.has_counted(self, before: Memories, ride: Ride, tick: Tick) -> Bool {
+  (every cue: Cue {
+    if fits(cue, ride) { @counted_for(cue, before, ride.broom, tick) }
+  })
+    and every key: HabitKey {
+      is_about(key, ride) or @habits.row(key) == before.habits.row(key)
+    }
+}
+
+// This doesn't call `habit_key`, so a mistake there can't hide one broom's counts among another's.
+spec fn is_about(key: HabitKey, ride: Ride) -> Bool {
+  (broom, subject, pattern) = key
+  broom == ride.broom.name
+    and (subject == "" or subject == ride.rider)
+    and pattern.size <= herd.longest_span
+    and ride.ends_with(pattern)
+}
+
+spec fn Memories.counted_for(self, cue: Cue, before: Memories, broom: Broom, tick: Tick) -> Bool {
+  key = habit_key(broom, cue)
+  if cue.pattern.size > broom.span and before.habits.row(key) is none {
+    return @habits.row(key) is none
+  }
+
+  @habits.row(key) is some(later)
+    and adds_tick(before.habits.row(key) else Habit {}, later, cue, tick)
+}
+
+spec fn adds_tick(earlier: Habit, later: Habit, cue: Cue, tick: Tick) -> Bool {
+  opaque
+  has_caught = tick.buck.prediction is some(used) and used.cue == cue and used.lean == tick.lean
+  later.felt.left == earlier.felt.left + one_if(tick.lean == :left)
+    and later.felt.right == earlier.felt.right + one_if(tick.lean == :right)
+    and later.felt.forward == earlier.felt.forward + one_if(tick.lean == :forward)
+    and later.catches == earlier.catches + one_if(has_caught)
+    and later.tricks == earlier.tricks
+}
+
+spec fn one_if(condition: Bool) -> Int {
+  if condition { 1 } else { 0 }
 }
 
 // ## Tricks

@@ -10,6 +10,9 @@ const seal_digits = 16
 
 pub type FullGrip = Int where it >= 1
 
+// A broom files what it knows of all riders under the empty name.
+type RiderName = Text where it.size > 0
+
 // A broom with no prediction just hovers. The salt keeps the seal from giving the buck away.
 pub data Buck { prediction: Prediction?, salt: Text }
 
@@ -30,7 +33,7 @@ pub fn Tick.is_catch(self) -> Bool {
 
 pub type Ride {
   pub readonly broom: Broom,
-  pub readonly rider: Text,
+  pub readonly rider: RiderName,
   pub readonly full_grip: FullGrip,
   pub readonly grip: Size,
   pub readonly ticks: List<Tick> = [],
