@@ -11,7 +11,8 @@
 2. A broom never makes a prediction up. Each comes from leans that it felt itself, or that a
    stablemate felt and taught it.
 3. Every fall ends with a replay that names a habit which really caught me, with the true counts.
-4. A broom never forgets, whoever rides it next, and even if the server restarts.
+4. A broom never forgets a lean, a catch or a trick, whoever rides it next, and even if the server
+   restarts.
 5. Trust comes from long rides alone, and I never lose what I've earned.
 6. While I ride a broom, nobody else can ride it, lean for me or knock me off.
 

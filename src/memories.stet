@@ -192,7 +192,8 @@ pub fn Memories.exchange(edit self, one: Broom, other: Broom, rider: Str) -> Lis
 pub fn Memories.forgets_nothing(self, before: Memories) -> Bool {
   @habits.all_changes(before.habits, (_, old_habit, new_habit) => {
     earlier = old_habit else return true
-    new_habit is some(later) and is_within(earlier.felt, later.felt)
+    later = new_habit else return false
+    is_within(earlier.felt, later.felt) and earlier.catches <= later.catches
   })
 }
 

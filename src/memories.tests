@@ -62,6 +62,16 @@ test "the rule against forgetting refuses a lowered count or a removed habit" {
   expect not removed.forgets_nothing(before)
 }
 
+test "the rule against forgetting refuses a lost catch, though every lean is kept" {
+  var before = Memories()
+  _ = before.ride(:clover, "ann", "LLL")
+  var after = copy before
+  after.habits.put(("clover", "ann", ""), Habit { felt: Counts { left: 3 }, catches: 2 })
+  expect after.forgets_nothing(before)
+  after.habits.put(("clover", "ann", ""), Habit { felt: Counts { left: 3 }, catches: 1 })
+  expect not after.forgets_nothing(before)
+}
+
 test "stablemates exchange their most successful tricks, and nothing that never caught anyone" {
   var memories = Memories()
   for (pattern, catches) in [("", 1), ("L", 5), ("R", 0), ("LL", 3)] {

@@ -36,7 +36,7 @@ pub State is saved_state.Stored {
   // This runs after every change, and nothing is saved if a rule is broken.
   fn rules(before: State, after: State, edit tx: saved_state.Tx) {
     forgets_nothing = after.memories.forgets_nothing(before.memories)
-    kept_memories = tx.keeps_rule("a broom never forgets a lean", forgets_nothing)
+    kept_memories = tx.keeps_rule("a broom never forgets a lean or a catch", forgets_nothing)
     proved require kept_memories
 
     tx.guard_rule("a broom never forgets a trick", after.memories.keeps_tricks(before.memories))
