@@ -105,6 +105,7 @@ spec fn all_sightings(habit: Habit) -> Int {
 pub fn Habit.learn(edit self, trick: Trick) -> Bool {
   claim @tricks.has(trick) and @tricks.count(kept => kept.teacher == trick.teacher) == 1
   claim every known in old @tricks { known.teacher == trick.teacher or @tricks.has(known) }
+  claim every kept in @tricks { kept == trick or (old @tricks).has(kept) }
   claim @felt == old @felt and @catches == old @catches
 
   is_new = not @tricks.any(known => known.teacher == trick.teacher)

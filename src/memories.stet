@@ -80,6 +80,8 @@ pub fn Memories.predict(self, ride: Ride) -> Prediction? {
 // Counts the tick that follows `ride`.
 pub fn Memories.record(edit self, ride: Ride, tick: Tick) {
   claim @has_counted(old self, ride, tick)
+  claim if (old self).is_honest() { @is_honest() }
+  claim @remembers(old self)
 
   fitting = cues(ride)
   for done, cue in fitting {
@@ -153,12 +155,18 @@ pub data Lesson { teacher: Broom, learner: Broom, cue: Cue, catches: Size }
 
 // All that a broom knows about one subject.
 pub fn Memories.habits_of(self, broom: Broom, subject: Subject) -> List<(Cue, Habit)> {
+  claim every (cue, habit) in result { @habits.row(habit_key(broom, cue)) == some(habit) }
+
   rows = @habits.all().under((broom.name, subject_key(subject))).to_list()
   rows.map(((key, habit)) => (Cue { subject, pattern: key.2 }, habit))
 }
 
 // The habits that have made the most catches. A tie goes to the longer pattern.
 fn Memories.best_tricks(self, broom: Broom, subject: Subject) -> List<(Cue, Habit)> {
+  claim every (cue, habit) in result {
+    @habits.row(habit_key(broom, cue)) == some(habit) and habit.catches > 0
+  }
+
   var successful = @habits_of(broom, subject).filter(((_, habit)) => habit.catches > 0)
   successful.sort_by(((cue, habit)) => (-habit.catches, -cue.pattern.size))
   successful.truncate(tricks_per_subject)
@@ -168,23 +176,84 @@ fn Memories.best_tricks(self, broom: Broom, subject: Subject) -> List<(Cue, Habi
 // Has two brooms teach each other their best tricks against this rider, and against anyone.
 pub fn Memories.exchange(edit self, one: Broom, other: Broom, rider: Str) -> List<Lesson> {
   require one != other
+  claim @has_felt_the_same(old self)
+  claim if (old self).is_honest() { @is_honest() and @remembers(old self) }
 
   var lessons = List<Lesson>()
   for (teacher, learner) in [(one, other), (other, one)] {
-    for (cue, habit) in @best_tricks(teacher, :rider(rider)) + @best_tricks(teacher, :anyone) {
-      key = habit_key(learner, cue)
-      var learned = @habits.get(key) else Habit {}
+    invariant @has_felt_the_same(old self)
+    invariant if (old self).is_honest() { @is_honest() and @remembers(old self) }
 
-      // Only what the teacher felt itself is passed on, or counts would echo from stall to stall.
-      is_new = learned.learn(Trick { teacher, counts: habit.felt })
-      @habits.put(key, learned)
-      if is_new {
+    for (cue, habit) in @best_tricks(teacher, :rider(rider)) + @best_tricks(teacher, :anyone) {
+      invariant @has_felt_the_same(old self)
+      invariant if (old self).is_honest() { @is_honest() and @remembers(old self) }
+
+      if @teach(teacher, learner, cue) {
         lessons.push(Lesson { teacher, learner, cue, catches: habit.catches })
       }
     }
   }
 
   lessons
+}
+
+// Returns true if the learner hadn't heard this trick from this teacher before.
+fn Memories.teach(edit self, teacher: Broom, learner: Broom, cue: Cue) -> Bool {
+  require teacher != learner
+  claim @has_felt_the_same(old self)
+  claim if (old self).is_honest() { @is_honest() and @remembers(old self) }
+
+  // The learner now has all that the teacher has felt of this cue.
+  claim @habits.row(habit_key(teacher, cue)) is some(known)
+    and @habits.row(habit_key(learner, cue)) is some(heard)
+    and heard.tricks.has(Trick { teacher, counts: known.felt })
+
+  source = @habits.get(habit_key(teacher, cue)) else panic("a broom teaches only what it knows")
+  key = habit_key(learner, cue)
+  var learned = @habits.get(key) else Habit {}
+
+  // Only what the teacher felt itself is passed on, or counts would echo from stall to stall.
+  is_new = learned.learn(Trick { teacher, counts: source.felt })
+  @habits.put(key, learned)
+  is_new
+}
+
+// Every trick on record is from another broom, and holds only leans that it has felt.
+pub spec fn Memories.is_honest(self) -> Bool {
+  every key: HabitKey {
+    if @habits.row(key) is some(habit) {
+      every trick in habit.tricks {
+        trick.teacher.name != key.0
+          and @habits.row((trick.teacher.name, key.1, key.2)) is some(source)
+          and is_within(trick.counts, source.felt)
+      }
+    }
+  }
+}
+
+// No habit, lean, catch or trick has been lost.
+pub spec fn Memories.remembers(self, before: Memories) -> Bool {
+  every key: HabitKey {
+    if before.habits.row(key) is some(earlier) {
+      @habits.row(key) is some(later)
+        and is_within(earlier.felt, later.felt)
+        and earlier.catches <= later.catches
+        and every trick in earlier.tricks {
+          any kept in later.tricks {
+            kept.teacher == trick.teacher and is_within(trick.counts, kept.counts)
+          }
+        }
+    }
+  }
+}
+
+// No broom has gained or lost a lean or a catch of its own.
+pub spec fn Memories.has_felt_the_same(self, before: Memories) -> Bool {
+  every key: HabitKey {
+    earlier = before.habits.row(key) else Habit {}
+    later = @habits.row(key) else Habit {}
+    later.felt == earlier.felt and later.catches == earlier.catches
+  }
 }
 
 // ## Rules for every change

@@ -39,8 +39,17 @@ pub State is saved_state.Stored {
     kept_memories = tx.keeps_rule("a broom never forgets a lean or a catch", forgets_nothing)
     proved require kept_memories
 
-    tx.guard_rule("a broom never forgets a trick", after.memories.keeps_tricks(before.memories))
-    tx.guard_rule("no trick is made up", after.memories.has_only_true_tricks(before.memories))
+    keeps_tricks = after.memories.keeps_tricks(before.memories)
+    tx.guard_rule("a broom never forgets a trick", keeps_tricks)
+    has_only_true_tricks = after.memories.has_only_true_tricks(before.memories)
+    tx.guard_rule("no trick is made up", has_only_true_tricks)
+
+    // A proof starts from any rows at all, so those two are proved from a fact that a new paddock
+    // starts with, and that every change keeps.
+    if not tx.skips_proof {
+      proved require if before.memories.is_honest() { after.memories.is_honest() }
+      proved require if before.memories.is_honest() { keeps_tricks and has_only_true_tricks }
+    }
 
     keeps_trust = after.apprentices.all_changes(before.apprentices, (_, old_row, new_row) => {
       earlier = old_row else return true
@@ -52,6 +61,8 @@ pub State is saved_state.Stored {
     proved require kept_trust
   }
 }
+
+pub proof fn new_paddock_is_honest() { claim State {}.memories.is_honest() }
 
 // ## Riders
 
