@@ -5,9 +5,12 @@
   gives a name that isn't in use rides with its trust and adds to its habits. Neither can be lowered.
 - **Should ticks run on a clock?** They don't, since a line client can't answer quickly. A tick is
   played when the rider leans.
+- **Should a rider be stopped from studying on a second connection?** They aren't. The spec lets
+  spectators study and call advice, and the server can't tell who is behind a name.
 
 ## What must always hold
-1. A broom picks its buck before it sees my lean, and can't change it afterward.
+1. A broom picks its buck before it sees my lean, and can't change it afterward. Until I've leaned,
+   the server tells me nothing of that buck but a seal that I can't read.
 2. A broom never makes a prediction up. Each comes from leans that it felt itself, or that a
    stablemate felt and taught it.
 3. Every fall ends with a replay that names a habit which really caught me, with the true counts.

@@ -7,9 +7,19 @@ import system
 import tasks
 import server/listener
 import server/saved_state
+import ./memories { Memories }
 import ./paddock { Present }
+import ./player { Player }
+import ./rides { Ride, Turn }
 import ./state { database }
 import ./talk
+
+// Nothing else may ask what a broom expects, seal a buck or open one, so the claims on these
+// functions cover every buck.
+claim never uses Memories.predict except [Player.begin_turn]
+claim never uses Ride.commit except [Player.begin_turn]
+claim never uses Turn.play except [Player.lean]
+claim never uses Memories.habits_of except [Memories.exchange, Player.study]
 
 data Options is cli.Cli {
   listen: net.Address,  // where players connect

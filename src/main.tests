@@ -5,6 +5,7 @@ import tasks
 import server/scenarios {
   close, power_loss, send_sigterm, set_disk_fault, start, wait, write_bytes,
 }
+import ./habits { Lean }
 
 with scenarios
 
@@ -274,6 +275,84 @@ test "the seal shown before a lean opens to the buck that met it, whichever lean
     expect opening.starts_with("forward ")
     expect prompt.contains("buck sealed {codec.hex(sha256.sha256(opening)).first_bytes(16)}")
     expect not prompt.contains("forward")
+  })
+}
+
+// ## The secret of the buck
+
+fn seals_in(told: Str) -> List<Text> {
+  told.lines().filter_map(line => Text(try line.cut_text("buck sealed ").1))
+}
+
+// Has Clover expect this lean, or none, and returns all that ann can get the server to say before
+// she leans, without the seal's digits.
+fn told_before_leaning(expected: Lean?) -> Text {
+  var told = ""
+  with_server(() => {
+    join(["bo"])
+    _ = ride("bo", "clover", expected.map(lean => lean.letter) else "") + send("bo", "off")
+    _ = ride("bo", "nettle", "l") + send("bo", "off")
+
+    join(["ann"])
+    told = send("ann", "ride clover")
+    [seal] = seals_in(told) else panic("one buck is sealed")
+    for line in every_command_but_a_lean { told.add(send("ann", line)) }
+    told = told.replace(seal, "")
+
+    reply = send("ann", "l")
+    expect reply.contains(match expected {
+      none => "hovers"
+      some(:left) => "CAUGHT!"
+      some(lean) => "expected {lean.name}"
+    })
+  })
+
+  told
+}
+
+const every_command_but_a_lean: List<Text> = [
+  "brooms",
+  "ranks",
+  "help",
+  "ride clover",
+  "ride nettle",
+  "watch clover",
+  "unwatch",
+  "study clover",
+  "study clover bo after l",
+  "study bramble",
+  "call hello",
+  "replay",
+  "seals",
+  "replay bo",
+  "swap clover nettle",
+  "what",
+]
+
+test "apart from the seal's digits, a rider is told the same whatever the buck is" {
+  expect told_before_leaning(each(Lean.all)) == told_before_leaning(none)
+}
+
+test "no salt is used twice, so the seals that were opened don't help to read the next" {
+  with_server(() => {
+    var seals = List<Text>(), salts = List<Text>()
+    for _ in 0..2 {
+      join(["ann", "bo"])
+      for name in ["ann", "bo", "ann"] {
+        seals.append(seals_in(ride(name, "clover", "lll")))
+        _ = send(name, "off")
+        for line in send(name, "seals").lines()[1..] {
+          salts.push(line.words().last()?.trim_suffix("\"") else panic("no salt"))
+        }
+      }
+
+      send_sigterm()
+      for name in ["ann", "bo"] { close(name) }
+      start([])
+    }
+
+    expect salts.size == 18 and Set.of(salts).size == 18 and salts.all(salt => salt.size == 24)
+    expect Set.of(seals).size == seals.size
   })
 }
 

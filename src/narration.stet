@@ -15,7 +15,14 @@ pub fn mounting(ride: Ride) -> Text {
 // All that a rider is told before leaning.
 pub fn prompt(turn: Turn) -> Text {
   ride = turn.ride
-  "Tick {ride.ticks.size + 1}  grip {grip_bar(ride)}  buck sealed {turn.buck.seal()}"
+  "Tick {ride.ticks.size + 1}  grip {grip_bar(ride)}  buck sealed {turn.seal()}"
+}
+
+// Two bucks with the same seal get the same prompt, so it says no more about one than its seal
+// does.
+pub proof fn prompt_shows_only_the_seal(one: Turn, other: Turn) {
+  require one.ride == other.ride and one.sealed_buck().seal() == other.sealed_buck().seal()
+  claim prompt(one) == prompt(other)
 }
 
 // Tells of the tick that took a ride from `before` to `after`.

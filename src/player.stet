@@ -8,7 +8,7 @@ import ./boards
 import ./command { Command }
 import ./habits { Lean }
 import ./herd { Broom }
-import ./memories { Lesson }
+import ./memories { Lesson, Memories }
 import ./narration
 import ./paddock { Present }
 import ./replays { Replay }
@@ -41,6 +41,9 @@ pub fn Player.time_left(self) -> Duration {
 
 // Returns the reply.
 pub fn Player.run(edit self, wish: Command) -> Text {
+  // A rider can't look the buck up.
+  claim before boards.study(_, _, _, _) { old @turn is none }
+
   if wish is :mount(_) | :swap(_, _) | :call(_)
       and @breath.try_take(pace, Clock.monotonic()) is :wait(_) {
     return "Catch your breath, and try again in a second."
@@ -86,6 +89,18 @@ fn Player.mount(edit self, broom: Broom) -> Text {
 
 // Has the broom commit to its next buck, and returns the prompt that shows the seal.
 fn Player.begin_turn(edit self, take ride: Ride) -> Text {
+  claim @turn is some(turn) and turn.ride == old ride and result == narration.prompt(turn)
+
+  // The buck is the broom's prediction for this ride.
+  claim last Memories.predict(_, asked) returned predicted
+    and asked == old ride
+    and @turn?.sealed_buck().prediction == predicted
+
+  // Its salt is at least 96 random bits, drawn for this turn.
+  claim last Random.bytes(size) returned drawn
+    and size >= 12
+    and @turn?.sealed_buck().salt == codec.hex(drawn)
+
   prediction = database.state().memories.predict(ride)
   turn = ride.commit(Buck { prediction, salt: codec.hex(Random.bytes(salt_size)) })
   @turn = turn

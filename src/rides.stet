@@ -87,9 +87,14 @@ spec fn initial(lean: Lean) -> u8 {
   }
 }
 
-// A ride whose broom has committed to its next buck.
-pub type Turn { pub readonly ride: Ride, pub readonly buck: Buck }
+// A ride whose broom has committed to its next buck. The buck is private, so that other modules
+// have only its seal to show until it has been played.
+pub type Turn { pub readonly ride: Ride, buck: Buck }
   claim not @ride.is_over()
+
+pub spec fn Turn.sealed_buck(self) -> Buck { @buck }
+
+pub fn Turn.seal(self) -> Text { @buck.seal() }
 
 pub fn Ride.commit(take self, take buck: Buck) -> Turn {
   require not @is_over()

@@ -15,6 +15,8 @@ BROOMS = ["clover", "thistle", "sorrel", "bramble", "nettle", "hemlock"]
 RIDES_PER_BROOM = 30
 SPECTATORS = 120
 
+salts = []  # From every buck that has been opened.
+
 
 def start_server():
     command = [os.environ["PROGRAM"], "--listen", f"127.0.0.1:{PORT}", "--data", "data"]
@@ -65,6 +67,7 @@ def ride(broom, dice):
     openings = re.findall(r'"(.*)"', rider.ask("seals"))
     assert [hashlib.sha256(text.encode()).hexdigest()[:16] for text in openings] == seals
     assert [text.split()[0] == lean for text, lean in zip(openings, leans)] == catches
+    salts.extend(text.split()[1] for text in openings)
     rider.quit()
     return leans
 
@@ -82,6 +85,7 @@ try:
     with ThreadPoolExecutor(len(BROOMS)) as pool:
         leans = dict(zip(BROOMS, pool.map(ride_often, BROOMS)))
     assert crowd[0].ask("ranks").count("onclover leans") == len(leans["clover"])
+    assert len(set(salts)) == sum(map(len, leans.values())), "a salt was used twice"
 
     # A web page that posts to this port doesn't get to play.
     page = connect()
