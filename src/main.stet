@@ -11,7 +11,7 @@ import ./memories { Memories }
 import ./paddock { Present }
 import ./player { Player }
 import ./rides { Ride, Turn }
-import ./state { database }
+import ./state { database, State }
 import ./talk
 
 // Nothing else may ask what a broom expects, seal a buck or open one, so the claims on these
@@ -20,6 +20,17 @@ claim never uses Memories.predict except [Player.begin_turn]
 claim never uses Ride.commit except [Player.begin_turn]
 claim never uses Turn.play except [Player.lean]
 claim never uses Memories.habits_of except [Memories.exchange, Player.study]
+
+// A tick is only counted when a rider leans, and each way to save has its claims in state.stet.
+claim never uses saved_state.Database.change except [
+  player.save_tick,
+  player.save_dismount,
+  Player.swap,
+]
+
+claim never uses Memories.record except [State.record]
+claim never uses State.record except [State.advance]
+claim never uses State.advance except [Player.lean]
 
 data Options is cli.Cli {
   listen: net.Address,  // where players connect

@@ -41,8 +41,8 @@ pub fn Player.time_left(self) -> Duration {
 
 // Returns the reply.
 pub fn Player.run(edit self, wish: Command) -> Text {
-  // A rider can't look the buck up.
-  claim before boards.study(_, _, _, _) { old @turn is none }
+  // Only leaning or getting off ends a turn, so nothing else can have a buck picked again.
+  claim if old @turn is not none and wish is not :lean(_) | :dismount { @turn == old @turn }
 
   if wish is :mount(_) | :swap(_, _) | :call(_)
       and @breath.try_take(pace, Clock.monotonic()) is :wait(_) {
@@ -109,6 +109,19 @@ fn Player.begin_turn(edit self, take ride: Ride) -> Text {
 }
 
 fn Player.lean(edit self, lean: Lean) -> Text {
+  // The lean is played once, against the buck that was sealed before it came.
+  claim before Turn.play(turn, played) { old @turn == turn and played == lean }
+  claim Turn.play.calls.size <= 1
+
+  // That tick is saved once, before it's shown and before the next buck is sealed.
+  claim save_tick.calls.size <= 1
+  claim before save_tick(earlier, ride) {
+    ride.follows(earlier) and last Turn.play returned played and played == ride
+  }
+
+  claim before narration.latest_tick(_, ride) { save_tick(after: ride) returned _ }
+  claim before Player.begin_turn(_, ride) { save_tick(after: ride) returned _ }
+
   turn = @turn.take() else return "You aren't on a broom. Try: ride clover"
   ride = turn.play(lean)
 
@@ -135,14 +148,13 @@ fn Player.lean(edit self, lean: Lean) -> Text {
   story
 }
 
-// A ride's last tick is saved together with its replay and the talk in the shed. A shutdown cancels
-// every connection, so this and `save_dismount` run as cleanups, or the ride would have no replay.
+// A shutdown cancels every connection, so this and `save_dismount` run as cleanups. Otherwise the
+// ride would have no replay.
 fn save_tick(before: Ride, after: Ride) -> List<Lesson> {
   out = brooms_out()
-  as_cleanup(() => database.change(rules.no_caller(), (state, _) => {
-    state.record(before, after)
-    if after.is_over() { state.finish(after, out) } else { List<Lesson>() }
-  }))
+  as_cleanup(
+    () => database.change(rules.no_caller(), (state, _) => state.advance(before, after, out))
+  )
 }
 
 fn save_dismount(ride: Ride) -> List<Lesson> {
@@ -203,6 +215,9 @@ fn Player.watch(self, place: Broom?) -> Text {
 }
 
 fn Player.study(self, broom: Broom, named: Text?, after: Text?) -> Text {
+  // A rider can't look the buck up.
+  claim before boards.study(_, _, _, _) { @turn is none }
+
   if @turn is not none {
     return "You can't study from up there. Listen to the spectators!"
   }

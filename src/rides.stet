@@ -55,6 +55,14 @@ pub fn Ride.is_over(self) -> Bool { @has_fallen() or @ticks.size == full_ride }
 
 pub fn Ride.latest_tick(self) -> Tick { @ticks.last() else panic("the ride hasn't begun") }
 
+// Whether this is the same ride, one tick on.
+pub spec fn Ride.follows(self, before: Ride) -> Bool {
+  @broom == before.broom
+    and @rider == before.rider
+    and @ticks.size == before.ticks.size + 1
+    and @ticks[..before.ticks.size] == before.ticks
+}
+
 // The latest `count` leans as a pattern, or none if there haven't been that many.
 pub fn Ride.pattern(self, count: Size) -> Text? {
   claim (result is none) == (count > @ticks.size)
@@ -106,7 +114,7 @@ pub fn Ride.commit(take self, take buck: Buck) -> Turn {
 pub fn Turn.play(self, lean: Lean) -> Ride {
   // Whatever the lean, it meets the buck that was committed, and earlier ticks stay as they were.
   claim result.ticks == @ride.ticks + [Tick { buck: @buck, lean }]
-  claim result.broom == @ride.broom and result.rider == @ride.rider
+  claim result.follows(@ride)
 
   // A predicted lean costs one grip, and no other lean costs any.
   claim if @buck.prediction?.lean == lean {

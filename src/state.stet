@@ -73,8 +73,35 @@ pub fn State.best_apprentices(self, count: Size) -> List<(Text, Apprentice)> {
   @apprentices.all_by(it => it.by_trust).limit(count).to_list()
 }
 
-// Saves all that follows from the tick that took a ride from `before` to `after`.
-pub fn State.record(edit self, before: Ride, after: Ride) {
+spec fn State.trust_between(self, name: Str, broom: Broom) -> Int {
+  @apprentices.row(name)?.bonds.get(broom.name)?.trust else 0
+}
+
+// Saves all that follows from the tick that took a ride from `before` to `after`. A ride's last
+// tick is saved together with its replay and the talk in the shed.
+pub fn State.advance(edit self, before: Ride, after: Ride, out: [Broom]) -> List<Lesson> {
+  claim State.record.calls.size == 1
+  claim before State.record(_, from, to) { from == before and to == after }
+  claim if after.is_over() { @replays.row(after.rider)?.ticks == after.ticks }
+
+  @record(before, after)
+  if after.is_over() { @finish(after, out) } else { [] }
+}
+
+// Counts a tick's lean, and pays the trust that it earned.
+fn State.record(edit self, before: Ride, after: Ride) {
+  require not after.ticks.is_empty()
+  claim @memories.has_counted(old @memories, before, after.ticks[after.ticks.size - 1])
+
+  // Staying on for a tenth tick earns this rider 1 trust from this broom. No other trust changes.
+  spec has_earned = after.ticks.size % 10 == 0 and after.grip > 0
+  claim every name: Text {
+    every broom: Broom {
+      gain = if has_earned and name == after.rider and broom == after.broom { 1 } else { 0 }
+      @trust_between(name, broom) == (old self).trust_between(name, broom) + gain
+    }
+  }
+
   @memories.record(before, after.latest_tick())
 
   var apprentice = @apprentice(after.rider)
@@ -82,8 +109,19 @@ pub fn State.record(edit self, before: Ride, after: Ride) {
   @apprentices.put(after.rider, apprentice)
 }
 
+// Leans, catches and trust come from ticks alone, so every other change claims this.
+spec fn State.has_no_new_tick(self, before: State) -> Bool {
+  @memories.has_felt_the_same(before.memories) and identical(@apprentices, before.apprentices)
+}
+
 // Keeps a ride's replay, and returns its broom to the shed. `out` is the brooms that have riders.
 pub fn State.finish(edit self, ride: Ride, out: [Broom]) -> List<Lesson> {
+  claim @has_no_new_tick(old self)
+  claim @replays.row(ride.rider) is some(kept)
+    and kept.ticks == ride.ticks
+    and kept.broom == ride.broom
+    and kept.has_fallen == ride.has_fallen()
+
   @replays.put(ride.rider, Replay.of(ride))
   @share_tricks(ride.broom, ride.rider, out)
 }
@@ -96,6 +134,8 @@ pub type SwapRefusal = same_stall | being_ridden
 
 // Has two brooms trade stalls, where each meets its new stablemate.
 pub fn State.swap(edit self, one: Broom, other: Broom, rider: Str, out: [Broom]) -> List<Lesson> {
+  claim @has_no_new_tick(old self)
+
   (first, second) = (@stall_of(one), @stall_of(other))
   if first == second { fail SwapRefusal.same_stall }
   if out.has(one) or out.has(other) { fail SwapRefusal.being_ridden }
@@ -105,6 +145,8 @@ pub fn State.swap(edit self, one: Broom, other: Broom, rider: Str, out: [Broom])
 }
 
 fn State.share_tricks(edit self, broom: Broom, rider: Str, out: [Broom]) -> List<Lesson> {
+  claim @has_no_new_tick(old self) and identical(@replays, old @replays)
+
   mate = Broom.all.first_where(it => it != broom and @stall_of(it) == @stall_of(broom))
     else panic("every stall has two brooms")
   if out.has(mate) { [] } else { @memories.exchange(broom, mate, rider) }
