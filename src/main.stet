@@ -8,7 +8,7 @@ import tasks
 import server/listener
 import server/saved_state
 import ./memories { Memories }
-import ./paddock { Present }
+import ./paddock { Paddock, Present }
 import ./player { Player }
 import ./rides { Ride, Turn }
 import ./state { database, State }
@@ -31,6 +31,9 @@ claim never uses saved_state.Database.change except [
 claim never uses Memories.record except [State.record]
 claim never uses State.record except [State.advance]
 claim never uses State.advance except [Player.lean]
+
+// A broom is only freed by its own rider's connection.
+claim never uses Paddock.dismount except [Player.step_down, talk.leave]
 
 data Options is cli.Cli {
   listen: net.Address,  // where players connect

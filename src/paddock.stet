@@ -18,6 +18,7 @@ pub type Paddock {
   guests: Table<Text, Guest> = Table(),
   pub readonly riders: Map<Broom, Text> = Map(),
 }
+  claim every method except [mount, dismount, leave] { identical(@riders, old @riders) }
 
 fn Paddock.visit_tables(edit self, edit visitor: Visitor) { @guests.visit(edit visitor) }
 
@@ -31,6 +32,8 @@ pub fn Paddock.enter(edit self, name: Str) -> Bool {
 }
 
 pub fn Paddock.leave(edit self, name: Str) {
+  claim frees_only(name, old @riders, @riders)
+
   @dismount(name)
   @guests.remove(name)
 }
@@ -50,13 +53,17 @@ pub fn Paddock.mount(edit self, name: Str, broom: Broom) -> Bool {
 }
 
 pub fn Paddock.dismount(edit self, name: Str) {
-  // This frees the player's own broom, and nobody else's.
-  claim every broom, rider in old @riders {
-    if rider == name { not @riders.has(broom) } else { @riders.get(broom) == rider }
-  }
+  claim frees_only(name, old @riders, @riders)
 
   @riders.retain((_, rider) => rider != name)
   @stand(name, none)
+}
+
+// The player's own broom is freed, and nobody else's.
+spec fn frees_only(name: Str, before: Map<Broom, Text>, after: Map<Broom, Text>) -> Bool {
+  every broom, rider in before {
+    if rider == name { not after.has(broom) } else { after.get(broom) == rider }
+  }
 }
 
 pub fn Paddock.stand(edit self, name: Str, beside: Broom?) {

@@ -10,7 +10,7 @@ import ./habits { Lean }
 import ./herd { Broom }
 import ./memories { Lesson, Memories }
 import ./narration
-import ./paddock { Present }
+import ./paddock { Paddock, Present }
 import ./replays { Replay }
 import ./rides { Buck, Ride, Turn }
 import ./state { database, SwapRefusal }
@@ -74,6 +74,13 @@ fn show_latest_ride(rider: Str, show: fn(Replay) -> Text) -> Text {
 }
 
 fn Player.mount(edit self, broom: Broom) -> Text {
+  // A ride only begins on a broom that the paddock has given to this player.
+  claim before Player.begin_turn(_, ride) {
+    ride.broom == broom
+      and ride.rider == old @name
+      and any Paddock.mount(_, name, taken) returned true { name == old @name and taken == broom }
+  }
+
   if @turn is some(turn) { return "You're still on {turn.ride.broom.title}." }
   if not shared_state.change(Present, (here, _) => here.mount(@name, broom)) {
     return "Someone is riding {broom.title} already."
@@ -247,6 +254,8 @@ fn Player.trust_of(self, broom: Broom) -> Size {
 
 // Frees the broom, once its spectators have been told how the ride ended.
 fn Player.step_down(self, broom: Broom, story: Str) {
+  claim before Paddock.dismount(_, name) { name == @name }
+
   @tell(broom, story)
   shared_state.change(Present, (here, _) => here.dismount(@name))
 }

@@ -34,17 +34,52 @@ fn giveaway(ticks: [Tick]) -> Prediction? {
     ticks.any(tick => tick.is_catch() and tick.buck.prediction == some(blamed))
   }
 
+  claim if result is some(blamed) {
+    any at in 0..ticks.size {
+      ticks[at].buck.prediction == blamed and is_most_to_blame(ticks, at, ticks.size)
+    }
+  }
+
   var blamed: Prediction? = none, most = 0
-  for tick in ticks {
+  spec var blamed_at = 0
+  for at, tick in ticks {
+    invariant (blamed is not none) == ticks[..at].any(earlier => earlier.is_catch())
+    invariant if blamed is some(habit) {
+      0 <= blamed_at < at
+        and ticks[blamed_at].buck.prediction == habit
+        and most == catches_like(ticks, ticks[blamed_at])
+        and is_most_to_blame(ticks, blamed_at, at)
+    }
+
     habit = tick.buck.prediction else continue
     times = times_caught(ticks, habit)
     if tick.is_catch() and (blamed is none or times >= most) {
       blamed = habit
       most = times
+      spec blamed_at = at
     }
   }
 
   blamed
+}
+
+// Of the catches before `end`, the one at `at` is the last by a habit that caught most often.
+spec fn is_most_to_blame(ticks: [Tick], at: Int, end: Int) -> Bool {
+  0 <= at < end <= ticks.size and ticks[at].is_catch() and every other in 0..end {
+    if ticks[other].is_catch() {
+      catches_like(ticks, ticks[other])
+        < catches_like(ticks, ticks[at]) + if other <= at { 1 } else { 0 }
+    }
+  }
+}
+
+// How often the rider was caught making this tick's lean after this tick's pattern.
+spec fn catches_like(ticks: [Tick], sample: Tick) -> Int {
+  ticks.count(tick => {
+    tick.is_catch()
+      and tick.lean == sample.lean
+      and tick.buck.prediction?.cue.pattern == sample.buck.prediction?.cue.pattern
+  })
 }
 
 // ## Text
