@@ -26,16 +26,19 @@
   to the longer pattern, and then to the rider's own habit. `study` rounds it down to a percentage.
 - A pattern never runs from one ride into the next.
 - In the shed, each broom teaches its two best tricks against anyone, and its two best against the
-  player who just rode or swapped. A stablemate that's out on a ride misses that exchange.
+  player who just rode or swapped. A tie goes to the longer pattern, and then to the first by the
+  alphabet. A stablemate that's out on a ride misses that exchange.
 - A trick holds only what its teacher felt itself, and replaces that teacher's earlier telling. It may
   be longer than the learner's memory, and the learner counts that pattern from then on.
 - The habit blamed for a fall is the one that caught the rider most often, or of those, the latest.
-  Its counts are those from before its last catch.
+  Catches of the same lean after the same pattern count together, whether they came from the rider's
+  counts or anyone's. Its counts are those from before its last catch, tricks included.
 - The tick that throws a rider earns no trust.
 - Leaving, two minutes without a lean, or a shutdown is a dismount and not a fall. The ride's replay
   is kept.
 - A crash or a failed save ends a ride with no replay. Its saved ticks and trust are kept.
-- Only each rider's latest ride is kept for `replay` and `seals`. Anyone may see it.
+- Only each rider's latest ride is kept for `replay` and `seals`. Anyone may see it. A ride with no
+  lean leaves no replay, and no tricks are shared after it.
 - A call is heard by those beside the same broom, or by those at the fence if that's where the caller
   is. A ride's end puts its rider back at the fence.
 - A player may ride, swap or call 10 times in a burst, and then once a second.

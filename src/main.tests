@@ -1,11 +1,13 @@
 // These tests run the real main on a simulated network, disk and clock.
 import codec
+import random
 import sha256
 import tasks
 import server/scenarios {
   close, power_loss, send_sigterm, set_disk_fault, start, wait, write_bytes,
 }
 import ./habits { Lean }
+import ./model { Model, Mount }
 
 with scenarios
 
@@ -537,4 +539,40 @@ test "whatever fails, a tick and its trust are saved together, and one that was 
     expect has_tick == has_trust
     expect has_tick or not reply.contains("ann leans left")
   })
+}
+
+// ## The server against a plain model
+
+// A new paddock's first rides are much alike, so this plays a long evening from a seed.
+test "every replay and every trick is what a plain model gives" (seed: u64) {
+  with_server(() => {
+    var dice = random.new(seed), model = Model()
+    names: List<Str> = ["ann", "bo"]
+    join(names)
+    for _ in 0..24 {
+      wait(1s)
+      (name, broom) = (names[dice.below(2)], Mount.all[dice.below(4)])
+      if dice.below(4) == 0 {
+        other = Mount.all[dice.below(4)]
+        told = send(name, "swap {broom.name} {other.name}")
+        expect shed_lines(told) == model.swap(broom, other, name)
+        continue
+      }
+
+      // A routine gives the broom something to learn, and a long one is as good as dice.
+      routine = List.filled_by(1 + dice.below(20), _ => Lean.all[dice.below(3)].letter).join("")
+      letters = routine.repeat(60).first_bytes(1 + dice.below(60))
+      outcome = model.ride(broom, name, letters)
+      leans = letters.first_bytes(outcome.ticks).chars.map(letter => "{letter}\n").join("")
+      told = send(name, "ride {broom.name}\n{leans}off")
+      replay = send(name, "replay")
+      expect replay.lines().map(line => line.words().list().join(" ")) == outcome.replay
+      expect told.contains(replay) == outcome.has_fallen
+      expect shed_lines(told) == outcome.shed
+    }
+  })
+}
+
+fn shed_lines(told: Str) -> List<Text> {
+  told.lines().filter(line => line.starts_with("In the shed")).map(line => copy line)
 }

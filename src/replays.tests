@@ -1,4 +1,4 @@
-import ./habits { Cue, Habit }
+import ./habits { Cue, Habit, Subject, Trick }
 import ./rides { Buck }
 
 // A tick on which the broom expected a lean to the left after this pattern.
@@ -21,4 +21,28 @@ test "the habit that caught most often is blamed, with the counts of its last ca
 test "of habits that caught equally often, the last is blamed" {
   ticks = [tick_after("R", 1, :left), tick_after("R", 2, :right), tick_after("F", 1, :left)]
   expect giveaway(ticks)?.cue.pattern == "F"
+}
+
+test "a replay tells each trick's counts from the total, and says whose leans they were" {
+  (subject, counted_for, who) =
+    each((Subject.anyone, "anyone", "riders"), (:rider("ann"), "ann", "ann"))
+  habit = Habit {
+    felt: Counts { left: 1, right: 2, forward: 3 },
+    tricks: [
+      Trick { teacher: :nettle, counts: Counts { left: 10, right: 20 } },
+      Trick { teacher: :sorrel, counts: Counts { left: 100, forward: 40 } },
+    ],
+  }
+
+  prediction = Prediction { lean: :left, cue: Cue { subject, pattern: "" }, habit }
+  fall = Ride(:clover, "ann", 1).commit(Buck { prediction, salt: "" }).play(:left)
+  expect Replay.of(fall).text() == """
+    --- Replay: ann on Clover ---
+    tick  lean     expected       L    R    F  counted for
+       1  left     left !!      111   22   43  {counted_for} at any time
+                                 10   20    0    of those came from Nettle's trick
+                                100    0   40    of those came from Sorrel's trick
+    What gave ann away: leaning left at any time, caught on tick 1.
+    By then Clover knew that {who} had done so 111 of 176 times.
+    """
 }

@@ -1,0 +1,181 @@
+// A slow, plain paddock, written from README.md and NOTES.md. It shares no code with the server,
+// and main.tests compares the two. A lean is a letter here, and a count is a string of them.
+
+pub table Mount | title: Str | span: Int | stall: Int {
+  clover        | "Clover"   | 0         | 1
+  bramble       | "Bramble"  | 2         | 1
+  thistle       | "Thistle"  | 1         | 2
+  hemlock       | "Hemlock"  | 4         | 2
+}
+
+// `whose` is a rider's name, or "anyone". `heard` is each teacher's leans, the latest told last.
+data Note {
+  broom: Mount,
+  whose: Text,
+  pattern: Text,
+  felt: Text = "",
+  heard: List<(Mount, Text)> = [],
+  catches: Int = 0,
+}
+
+fn Note.leans(self) -> Text { @felt + @heard.map(((_, leans)) => leans).join("") }
+
+fn Note.expected(self) -> Text? {
+  leans = @leans()
+  letters: List<Text> = ["L", "R", "F"]
+  letters.first_where(
+    it => letters.all(other => other == it or leans.count(it) > leans.count(other))
+  )
+}
+
+// With counts this small, two different fractions never round to the same float.
+fn Note.rank(self) -> (F64, Int, Bool) {
+  leans = @leans()
+  sureness =
+    F64(leans.count(@expected() else panic("it expects nothing")) + 2) / F64(leans.size + 6)
+  (sureness, @pattern.size, @whose != "anyone")
+}
+
+fn Note.occasion(self) -> Text {
+  if @pattern == "" { "at any time" } else { "after {@pattern}" }
+}
+
+table word(letter: Str) -> Str {
+  "L"  => "left"
+  "R"  => "right"
+  else => "forward"
+}
+
+fn tally(leans: Str) -> Text { "{leans.count("L")} {leans.count("R")} {leans.count("F")}" }
+
+// A catch, with the note as it stood just before.
+data Catch { tick: Int, lean: Text, note: Note }
+
+pub type Model {
+  notes: List<Note> = [],
+  stalls: List<Int> = Mount.all.map(broom => broom.stall),
+  trust: Map<(Text, Mount), Int> = Map(),
+}
+
+pub fn Model.new() -> Model { Model {} }
+
+// `replay` and `shed` are the lines to expect, with single spaces between their words.
+pub data Outcome { ticks: Int, has_fallen: Bool, replay: List<Text>, shed: List<Text> }
+
+// Leans until the ride is over, or else dismounts after the last letter.
+pub fn Model.ride(edit self, broom: Mount, rider: Str, letters: Str) -> Outcome {
+  trust = @trust.get((rider, broom)) else 0
+  full_grip = if trust >= 10 { 5 } else if trust >= 3 { 4 } else { 3 }
+  var grip = full_grip, clean = 0, ticks = 0, catches = List<Catch>()
+  var replay: List<Text> = [
+    "--- Replay: {rider} on {broom.title} ---",
+    "tick lean expected L R F counted for",
+  ]
+  while grip > 0 and ticks < min(letters.size, 40) {
+    (earlier, lean) = (letters[..ticks], letters[ticks..ticks + 1])
+    used = @tick(broom, rider, earlier, lean)
+    ticks += 1
+    replay.append(rows(ticks, lean, used))
+    if used is some(note) and note.expected() == lean {
+      catches.push(Catch { tick: ticks, lean, note })
+      grip -= 1
+      clean = 0
+    } else {
+      clean += 1
+      if clean % 5 == 0 { grip = min(grip + 1, full_grip) }
+    }
+  }
+
+  has_fallen = grip == 0
+  if has_fallen { replay.append(verdict(broom, rider, catches)) }
+  @trust[(rider, broom)] = trust + (if has_fallen { ticks - 1 } else { ticks }) / 10
+  Outcome { ticks, has_fallen, replay, shed: @visit_shed(broom, rider) }
+}
+
+// Counts a lean, and returns the note that the broom had acted on.
+fn Model.tick(edit self, broom: Mount, rider: Str, earlier: Str, lean: Str) -> Note? {
+  for size in 0..=min(broom.span, earlier.size) {
+    for whose in [rider, "anyone"] { _ = @open(broom, whose, earlier.last_bytes(size)) }
+  }
+
+  fitting = List.filled_by(@notes.size, at => at).filter(at => {
+    note = @notes[at]
+    note.broom == broom and [rider, "anyone"].has(note.whose) and earlier.ends_with(note.pattern)
+  })
+
+  best =
+    copy fitting.filter(at => @notes[at].expected() is not none).max_by(at => @notes[at].rank())
+  used = best.map(at => copy @notes[at])
+  if best is some(at) and @notes[at].expected() == lean { @notes[at].catches += 1 }
+  for at in fitting { @notes[at].felt.add(lean) }
+  used
+}
+
+// Returns where a note is, and starts it if it's new.
+fn Model.open(edit self, broom: Mount, whose: Str, pattern: Str) -> Int {
+  @notes.find_where(it => it.broom == broom and it.whose == whose and it.pattern == pattern) else {
+    @notes.push(Note { broom, whose, pattern })
+    return @notes.size - 1
+  }
+}
+
+fn rows(tick: Int, lean: Str, used: Note?) -> List<Text> {
+  note = used else return ["{tick} {word(lean)} -"]
+  expected = note.expected() else panic("it was acted on")
+  buck = "{word(expected)}{if expected == lean { " !!" } else { "" }}"
+  ["{tick} {word(lean)} {buck} {tally(note.leans())} {note.whose} {note.occasion()}"]
+    + note.heard.map(((teacher, leans)) => {
+      "{tally(leans)} of those came from {teacher.title}'s trick"
+    })
+}
+
+fn alike(catches: [Catch], sample: Catch) -> List<Catch> {
+  catches.filter(it => it.lean == sample.lean and it.note.pattern == sample.note.pattern)
+}
+
+fn verdict(broom: Mount, rider: Str, catches: [Catch]) -> List<Text> {
+  last = catches.max_by(it => (alike(catches, it).size, it.tick)) else panic("a fall is a catch")
+  ticks = alike(catches, last).map(it => "{it.tick}")
+  when = "{if ticks.size == 1 { "tick" } else { "ticks" }} {ticks.join(", ")}"
+  who = if last.note.whose == "anyone" { "riders" } else { rider }
+  leans = last.note.leans()
+  record = "{leans.count(last.lean)} of {leans.size.with_noun("time", "times")}"
+  [
+    "What gave {rider} away: leaning {word(last.lean)} {last.note.occasion()}, caught on {when}.",
+    "By then {broom.title} knew that {who} had done so {record}.",
+  ]
+}
+
+// Returns the lines about the shed.
+pub fn Model.swap(edit self, one: Mount, other: Mount, rider: Str) -> List<Text> {
+  if @stalls[Int(one)] == @stalls[Int(other)] { return [] }
+  @stalls.swap(Int(one), Int(other))
+  @visit_shed(one, rider) + @visit_shed(other, rider)
+}
+
+fn Model.visit_shed(edit self, broom: Mount, rider: Str) -> List<Text> {
+  mate = Mount.all.first_where(it => it != broom and @stalls[Int(it)] == @stalls[Int(broom)])
+    else panic("a stall holds two")
+  var lines = List<Text>()
+  for (teacher, learner) in [(broom, mate), (mate, broom)] {
+    for whose in [rider, "anyone"] {
+      tricks = @notes
+        .filter(it => it.broom == teacher and it.whose == whose and it.catches > 0)
+        .sorted_by(it => (-it.catches, -it.pattern.size, it.pattern[..]))
+      for trick in tricks.first_items(2) {
+        at = @open(learner, whose, trick.pattern)
+        edit heard = @notes[at].heard
+        if not heard.any(((from, _)) => from == teacher) {
+          lesson =
+            "watch {whose} {trick.occasion()} ({trick.catches.with_noun("catch", "catches")})"
+          lines.push("In the shed, {teacher.title} shows {learner.title} a trick: {lesson}.")
+        }
+
+        heard.retain(((from, _)) => from != teacher)
+        heard.push((teacher, trick.felt))
+      }
+    }
+  }
+
+  lines
+}
