@@ -298,6 +298,7 @@ fn told_before_leaning(expected: Lean?) -> Text {
     join(["ann"])
     told = send("ann", "ride clover")
     [seal] = seals_in(told) else panic("one buck is sealed")
+    expect seal.size == 16
     for line in every_command_but_a_lean { told.add(send("ann", line)) }
     told = told.replace(seal, "")
 
@@ -383,6 +384,21 @@ test "a long ride earns trust, which outlasts a fall and a restart, and then giv
   })
 }
 
+test "a broom is tame at 10 trust, and then gives 5 grip" {
+  with_server(() => {
+    join(["ann"])
+    for _ in 0..3 {
+      _ = ride("ann", "clover", "lrf".repeat(10)) + send("ann", "off")
+    }
+
+    told = ride("ann", "clover", "lrflrflrfl") + send("ann", "off")
+    expect told.contains("Tick 1  grip ####  ")
+    expect told.contains("rises to 10. Clover is now tame, and will allow 5 grip.")
+    expect ride("ann", "clover", "").contains("grip #####  ")
+    expect send("ann", "ranks").ends_with("1 of 6  10\n")
+  })
+}
+
 test "short rides earn nothing, however many there are, and nor does a fall on the tenth tick" {
   with_server(() => {
     join(["ann"])
@@ -420,7 +436,11 @@ test "brooms that trade stalls learn from their new stablemates" {
     _ = ride("ann", "clover", "ffff")
     expect send("ann", "swap clover bramble") == "Pick brooms from two different stalls.\n"
     _ = ride("bo", "sorrel", "")
-    expect send("ann", "swap clover sorrel") == "Wait until both brooms are back in the shed.\n"
+    for swap in ["swap clover sorrel", "swap sorrel clover"] {
+      expect send("ann", swap) == "Wait until both brooms are back in the shed.\n"
+    }
+
+    expect send("bo", "swap clover thistle") == "You can't reach the shed from up there.\n"
     _ = send("bo", "off")
     expect send("ann", "swap clover sorrel").contains("Clover shows Nettle a trick")
     expect send("ann", "brooms").contains("Clover   3")
@@ -433,6 +453,12 @@ test "a broom that is out on a ride hears no tricks" {
     join(["ann", "bo"])
     _ = ride("bo", "bramble", "")
     expect not ride("ann", "clover", "ffff").contains("In the shed")
+    expect not (ride("ann", "clover", "f") + send("ann", "off")).contains("In the shed")
+
+    // Nor does it hear from a broom that is moved in beside it.
+    _ = ride("ann", "nettle", "ffff")
+    told = send("ann", "swap clover nettle")
+    expect told.contains("Clover shows Sorrel") and not told.contains("Bramble")
   })
 }
 
@@ -511,6 +537,17 @@ test "a spectator who studies a broom can tell what it will do, but its rider ca
   })
 }
 
+test "a study counts a broom's tricks with its own leans, and names their teacher" {
+  with_server(() => {
+    join(["ann", "bo"])
+    _ = ride("ann", "clover", "ffff")
+    _ = ride("ann", "bramble", "l")
+    _ = send("bo", "watch bramble")
+    expect send("bo", "study bramble").lines()[2].words().list().join(" ")
+      == "ann at any time forward 54% 1 0 4 0 Clover"
+  })
+}
+
 // ## Races and failures
 
 test "stablemates whose riders fall at once lose no lean, and count none twice" {
@@ -549,11 +586,11 @@ test "every replay and every trick is what a plain model gives" (seed: u64) {
     var dice = random.new(seed), model = Model()
     names: List<Str> = ["ann", "bo"]
     join(names)
-    for _ in 0..24 {
+    for _ in 0..32 {
       wait(1s)
-      (name, broom) = (names[dice.below(2)], Mount.all[dice.below(4)])
+      (name, broom) = (names[dice.below(2)], Mount.all[dice.below(6)])
       if dice.below(4) == 0 {
-        other = Mount.all[dice.below(4)]
+        other = Mount.all[dice.below(6)]
         told = send(name, "swap {broom.name} {other.name}")
         expect shed_lines(told) == model.swap(broom, other, name)
         continue

@@ -6,6 +6,8 @@ pub table Mount | title: Str | span: Int | stall: Int {
   bramble       | "Bramble"  | 2         | 1
   thistle       | "Thistle"  | 1         | 2
   hemlock       | "Hemlock"  | 4         | 2
+  sorrel        | "Sorrel"   | 1         | 3
+  nettle        | "Nettle"   | 3         | 3
 }
 
 // `whose` is a rider's name, or "anyone". `heard` is each teacher's leans, the latest told last.

@@ -20,6 +20,14 @@ test "a change that takes trust away is refused" {
   expect not is_allowed(with_trust(2), State {})
 }
 
+test "a tamed broom ranks above more trust that is spread over several" {
+  var state = with_trust(10)
+  bonds: Map<Text, Bond> =
+    Map.of_pairs([("clover", Bond { trust: 9 }), ("nettle", Bond { trust: 9 })])
+  state.apprentices.put("al", Apprentice { bonds })
+  expect state.best_apprentices(2).map(((name, _)) => name) == ["ann", "al"]
+}
+
 // Gives Clover each of these leans as a ride of one tick.
 fn carry(edit state: State, rider: Str, lean: Lean, times: Int) {
   for _ in 0..times {
