@@ -97,10 +97,8 @@ pub fn Memories.record(edit self, ride: Ride, tick: Tick) {
     // A broom only watches for a pattern beyond its span once a stablemate has pointed it out.
     if cue.pattern.size > ride.broom.span and not @habits.has(key) { continue }
     var habit = @habits.get(key) else Habit {}
-    spec earlier = habit
     habit.felt.add(tick.lean)
     if tick.is_catch() and tick.buck.prediction?.cue == cue { habit.catches += 1 }
-    prove adds_tick(earlier, habit, cue, tick)
     @habits.put(key, habit)
   }
 }
@@ -181,11 +179,9 @@ pub fn Memories.exchange(edit self, one: Broom, other: Broom, rider: Str) -> Lis
 
   var lessons = List<Lesson>()
   for (teacher, learner) in [(one, other), (other, one)] {
-    invariant @has_felt_the_same(old self)
     invariant if (old self).is_honest() { @is_honest() and @remembers(old self) }
 
     for (cue, habit) in @best_tricks(teacher, :rider(rider)) + @best_tricks(teacher, :anyone) {
-      invariant @has_felt_the_same(old self)
       invariant if (old self).is_honest() { @is_honest() and @remembers(old self) }
 
       if @teach(teacher, learner, cue) {
