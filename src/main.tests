@@ -580,6 +580,19 @@ test "whatever fails, a tick and its trust are saved together, and one that was 
 
 // ## The server against a plain model
 
+test "each broom remembers as many leans as the model's does" {
+  with_server(() => {
+    join(["ann"])
+    broom = each(Mount.all)
+    _ = ride("ann", broom.name, "llrfl")
+    _ = send("ann", "off")
+    study = send("ann", "study {broom.name} after llrf")
+    for size in 1..=4 {
+      expect study.contains("ann after {"LLRF".last_bytes(size)} ") == (size <= broom.span)
+    }
+  })
+}
+
 // A new paddock's first rides are much alike, so this plays a long evening from a seed.
 test "every replay and every trick is what a plain model gives" (seed: u64) {
   with_server(() => {
