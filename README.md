@@ -40,21 +40,50 @@ and then `l`, `r`, `l`, `r`, `l`, `r`, `l`, one to a line, ends like this:
   the digits that you saw before you leaned.
 
 ## What's proved
-- A lean meets the buck that its turn already held, and costs grip only if that buck predicted it.
-  A fall always comes on a catch, and takes at least as many catches as the rider's starting grip.
+The proofs take the store and the standard library at their word, and don't rule out a panic.
+
+**The buck**
+- Your lean is played against the buck that was sealed before it came. Only leaning or getting off
+  ends a turn, so no other command can have a buck picked again.
+- Each buck has a salt of at least 96 random bits, drawn for that turn. The prompt shows nothing of
+  the buck but its seal, and a rider's `study` is never answered. The proof stops at the seal: that it
+  can't be read rests on SHA-256 and the system's random numbers. The other replies are only tested.
+- A lean costs grip only if that buck predicted it. A fall always comes on a catch, and takes at least
+  as many catches as the rider's starting grip.
+
+**Predictions**
 - A prediction carries exactly the counts that the broom has on record, and names the lean that was
   counted most often.
-- Every fall has a habit to blame, and it's one that caught the rider on that ride.
-- No saved change lowers what a broom has counted for itself, or a broom's trust in a rider.
-- Crediting a tick adds 1 trust if it's a tenth tick that the rider stayed on for, and otherwise none.
-- Mounting takes a broom exactly when it's free, and neither mounting nor dismounting unseats anyone
-  else.
+- Its habit is about this rider or anyone, and fits the ride's latest leans. No habit that fits is
+  surer, or wins a tie against it. A broom only hovers if none of them favors a lean.
+- Every fall has a habit to blame. It's the one that caught the rider most often on that ride, or of
+  those the latest, as the broom knew it at its last catch. The replay's text is only tested.
+
+**Memory and trust**
+- A lean is sent to the store at most once, and is only shown after the save has succeeded.
+- Saving a tick adds one lean to each of that broom's habits that fit, and a catch to the one that made
+  it. A pattern beyond the broom's span counts only if it's already on record. No other habit changes.
+- Saving a tick adds 1 trust if it's a tenth tick that the rider stayed on for, between that rider and
+  that broom alone. A ride's last tick is saved together with its replay.
+- The only other saves are a dismount and a swap, and they add no lean, catch or trust.
+- No saved change lowers a broom's own counts, its catches, or its trust in a rider.
+- No saved change loses a trick, and every trick holds only leans that its teacher has felt. This is
+  proved for a paddock that began empty and was only changed by this server.
+
+**Riders**
+- Mounting takes a broom exactly when it's free, and a ride only begins on a broom that was taken for
+  that player. Mounting, dismounting and leaving unseat nobody else. That a name belongs to one
+  connection, which frees only that name when it ends, is only tested.
 
 ## What's checked on every change
-Nothing is saved if a trick would be lost, or would hold more leans than its teacher has felt.
+The rules against losing counts, catches, trust or tricks, and against false tricks, also run before
+each save, and nothing is saved if one is broken.
 
 ## What's only tested
-That the seal is sent before the lean is read and opens to the same buck, that the counts on record
-match the rides (against a plain diary of generated rides), which habit is used or blamed, which
-tricks are shared, that each tick is credited once, the text of replays, spectators, and that a tick
-which was shown survives a crash.
+- Every line of a replay, and which tricks are shared, against a plain model over generated evenings.
+  The counts behind predictions are also recounted from a diary of generated rides.
+- That the seal is sent before the lean is read and opens to the same buck, that no salt comes twice,
+  and that apart from the seal's digits a rider's commands get the same replies whatever the buck is.
+- That a ride which a shutdown or a dropped connection cuts short keeps its replay, and that a tick
+  which was shown survives a crash or a power failure.
+- Winning grip back, the grip that trust gives, ranks, swaps, studies, spectators and time limits.
