@@ -43,8 +43,8 @@ and then `l`, `r`, `l`, `r`, `l`, `r`, `l`, one to a line, ends like this:
 The proofs take the store and the standard library at their word, and don't rule out a panic.
 
 **The buck**
-- Your lean is played against the buck that was sealed before it came. Only leaning or getting off
-  ends a turn, so no other command can have a buck picked again.
+- Your lean is played against the buck that was sealed before it came. No command but a lean or
+  `off` can end a turn, or have its buck picked again.
 - Each buck has a salt of at least 96 random bits, drawn for that turn. The prompt shows nothing of
   the buck but its seal, and a rider's `study` is never answered. The proof stops at the seal: that it
   can't be read rests on SHA-256 and the system's random numbers. The other replies are only tested.

@@ -13,6 +13,7 @@ import ./player { Player }
 import ./rides { Ride, Turn }
 import ./state { database, State }
 import ./talk
+import ./trust { Bond }
 
 // Nothing else may ask what a broom expects, seal a buck or open one, so the claims on these
 // functions cover every buck.
@@ -29,6 +30,7 @@ claim never uses saved_state.Database.change except [
 ]
 
 claim never uses Memories.record except [State.record]
+claim never uses Bond.credit except [State.record]
 claim never uses State.record except [State.advance]
 claim never uses State.advance except [Player.lean]
 

@@ -4,6 +4,7 @@ import error
 import rate_limit { Bucket, BucketLimit }
 import shared_state
 import server/rules
+import server/saved_state
 import ./boards
 import ./command { Command }
 import ./habits { Lean }
@@ -13,7 +14,7 @@ import ./narration
 import ./paddock { Paddock, Present }
 import ./replays { Replay }
 import ./rides { Buck, Ride, Turn }
-import ./state { database, SwapRefusal }
+import ./state { database, State, SwapRefusal }
 import ./trust
 
 const salt_size = 12
@@ -43,6 +44,8 @@ pub fn Player.time_left(self) -> Duration {
 pub fn Player.run(edit self, wish: Command) -> Text {
   // Only leaning or getting off ends a turn, so nothing else can have a buck picked again.
   claim if old @turn is not none and wish is not :lean(_) | :dismount { @turn == old @turn }
+  claim before Player.lean(_, lean) { wish == :lean(lean) }
+  claim Player.lean.calls.size <= 1
 
   if wish is :mount(_) | :swap(_, _) | :call(_)
       and @breath.try_take(pace, Clock.monotonic()) is :wait(_) {
@@ -158,6 +161,12 @@ fn Player.lean(edit self, lean: Lean) -> Text {
 // A shutdown cancels every connection, so this and `save_dismount` run as cleanups. Otherwise the
 // ride would have no replay.
 fn save_tick(before: Ride, after: Ride) -> List<Lesson> {
+  claim before State.advance(_, from, to, _) { from == before and to == after }
+  claim saved_state.Database.change.calls.size <= 1
+  claim if succeeds {
+    saved_state.Database.change returned _ and State.advance returned _
+  }
+
   out = brooms_out()
   as_cleanup(
     () => database.change(rules.no_caller(), (state, _) => state.advance(before, after, out))
