@@ -563,6 +563,28 @@ test "stablemates whose riders fall at once lose no lean, and count none twice" 
   })
 }
 
+test "stablemates whose rides end together still exchange their tricks" {
+  with_server(() => {
+    join(["ann", "bo"])
+    _ = ride("ann", "clover", "lll")
+    _ = ride("bo", "bramble", "rrr")
+    set_disk_fault(:slow(500ms))
+    if each(false, true) {
+      for (name, line) in [("ann", "l\n"), ("bo", "r\n")] { _ = write_bytes(name, line, 0s) }
+    }
+
+    send_sigterm()
+
+    set_disk_fault(:ok)
+    start([])
+    join(["cy"])
+
+    // Only the tricks against the rider who came in last are shared.
+    expect send("cy", "study clover bo").contains("Bramble")
+      or send("cy", "study bramble ann").contains("Clover")
+  })
+}
+
 // This runs many times, with a crash, a power loss or a bad disk at each write in turn.
 test "whatever fails, a tick and its trust are saved together, and one that was shown is kept" {
   with_server(() => {
