@@ -600,6 +600,68 @@ test "whatever fails, a tick and its trust are saved together, and one that was 
   })
 }
 
+// ## Two players at once
+
+// What a player does in the shed or on the way to it.
+type Act = fall(Text) | slide_off(Text) | swap(Text)
+
+// Clover and Bramble begin in one stall, and Sorrel and Nettle in another.
+const acts: List<Act> = [
+  :fall("clover"),
+  :fall("bramble"),
+  :slide_off("bramble"),
+  :slide_off("nettle"),
+  :swap("clover nettle"),
+  :swap("bramble sorrel"),
+]
+
+// Returns the line that carries the act out.
+fn prepare(name: Str, act: Act) -> Text {
+  if act is :fall(broom) | :slide_off(broom) {
+    told = ride(name, broom, "ll")
+    expect told.contains("Tick 3  grip #--") or told.starts_with("Someone is riding")
+  }
+
+  match act {
+    :fall(_) => "l\n"
+    :slide_off(_) => "off\n"
+    :swap(brooms) => "swap {brooms}\n"
+  }
+}
+
+// Has ann and bo act in the given order, `gap` apart, on a disk that takes a second to save.
+// Returns where each broom then is, and what it knows.
+fn paddock_after(ann: Act, bo: Act, order: [Str], gap: Duration) -> Text {
+  var seen = ""
+  with_server(() => {
+    join(["ann", "bo", "cy"])
+
+    // So that a new rider is caught by what a broom knows of anyone, which makes that a trick.
+    for broom in ["clover", "bramble", "nettle"] { _ = send("cy", "ride {broom}\nl\noff") }
+
+    (anns_line, bos_line) = (prepare("ann", ann), prepare("bo", bo))
+    set_disk_fault(:slow(1s), optional: true)
+    for name in order {
+      _ = write_bytes(name, if name == "ann" { anns_line } else { bos_line }, 0s)
+      wait(gap)
+    }
+
+    wait(5s)
+    set_disk_fault(:ok)
+    studies = Mount.all.map(broom => "study {broom.name} ann\nstudy {broom.name} bo\n")
+    seen = send("cy", "{studies.join("")}brooms")
+  })
+
+  seen
+}
+
+test "what two players do at once ends as it would if one had gone first" {
+  (ann, bo) = (each(acts), each(acts))
+  at_once = paddock_after(ann, bo, ["ann", "bo"], 0s)
+  expect at_once == paddock_after(ann, bo, ["ann", "bo"], 5s)
+    or at_once == paddock_after(ann, bo, ["bo", "ann"], 5s)
+}
+
 // ## The server against a plain model
 
 test "each broom remembers as many leans as the model's does" {
