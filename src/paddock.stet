@@ -17,6 +17,7 @@ pub shared port Present = SharedState<Paddock>
 pub type Paddock {
   guests: Table<Text, Guest> = Table(),
   pub readonly riders: Map<Broom, Text> = Map(),
+  in_shed: Set<Text> = Set(),  // The players who hold a ShedVisit.
 }
   claim every method except [mount, dismount, leave] { identical(@riders, old @riders) }
 
@@ -71,6 +72,28 @@ pub fn Paddock.stand(edit self, name: Str, beside: Broom?) {
 }
 
 pub fn Paddock.place_of(self, name: Str) -> Broom? { @guests.at(name).beside }
+
+// ## The shed
+
+// A player holds this while a swap or the end of a ride is being saved. `out` is the brooms that
+// were away on rides when it began.
+pub unique type ShedVisit { name: Text, pub readonly out: List<Broom> } cleanup end_visit(name)
+
+pub fn visit_shed(name: Str) -> ShedVisit {
+  ShedVisit { name, out: shared_state.change(Present, (here, _) => here.enter_shed(name)) }
+}
+
+fn end_visit(name: Str) {
+  shared_state.change(Present, (here, _) => here.leave_shed(name))
+}
+
+// Returns the brooms that are out. One whose rider is in the shed is home, though not yet free.
+fn Paddock.enter_shed(edit self, name: Str) -> List<Broom> {
+  @in_shed.add(name)
+  Broom.all.filter(broom => @riders.get(broom) is some(rider) and not @in_shed.has(rider))
+}
+
+fn Paddock.leave_shed(edit self, name: Str) { @in_shed.swap_remove(name) }
 
 // ## News
 

@@ -167,15 +167,17 @@ fn save_tick(before: Ride, after: Ride) -> List<Lesson> {
     saved_state.Database.change returned _ and State.advance returned _
   }
 
-  out = brooms_out()
+  // Only a ride's last tick takes its broom to the shed.
+  visit = if after.is_over() { some(paddock.visit_shed(after.rider)) } else { none }
+  out = visit?.out else []
   as_cleanup(
     () => database.change(rules.no_caller(), (state, _) => state.advance(before, after, out))
   )
 }
 
 fn save_dismount(ride: Ride) -> List<Lesson> {
-  out = brooms_out()
-  as_cleanup(() => database.change(rules.no_caller(), (state, _) => state.finish(ride, out)))
+  visit = paddock.visit_shed(ride.rider)
+  as_cleanup(() => database.change(rules.no_caller(), (state, _) => state.finish(ride, visit.out)))
 }
 
 pub fn Player.dismount(edit self) -> Text {
@@ -200,9 +202,9 @@ fn Player.end_ride(self, ride: Ride, lessons: [Lesson]) -> Text {
 
 fn Player.swap(self, one: Broom, other: Broom) -> Text {
   if @turn is not none { return "You can't reach the shed from up there." }
-  out = brooms_out()
+  visit = paddock.visit_shed(@name)
   lessons = database.change(rules.no_caller(), (state, _) => {
-    state.swap(one, other, @name, out)
+    state.swap(one, other, @name, visit.out)
   }) catch e {
     return match e {
       SwapRefusal(:same_stall) => "Pick brooms from two different stalls."
@@ -254,8 +256,6 @@ fn Player.call(self, words: Str) -> Text {
 fn Player.tell(self, place: Broom?, text: Str) {
   _ = shared_state.change(Present, (here, tx) => here.tell(edit tx, @name, place, text))
 }
-
-fn brooms_out() -> List<Broom> { shared_state.read(Present, here => here.riders.keys()) }
 
 fn Player.trust_of(self, broom: Broom) -> Size {
   database.state().apprentice(@name).bond(broom).trust

@@ -114,7 +114,7 @@ spec fn State.has_no_new_tick(self, before: State) -> Bool {
   @memories.has_felt_the_same(before.memories) and identical(@apprentices, before.apprentices)
 }
 
-// Keeps a ride's replay, and returns its broom to the shed. `out` is the brooms that have riders.
+// Keeps a ride's replay, and returns its broom to the shed. `out` is the brooms that are away.
 pub fn State.finish(edit self, ride: Ride, out: [Broom]) -> List<Lesson> {
   claim @has_no_new_tick(old self)
   claim @replays.row(ride.rider) is some(kept)
