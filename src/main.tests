@@ -585,6 +585,20 @@ test "stablemates whose rides end together still exchange their tricks" {
   })
 }
 
+test "a broom that is mounted as it hears a trick picks its first buck with that trick" {
+  with_server(() => {
+    join(["ann", "bo"])
+    _ = ride("ann", "clover", "llll") + ride("bo", "clover", "lll")
+    set_disk_fault(:slow(1s))
+    _ = write_bytes("bo", "swap bramble nettle\n", 0s)
+    _ = write_bytes("ann", "ride nettle\n", 0s)
+    wait(5s)
+    set_disk_fault(:ok)
+    expect heard("bo").contains("Clover shows Nettle a trick: watch anyone at any time")
+    expect send("ann", "l").contains("CAUGHT!")
+  })
+}
+
 // This runs many times, with a crash, a power loss or a bad disk at each write in turn.
 test "whatever fails, a tick and its trust are saved together, and one that was shown is kept" {
   with_server(() => {
