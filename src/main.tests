@@ -616,8 +616,8 @@ test "whatever fails, a tick and its trust are saved together, and one that was 
 
 // ## Two players at once
 
-// What a player does in the shed or on the way to it.
-type Act = fall(Text) | slide_off(Text) | swap(Text)
+// What a player does in the shed, or on the way to or from it.
+type Act = fall(Text) | slide_off(Text) | swap(Text) | mount(Text)
 
 // Clover and Bramble begin in one stall, and Sorrel and Nettle in another.
 const acts: List<Act> = [
@@ -627,6 +627,8 @@ const acts: List<Act> = [
   :slide_off("nettle"),
   :swap("clover nettle"),
   :swap("bramble sorrel"),
+  :mount("bramble"),
+  :mount("nettle"),
 ]
 
 // Returns the line that carries the act out.
@@ -640,11 +642,12 @@ fn prepare(name: Str, act: Act) -> Text {
     :fall(_) => "l\n"
     :slide_off(_) => "off\n"
     :swap(brooms) => "swap {brooms}\n"
+    :mount(broom) => "ride {broom}\n"
   }
 }
 
 // Has ann and bo act in the given order, `gap` apart, on a disk that takes a second to save.
-// Returns where each broom then is, and what it knows.
+// Returns where each broom then is, what it knows, and the counts behind any buck that it sealed.
 fn paddock_after(ann: Act, bo: Act, order: [Str], gap: Duration) -> Text {
   var seen = ""
   with_server(() => {
@@ -664,6 +667,10 @@ fn paddock_after(ann: Act, bo: Act, order: [Str], gap: Duration) -> Text {
     set_disk_fault(:ok)
     studies = Mount.all.map(broom => "study {broom.name} ann\nstudy {broom.name} bo\n")
     seen = send("cy", "{studies.join("")}brooms")
+    for name in ["ann", "bo"] {
+      _ = send(name, "l\noff")
+      seen.add(send(name, "replay"))
+    }
   })
 
   seen
