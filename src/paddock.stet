@@ -6,6 +6,7 @@ import ./herd { Broom }
 // A guest who falls further behind than this misses news, but keeps their place and their ride.
 pub const max_outbox_size = 64 << 10
 const news_added = tasks.Notify.new()
+const visit_ended = tasks.Notify.new()
 
 data Outbox { text: Text = "", has_overflowed: Bool = false }
 
@@ -17,7 +18,7 @@ pub shared port Present = SharedState<Paddock>
 pub type Paddock {
   guests: Table<Text, Guest> = Table(),
   pub readonly riders: Map<Broom, Text> = Map(),
-  in_shed: Set<Text> = Set(),  // The players who hold a ShedVisit.
+  in_shed: Map<Text, List<Broom>> = Map(),  // The `out` of each ShedVisit, by its player's name.
 }
   claim every method except [mount, dismount, leave] { identical(@riders, old @riders) }
 
@@ -84,16 +85,32 @@ pub fn visit_shed(name: Str) -> ShedVisit {
 }
 
 fn end_visit(name: Str) {
-  shared_state.change(Present, (here, _) => here.leave_shed(name))
+  shared_state.change(Present, (here, tx) => here.leave_shed(edit tx, name))
 }
 
 // Returns the brooms that are out. One whose rider is in the shed is home, though not yet free.
 fn Paddock.enter_shed(edit self, name: Str) -> List<Broom> {
-  @in_shed.add(name)
-  Broom.all.filter(broom => @riders.get(broom) is some(rider) and not @in_shed.has(rider))
+  out = Broom.all.filter(broom => {
+    @riders.get(broom) is some(rider) and rider != name and not @in_shed.has(rider)
+  })
+
+  @in_shed[name] = out
+  out
 }
 
-fn Paddock.leave_shed(edit self, name: Str) { @in_shed.swap_remove(name) }
+fn Paddock.leave_shed(edit self, edit tx: Tx, name: Str) {
+  _ = @in_shed.swap_remove(name)
+  tx.wake_all(visit_ended)
+}
+
+// Waits until a broom that has just been mounted can hear no more tricks. Only the visits that
+// began before then can teach it, so later ones don't hold it up. Like a save, it outlasts a
+// cancel.
+pub fn wait_until_out(broom: Broom) {
+  _ = as_cleanup(() => visit_ended.wait_until(forever, () => {
+    shared_state.read(Present, here => here.in_shed.all((_, out) => out.has(broom)))
+  }))
+}
 
 // ## News
 

@@ -89,6 +89,7 @@ fn Player.mount(edit self, broom: Broom) -> Text {
     return "Someone is riding {broom.title} already."
   }
 
+  paddock.wait_until_out(broom)
   ride = Ride(broom, @name, trust.standing(@trust_of(broom)).grip)
   news = narration.mounting(ride)
   prompt = @begin_turn(ride)
