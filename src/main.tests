@@ -25,6 +25,9 @@ fn send(connection: Str, line: Str) -> Text {
 // Returns what has arrived unasked.
 fn heard(connection: Str) -> Text { write_bytes(connection, "", 200ms).bytes().utf8_lossy() }
 
+// Asks for more than the connection can hold, so that the server has to wait to send the rest.
+fn stop_reading(connection: Str) { _ = write_bytes(connection, "help\n".repeat(500), 0s) }
+
 // Connects a player for each name, on a connection of that name.
 fn join(names: [Str]) {
   for name in names {
@@ -152,6 +155,17 @@ test "a rider who doesn't lean for two minutes gives the broom up, whatever else
     expect send("bo", "ride clover") == "Someone is riding Clover already.\n"
     wait(20s)
     expect heard("ann").starts_with("You've sat still for too long.\nann slides off Clover")
+    expect send("bo", "ride clover").contains("Tick 1")
+  })
+}
+
+test "a rider who leaves their replies unread still has only two minutes" {
+  with_server(() => {
+    join(["ann", "bo"])
+    _ = ride("ann", "clover", "l")
+    wait(110s)
+    stop_reading("ann")
+    wait(15s)
     expect send("bo", "ride clover").contains("Tick 1")
   })
 }
