@@ -170,6 +170,20 @@ test "a rider who leaves their replies unread still has only two minutes" {
   })
 }
 
+test "no line but a lean keeps a broom past two minutes, however many go unread" {
+  with_server(() => {
+    join(["ann", "bo"])
+    _ = ride("ann", "clover", "l")
+    wait(110s)
+    _ = write_bytes("ann", "{each(every_command_but_a_lean)}\n".repeat(each(1, 4000)), 0s)
+    wait(5s)
+    expect send("bo", "brooms").contains("out with ann")
+    wait(7s)
+    expect send("bo", "ride clover").contains("Tick 1")
+    expect send("bo", "replay ann").contains("   1  left")
+  })
+}
+
 test "a line may come in pieces, but one that is too long ends the visit and frees the broom" {
   with_server(() => {
     join(["ann", "bo"])
