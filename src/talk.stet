@@ -1,12 +1,14 @@
 // Handles one connection: it reads each line, parses it, and sends the reply.
 import net
 import shared_state
+import tasks
 import server/listener
 import ./command
 import ./paddock { Present }
 import ./player { Player }
 
 const max_line_size = 1_000
+const min_time_to_send = 1s  // So that a reply just before a rider's time is up can still go out.
 
 pub const options: listener.Options = listener.Options {
   files_per_connection: 0,
@@ -58,24 +60,38 @@ pub fn handle_connection(edit connection: listener.Connection) {
 
 // Returns when the player quits.
 fn converse(edit connection: listener.Connection, edit player: Player) {
+  claim never uses listener.Connection.send except [say]
+
   loop {
-    connection.send(shared_state.change(Present, (here, _) => here.take_news(player.name)))
+    news = shared_state.change(Present, (here, _) => here.take_news(player.name))
+    say(edit connection, player, news)
     time_left = player.time_left()
     if time_left <= 0s {
-      connection.send("You've sat still for too long.\n{player.dismount()}\n")
+      ending = player.dismount()
+      say(edit connection, player, "You've sat still for too long.\n{ending}\n")
       continue
     }
 
     line = next_line(edit connection, player.name, time_left) else continue
     if line.trim().is_empty() { continue }
     wish = command.parse(line.utf8_lossy()) catch unclear {
-      connection.send("{unclear.hint}\n")
+      say(edit connection, player, "{unclear.hint}\n")
       continue
     }
 
-    connection.send("{player.run(wish)}\n")
+    reply = player.run(wish)
+    say(edit connection, player, "{reply}\n")
     if wish is :quit { return }
   }
+}
+
+// Sends text at once. Fails if a rider's time to lean runs out first, since a client that reads
+// slowly could otherwise keep its broom for as long as it liked.
+fn say(edit connection: listener.Connection, player: Player, text: Str) {
+  tasks.limit_waits(max(player.time_left(), min_time_to_send), () => {
+    connection.send(text)
+    connection.flush()
+  })
 }
 
 // Returns none if there's news or the time runs out first, or if only part of a line has come. A
