@@ -540,6 +540,25 @@ test "a heckler runs out of breath, and the ride goes on" {
   })
 }
 
+// Makes ten calls of this size beside Clover on each visit, since a new connection has new breath.
+fn heckle(visits: Int, size: Int) {
+  for _ in 0..visits {
+    join(["heckler"])
+    _ = send("heckler", "watch clover" + "\ncall {"o".repeat(size)}".repeat(10))
+    close("heckler")
+  }
+}
+
+test "a heckler can't knock off a rider who has fallen behind" {
+  with_server(() => {
+    join(["ann", "bo"])
+    _ = ride("ann", "clover", "l")
+    heckle(20, 990)
+    wait(90s)
+    expect send("bo", "brooms").contains("out with ann")
+  })
+}
+
 test "a spectator who studies a broom can tell what it will do, but its rider can't look" {
   with_server(() => {
     join(["ann", "bo"])
