@@ -4,7 +4,7 @@ import random
 import sha256
 import tasks
 import server/scenarios {
-  close, power_loss, send_sigterm, set_disk_fault, start, wait, write_bytes,
+  close, power_loss, send_sigterm, set_disk_fault, start, wait, write_bytes, write_bytes_until,
 }
 import ./habits { Lean }
 import ./model { Model, Mount }
@@ -556,6 +556,32 @@ test "a heckler can't knock off a rider who has fallen behind" {
     heckle(20, 990)
     wait(90s)
     expect send("bo", "brooms").contains("out with ann")
+  })
+}
+
+test "however much is called, a rider's leans are played, and no call is missed without notice" {
+  with_server(() => {
+    join(["ann", "bo"])
+    _ = ride("ann", "clover", "")
+    (visits, size, pause) = (each(1, 3, 10), each(1, 100, 990), each(0s, 100s))
+
+    // Ann reads nothing between her leans.
+    var told = ""
+    for (letter, counts) in [("l", "1  0  0"), ("l", "2  0  0"), ("r", "2  1  0")] {
+      heckle(visits, size)
+      wait(pause)
+      told.add(write_bytes("ann", "{letter}\n", 0s).bytes().utf8_lossy())
+      wait(1s)
+      expect send("bo", "study clover ann").contains(counts)
+    }
+
+    told.add(write_bytes_until("ann", "", 5s, _ => false).bytes().utf8_lossy())
+    call = "heckler calls: {"o".repeat(size)}"
+    calls = told.lines().count(line => line == call)
+    has_missed_news = told.contains("(You fell behind, and missed some news.)\n")
+    expect seals_in(told).size == 3 and told.count("heckler") == calls
+    expect has_missed_news == (calls < 3 * 10 * visits)
+    expect not has_missed_news or calls * (call.size + 1) > 60_000
   })
 }
 
