@@ -135,6 +135,12 @@ pub fn news_for(name: Str) -> tasks.Notify { news_added.derive_from_text(name) }
 
 pub fn Paddock.has_news(self, name: Str) -> Bool { not @guests.at(name).outbox.text.is_empty() }
 
-pub fn Paddock.take_news(edit self, name: Str) -> Text {
-  replace(edit @guests.at_to_edit(name).outbox, Outbox {}).text
+// Takes as many whole lines as fit in `max_size` bytes.
+pub fn Paddock.take_news(edit self, name: Str, max_size: Size = Size.largest()) -> Text {
+  edit outbox = @guests.at_to_edit(name).outbox
+  if outbox.text.size <= max_size { return replace(edit outbox, Outbox {}).text }
+  end = 1 + (outbox.text.first_bytes(max_size).find_last('\n') else return "")
+  news = Text(outbox.text[..end])
+  outbox.text.replace_range(0, end, "")
+  news
 }

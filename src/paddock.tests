@@ -11,3 +11,14 @@ test "a rider who is sent too much misses some of it, and stays on the broom" {
   _ = here.tell(edit tx, "bo", :clover, "again")
   expect here.take_news("ann") == "again\n"
 }
+
+test "news is taken in whole lines, and the rest waits its turn" {
+  var here = Paddock {}, tx = Tx.for_test()
+  expect here.enter("ann")
+  for line in ["olé", "hop", "là"] { _ = here.tell(edit tx, "bo", none, line) }
+
+  expect here.take_news("ann", each(0..5)) == ""
+  expect here.take_news("ann", each(5..9)) == "olé\n"
+  expect here.take_news("ann", 8) == "hop\nlà\n"
+  expect not here.has_news("ann")
+}

@@ -35,6 +35,8 @@ pub fn Player.new(name: Str) -> Player {
   Player { name, turn_began: now, breath: Bucket.full(pace, now) }
 }
 
+pub fn Player.is_riding(self) -> Bool { @turn is not none }
+
 // How much longer the player may take over their next lean.
 pub fn Player.time_left(self) -> Duration {
   if @turn is none { forever } else { time_to_lean - (Clock.monotonic() - @turn_began) }

@@ -10,6 +10,10 @@ import ./player { Player }
 const max_line_size = 1_000
 const min_time_to_send = 1s  // So that a reply just before a rider's time is up can still go out.
 
+// A rider is sent this much news at a time, which is more than the longest call.
+const news_batch_size = 8 << 10
+const room_check_interval = 200ms
+
 pub const options: listener.Options = listener.Options {
   files_per_connection: 0,
   memory_per_connection: 2 * paddock.max_outbox_size,  // One being sent, and one filling up.
@@ -63,7 +67,8 @@ fn converse(edit connection: listener.Connection, edit player: Player) {
   claim never uses listener.Connection.send except [say]
 
   loop {
-    news = shared_state.change(Present, (here, _) => here.take_news(player.name))
+    room = room_for_news(connection, player)
+    news = shared_state.change(Present, (here, _) => here.take_news(player.name, room))
     say(edit connection, player, news)
     time_left = player.time_left()
     if time_left <= 0s {
@@ -72,7 +77,9 @@ fn converse(edit connection: listener.Connection, edit player: Player) {
       continue
     }
 
-    line = next_line(edit connection, player.name, time_left) else continue
+    has_room = room > 0
+    timeout = if has_room { time_left } else { min(time_left, room_check_interval) }
+    line = next_line(edit connection, player.name, timeout, wants_news: has_room) else continue
     if line.trim().is_empty() { continue }
     wish = command.parse(line.utf8_lossy()) catch unclear {
       say(edit connection, player, "{unclear.hint}\n")
@@ -83,6 +90,13 @@ fn converse(edit connection: listener.Connection, edit player: Player) {
     say(edit connection, player, "{reply}\n")
     if wish is :quit { return }
   }
+}
+
+// No lean is read while a write waits, so others mustn't be able to fill a rider's connection.
+// Their news stays in the outbox until the client has taken most of what it was sent.
+fn room_for_news(connection: listener.Connection, player: Player) -> Size {
+  if not player.is_riding() { return Size.largest() }
+  if Net.unacked_bytes(connection.socket) < news_batch_size { news_batch_size } else { 0 }
 }
 
 // Sends text at once. Fails if a rider's time to lean runs out first, since a client that reads
@@ -96,12 +110,17 @@ fn say(edit connection: listener.Connection, player: Player, text: Str) {
 
 // Returns none if there's news or the time runs out first, or if only part of a line has come. A
 // spectator may listen for ever, since TCP keepalive drops a dead one.
-fn next_line(edit connection: listener.Connection, name: Str, timeout: Duration) -> List<u8>? {
+fn next_line(
+  edit connection: listener.Connection,
+  name: Str,
+  timeout: Duration,
+  wants_news: Bool,
+) -> List<u8>? {
   connection.mark_idle()
   woken_by = connection.wait_for_more_input_or(
     paddock.news_for(name),
     timeout,
-    () => shared_state.read(Present, here => here.has_news(name)),
+    () => wants_news and shared_state.read(Present, here => here.has_news(name)),
   )
   if woken_by is not :input { return none }
   if connection.buffered().has('\n') { return connection.read_line(max_line_size) }

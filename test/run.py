@@ -1,13 +1,14 @@
 #!/usr/bin/env python3
 # Plays the built server over real sockets: six riders at once before a crowd, with every seal
-# checked, and then a kill, a shutdown and a restart after each. The test runner sets PROGRAM and
-# PORT.
+# checked, a flood of calls, and then a kill, a shutdown and a restart after each. The test runner
+# sets PROGRAM and PORT.
 import hashlib
 import os
 import random
 import re
 import socket
 import subprocess
+import time
 from concurrent.futures import ThreadPoolExecutor
 
 PORT = int(os.environ["PORT"])
@@ -86,6 +87,22 @@ try:
         leans = dict(zip(BROOMS, pool.map(ride_often, BROOMS)))
     assert crowd[0].ask("ranks").count("onclover leans") == len(leans["clover"])
     assert len(set(salts)) == sum(map(len, leans.values())), "a salt was used twice"
+
+    # More calls than a socket can hold don't keep the leans of a rider who isn't reading from being
+    # played.
+    for fan in crowd:
+        fan.quit()
+    rider, judge = Player("heckled"), Player("judge")
+    rider.ask("ride nettle")
+    for _ in range(1000):
+        heckler = Player("heckler")
+        heckler.ask("watch nettle" + f"\ncall {'o' * 990}" * 10)
+        heckler.quit()
+    rider.socket.sendall(b"l\nr\noff\n")
+    deadline = time.monotonic() + 20
+    while "   2  right" not in judge.ask("replay heckled"):
+        assert time.monotonic() < deadline, "the leans weren't played"
+        time.sleep(0.05)
 
     # A web page that posts to this port doesn't get to play.
     page = connect()
