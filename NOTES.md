@@ -2,11 +2,23 @@
 
 ## Open questions
 - **Should a name need a password?** The spec says that riders drop in, so there is none. Whoever
-  gives a name that isn't in use rides with its trust and adds to its habits. Neither can be lowered.
+  gives a name that isn't in use rides with its trust and adds to its habits. Neither can be lowered,
+  but they do replace its latest replay, and keep its owner out for as long as they stay.
 - **Should ticks run on a clock?** They don't, since a line client can't answer quickly. A tick is
-  played when the rider leans.
+  played when the rider leans. So six slow riders can each keep a broom for 80 minutes, and mount again.
 - **Should a rider be stopped from studying on a second connection?** They aren't. The spec lets
-  spectators study and call advice, and the server can't tell who is behind a name.
+  spectators study and call advice, and the server can't tell who is behind a name. Such a rider is
+  never caught, and tames any broom in three rides. Hiding `study` while a broom is out would make
+  that harder, and would also take it from honest spectators.
+- **Should a seal be longer?** It's 16 digits. That hides the buck, but an operator who changed the
+  server could fool `seals`: four minutes on four cores found `left 000000005affba3d96ac4fff` and
+  `right 000000008faec180a4e976aa`, which have one seal. 32 digits would put that out of reach, and
+  would change the prompt that players see.
+- **Should one address be limited?** It isn't, since a class may share one. The limit on calls is for
+  each connection, so a heckler who keeps reconnecting can make hundreds a second, and drown all advice.
+- **Should new names be limited?** They aren't, and a broom never forgets, so each name that rides
+  takes about 1.5 KB of memory for good. A script that invented 32,000 names filled a 64 MB server in
+  under a minute, and rides were then called off. A cap on names would turn newcomers away instead.
 
 ## What must always hold
 1. A broom picks its buck before it sees my lean, and can't change it afterward. Until I've leaned,
@@ -27,7 +39,9 @@
 - A pattern never runs from one ride into the next.
 - In the shed, each broom teaches its two best tricks against anyone, and its two best against the
   player who just rode or swapped. A tie goes to the longer pattern, and then to the first by the
-  alphabet. A stablemate that's out on a ride misses that exchange.
+  alphabet. A stablemate that's out on a ride misses that exchange. If both rides end together, the
+  brooms meet once, as the second comes in.
+- A broom that's mounted while it may be hearing a trick waits for that before it picks its first buck.
 - A trick holds only what its teacher felt itself, and replaces that teacher's earlier telling. It may
   be longer than the learner's memory, and the learner counts that pattern from then on.
 - The habit blamed for a fall is the one that caught the rider most often, or of those, the latest.
@@ -41,6 +55,8 @@
   lean leaves no replay, and no tricks are shared after it.
 - A call is heard by those beside the same broom, or by those at the fence if that's where the caller
   is. A ride's end puts its rider back at the fence.
-- A player may ride, swap or call 10 times in a burst, and then once a second.
+- A connection may ride, swap or call 10 times in a burst, and then once a second.
 - Someone who falls 64 KB behind misses news and is told so, but keeps their ride.
+- A connection ends if the server has waited a minute for it to read anything, or is still waiting to
+  send to it when its rider's two minutes are up. News alone never makes it wait for a rider.
 - A name is 1 to 16 letters or digits, in any case. A line of over 1,000 bytes ends the connection.

@@ -43,8 +43,8 @@ and then `l`, `r`, `l`, `r`, `l`, `r`, `l`, one to a line, ends like this:
 The proofs take the store and the standard library at their word, and don't rule out a panic.
 
 **The buck**
-- Your lean is played against the buck that was sealed before it came. No command but a lean or
-  `off` can end a turn, or have its buck picked again.
+- Your lean is played against the buck that was sealed before the server looked at that lean. No
+  command but a lean or `off` can end a turn, or have its buck picked again.
 - Each buck has a salt of at least 96 random bits, drawn for that turn. The prompt shows nothing of
   the buck but its seal, and a rider's `study` is never answered. The proof stops at the seal: that it
   can't be read rests on SHA-256 and the system's random numbers. The other replies are only tested.
@@ -53,7 +53,7 @@ The proofs take the store and the standard library at their word, and don't rule
 
 **Predictions**
 - A prediction carries exactly the counts that the broom has on record, and names the lean that was
-  counted most often.
+  counted most often. That it's made from the broom's latest record is only tested.
 - Its habit is about this rider or anyone, and fits the ride's latest leans. No habit that fits is
   surer, or wins a tie against it. A broom only hovers if none of them favors a lean.
 - Every fall has a habit to blame. It's the one that caught the rider most often on that ride, or of
@@ -86,4 +86,7 @@ each save, and nothing is saved if one is broken.
   and that apart from the seal's digits a rider's commands get the same replies whatever the buck is.
 - That a ride which a shutdown or a dropped connection cuts short keeps its replay, and that a tick
   which was shown survives a crash or a power failure.
+- That two falls, dismounts, swaps or mounts at once leave the herd as if one had come first.
+- That calls can't hold up a rider's leans, which needs a system that reports how much a connection
+  has yet to deliver, as Linux and macOS do.
 - Winning grip back, the grip that trust gives, ranks, swaps, studies, spectators and time limits.
