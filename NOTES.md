@@ -49,7 +49,7 @@
   counts or anyone's. Its counts are those from before its last catch, tricks included.
 - The tick that throws a rider earns no trust.
 - Leaving, two minutes without a lean, or a shutdown is a dismount and not a fall. The ride's replay
-  is kept.
+  is kept. A shutdown only waits about five seconds for the disk, and then that's a failed save.
 - A crash or a failed save ends a ride with no replay. Its saved ticks and trust are kept.
 - Only each rider's latest ride is kept for `replay` and `seals`. Anyone may see it. A ride with no
   lean leaves no replay, and no tricks are shared after it.
@@ -58,5 +58,5 @@
 - A connection may ride, swap or call 10 times in a burst, and then once a second.
 - Someone who falls 64 KB behind misses news and is told so, but keeps their ride.
 - A connection ends if the server has waited a minute for it to read anything, or is still waiting to
-  send to it when its rider's two minutes are up. News alone never makes it wait for a rider.
+  send to it when its rider's two minutes are up. Calls made during a ride never make it wait.
 - A name is 1 to 16 letters or digits, in any case. A line of over 1,000 bytes ends the connection.

@@ -283,7 +283,7 @@ test "a rider who has stopped reading still has a replay after a shutdown" {
   with_server(() => {
     join(["ann"])
     _ = ride("ann", "clover", "llr")
-    _ = write_bytes("ann", "help\n".repeat(500), 0s)
+    stop_reading("ann")
     wait(1s)
     send_sigterm()
 
