@@ -1,10 +1,12 @@
 // These tests run the real main on a simulated network, disk and clock.
 import codec
+import net
 import random
 import sha256
 import tasks
 import server/scenarios {
-  close, power_loss, send_sigterm, set_disk_fault, start, wait, write_bytes, write_bytes_until,
+  close, host, power_loss, send_sigterm, set_disk_fault, start, wait, write_bytes,
+  write_bytes_until,
 }
 import ./habits { Lean }
 import ./model { Model, Mount }
@@ -12,7 +14,7 @@ import ./model { Model, Mount }
 with scenarios
 
 fn with_server(scenario: fn()) {
-  scenarios.run(main, settings: ["--listen", "127.0.0.1:8090"], scenario)
+  scenarios.run(main, settings: ["--listen", ":8090"], scenario)
 }
 
 // Sends a line on the named connection, which stays open, and returns the reply. Earlier news is
@@ -68,6 +70,96 @@ test "a shutdown says goodbye" {
     join(["ann"])
     send_sigterm()
     expect heard("ann") == "The paddock is closing. The brooms will remember you.\n"
+  })
+}
+
+// ## Arrivals
+
+const too_many_arrivals = "Too many arrivals from your address. Try again in a minute.\n"
+
+// Connects from the named machine, which has an address of its own, and sends these lines. Returns
+// all that the server says until it hangs up. No time passes.
+fn visit_from(machine: Str, lines: Str) -> Text {
+  host(machine).run_function(() => {
+    connection = net.connect("server", 8090)
+    connection.add("{lines}\n")
+    var told = List<u8>()
+    while connection.next() is some(bytes) { told.append(bytes) }
+    told.utf8_lossy()
+  })
+}
+
+// Gives a good name and quits, and returns whether the name was accepted.
+fn arrive_from(machine: Str) -> Bool {
+  told = visit_from(machine, "guest\nquit")
+  is_welcomed = told.contains("Welcome, guest.")
+  expect is_welcomed or told.ends_with("What's your name, apprentice?\n{too_many_arrivals}")
+  is_welcomed
+}
+
+// Of this many who try at once, the first `welcomed` get in, and no others.
+fn expect_arrivals(machine: Str, tries: Int, welcomed: Int) {
+  for done in 0..tries { expect arrive_from(machine) == (done < welcomed) }
+}
+
+test "a heckler who keeps coming back under new names is heard 600 times" {
+  with_server(() => {
+    join(["ann"])
+    _ = ride("ann", "nettle", "")
+    for number in 0..100 {
+      _ = visit_from("heckler", "h{number}\nwatch nettle\n{"call boo\n".repeat(10)}quit")
+      wait(30ms)
+    }
+
+    expect write_bytes_until("ann", "", 5s, _ => false).bytes().utf8_lossy().count("calls: boo")
+      == 600
+  })
+}
+
+test "the 61st from an address is turned away, which leaves the name free and the ride going" {
+  with_server(() => {
+    join(["ann"])
+    _ = ride("ann", "clover", "")
+    for number in 0..59 {
+      expect write_bytes("p{number}", "p{number}\nquit\n", 1s).bytes().contains("Welcome")
+    }
+
+    _ = heard("bo")
+    reply = write_bytes("bo", "bo\nride nettle\n", 1s)
+    expect reply.bytes() == too_many_arrivals and reply.is_closed()
+    expect visit_from("elsewhere", "bo\nquit").contains("Welcome, bo.")
+    expect send("ann", "l").starts_with("ann leans left. Clover hovers, watching.\nTick 2")
+  })
+}
+
+test "being turned away costs nothing, and an address earns back 60 arrivals at most" {
+  with_server(() => {
+    expect_arrivals("school", 60, welcomed: 60)
+    for _ in 0..20 {
+      wait(1s)
+      expect not arrive_from("school")
+    }
+
+    wait(11s)
+    expect_arrivals("school", 2, welcomed: 1)
+    wait(1h)
+    expect_arrivals("school", 61, welcomed: 60)
+  })
+}
+
+test "a name that is badly formed or already here costs nothing, and is answered as ever" {
+  with_server(() => {
+    join(["ann"])
+    refused = "a b\n".repeat(100) + "ann\n".repeat(100)
+    question = "What's your name, apprentice?\n"
+    answers = "A name is 1 to 16 letters or digits, with no spaces.\n{question}".repeat(100)
+      + "Someone called ann is here already.\n{question}".repeat(100)
+    expect send("second", "{refused}bo").starts_with("{answers}Welcome, bo.")
+    for number in 0..58 {
+      expect write_bytes("p{number}", "p{number}\n", 1s).bytes().contains("Welcome")
+    }
+
+    expect send("last", "{refused}cy") == answers + too_many_arrivals
   })
 }
 
