@@ -9,7 +9,7 @@ import server/scenarios {
   write_bytes_until,
 }
 import ./habits { Lean }
-import ./model { Model, Mount }
+import ./model { Allowance, Model, Mount }
 
 with scenarios
 
@@ -160,6 +160,39 @@ test "a name that is badly formed or already here costs nothing, and is answered
     }
 
     expect send("last", "{refused}cy") == answers + too_many_arrivals
+  })
+}
+
+test "of players from one address who give their names at once, only 60 get in" {
+  with_server(() => {
+    expect_arrivals("school", 58, welcomed: 58)
+    told = simulate(only: [], () => tasks.map_index(4, i => visit_from("school", "p{i}\nquit")))
+    expect told.count(it => it.contains("Welcome")) == 2
+    expect told.count(it => it.ends_with(too_many_arrivals)) == 2
+  })
+}
+
+test "whoever comes and goes, each address gets just the arrivals that a model gives" (seed: u64) {
+  with_server(() => {
+    join(["ann"])
+    var dice = random.new(seed), allowances = List.filled(3, Allowance {})
+    for _ in 0..16 {
+      at = dice.below(3)
+      for _ in 0..[1, 2, 30, 61][dice.below(4)] {
+        name = ["guest", "guest", "guest", "guest", "ann", "a b"][dice.below(6)]
+        if name == "guest" {
+          expect arrive_from("machine{at}") == allowances[at].arrive()
+        } else {
+          expect visit_from("machine{at}", "{name}\nquit").ends_with("apprentice?\n")
+        }
+      }
+
+      seconds = [0, 1, 14, 29, 30, 31, 95, 1799][dice.below(8)]
+      wait(Duration.from_seconds(seconds), jumps: 1)
+      for edit allowance in allowances { allowance.pass(seconds) }
+    }
+
+    expect send("ann", "ranks") == "Nobody has ridden yet.\n"
   })
 }
 

@@ -181,3 +181,16 @@ fn Model.visit_shed(edit self, broom: Mount, rider: Str) -> List<Text> {
 
   lines
 }
+
+// ## Arrivals
+
+// One address's arrivals, as the seconds that it has saved up. Each arrival costs 30.
+pub data Allowance { seconds: Int = 60 * 30 }
+
+pub fn Allowance.pass(edit self, seconds: Int) { @seconds = min(@seconds + seconds, 60 * 30) }
+
+pub fn Allowance.arrive(edit self) -> Bool {
+  if @seconds < 30 { return false }
+  @seconds -= 30
+  true
+}
