@@ -14,11 +14,6 @@
   server could fool `seals`: four minutes on four cores found `left 000000005affba3d96ac4fff` and
   `right 000000008faec180a4e976aa`, which have one seal. 32 digits would put that out of reach, and
   would change the prompt that players see.
-- **Should one address be limited?** It isn't, since a class may share one. The limit on calls is for
-  each connection, so a heckler who keeps reconnecting can make hundreds a second, and drown all advice.
-- **Should new names be limited?** They aren't, and a broom never forgets, so each name that rides
-  takes about 1.5 KB of memory for good. A script that invented 32,000 names filled a 64 MB server in
-  under a minute, and rides were then called off. A cap on names would turn newcomers away instead.
 
 ## What must always hold
 1. A broom picks its buck before it sees my lean, and can't change it afterward. Until I've leaned,
@@ -30,6 +25,9 @@
    restarts.
 5. Trust comes from long rides alone, and I never lose what I've earned.
 6. While I ride a broom, nobody else can ride it, lean for me or knock me off.
+7. However often someone reconnects, their address never makes more arrivals than the limit allows,
+   and no other address pays for it.
+8. The limit on arrivals never ends a ride or a visit that has begun.
 
 ## Other rules
 - A habit only predicts if one lean leads the others. If none that fits does, the broom hovers and
@@ -55,6 +53,9 @@
   lean leaves no replay, and no tricks are shared after it.
 - A call is heard by those beside the same broom, or by those at the fence if that's where the caller
   is. A ride's end puts its rider back at the fence.
+- A name that's badly formed or already here is told so, even if its address has no arrival left.
+- An address's count is dropped once it has earned every arrival back. A restart drops them all.
+- There is no cap on names beyond the limit on arrivals.
 - A connection may ride, swap or call 10 times in a burst, and then once a second.
 - Someone who falls 64 KB behind misses news and is told so, but keeps their ride.
 - A connection ends if the server has waited a minute for it to read anything, or is still waiting to

@@ -39,6 +39,12 @@ and then `l`, `r`, `l`, `r`, `l`, `r`, `l`, one to a line, ends like this:
 - **Check the broom.** After a ride, `seals` shows the text behind each seal. Its SHA-256 begins with
   the digits that you saw before you leaned.
 
+## Sharing the paddock
+- **Arrivals are limited.** An arrival is a name that the server accepts. One address, or one IPv6 /64
+  network, may make 60 in a burst, and earns one back every 30 seconds, up to 60. With none left,
+  you're told to try again in a minute, and disconnected. That costs nothing, and those who are
+  already in stay in. Someone with many connections or many addresses can still be a nuisance.
+
 ## What's proved
 The proofs take the store and the standard library at their word, and don't rule out a panic.
 
@@ -89,4 +95,5 @@ each save, and nothing is saved if one is broken.
 - That two falls, dismounts, swaps or mounts at once leave the herd as if one had come first.
 - That calls can't hold up a rider's leans, which needs a system that reports how much a connection
   has yet to deliver, as Linux and macOS do.
+- The limit on arrivals, against a plain model over generated comings and goings.
 - Winning grip back, the grip that trust gives, ranks, swaps, studies, spectators and time limits.

@@ -1,6 +1,8 @@
 // Who is here now, who is on which broom, and what each has yet to be told. None of this is saved.
+import addr { Addr }
 import shared_state { SharedState, Table, Tx, Visitor }
 import tasks
+import ./arrivals { Arrivals }
 import ./herd { Broom }
 
 // A guest who falls further behind than this misses news, but keeps their place and their ride.
@@ -17,20 +19,26 @@ pub shared port Present = SharedState<Paddock>
 
 pub type Paddock {
   guests: Table<Text, Guest> = Table(),
+  arrivals: Arrivals = Arrivals(),
   pub readonly riders: Map<Broom, Text> = Map(),
   in_shed: Map<Text, List<Broom>> = Map(),  // The `out` of each ShedVisit, by its player's name.
 }
   claim every method except [mount, dismount, leave] { identical(@riders, old @riders) }
 
-fn Paddock.visit_tables(edit self, edit visitor: Visitor) { @guests.visit(edit visitor) }
+fn Paddock.visit_tables(edit self, edit visitor: Visitor) {
+  @guests.visit(edit visitor)
+  @arrivals.visit_tables(edit visitor)
+}
 
 pub fn new() -> SharedState<Paddock> { shared_state.new(Paddock {}, Paddock.visit_tables) }
 
-// Returns false if someone here already has that name.
-pub fn Paddock.enter(edit self, name: Str) -> Bool {
-  if @guests.has(name) { return false }
+pub type Admission = welcome | name_in_use | too_many_arrivals
+
+pub fn Paddock.enter(edit self, name: Str, address: Addr, now: MonotonicTime) -> Admission {
+  if @guests.has(name) { return :name_in_use }
+  if not @arrivals.spend(address, now) { return :too_many_arrivals }
   @guests.put(name, Guest {})
-  true
+  :welcome
 }
 
 pub fn Paddock.leave(edit self, name: Str) {

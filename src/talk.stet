@@ -32,8 +32,10 @@ unique type Pass { name: Text } cleanup leave(name)
 
 fn leave(name: Str) { shared_state.change(Present, (here, _) => here.leave(name)) }
 
-// Asks for a name until it gets one that's free. Returns none if the player quits.
+// Asks for a name until it gets one that's free. Returns none if the player quits or is turned
+// away.
 fn admit(edit connection: listener.Connection) -> Pass? {
+  address = connection.address() else fail listener.EndReason.closed
   var remark: Text = banner
   loop {
     connection.send("{remark}\nWhat's your name, apprentice?\n")
@@ -45,8 +47,14 @@ fn admit(edit connection: listener.Connection) -> Pass? {
       continue
     }
 
-    if shared_state.change(Present, (here, _) => here.enter(name)) { return Pass { name } }
-    remark = "Someone called {name} is here already."
+    match shared_state.change(Present, (here, _) => here.enter(name, address, Clock.monotonic())) {
+      :welcome => return Pass { name }
+      :name_in_use => remark = "Someone called {name} is here already."
+      :too_many_arrivals => {
+        connection.send("Too many arrivals from your address. Try again in a minute.\n")
+        return none
+      }
+    }
   }
 }
 

@@ -1,8 +1,10 @@
 #!/usr/bin/env python3
 # Plays the built server over real sockets: six riders at once before a crowd, with every seal
-# checked, a flood of calls, and then a kill, a shutdown and a restart after each. The test runner
-# sets PROGRAM and PORT.
+# checked, floods of calls and of arrivals, and then a kill, a shutdown and a restart after each. The
+# test runner sets PROGRAM and PORT.
 import hashlib
+import ipaddress
+import itertools
 import os
 import random
 import re
@@ -17,6 +19,7 @@ RIDES_PER_BROOM = 30
 SPECTATORS = 120
 
 salts = []  # From every buck that has been opened.
+connection_numbers = itertools.count()
 
 
 def start_server():
@@ -26,8 +29,10 @@ def start_server():
     return server
 
 
-def connect():
-    return socket.create_connection(("127.0.0.1", PORT), timeout=30)
+# With no address, it comes from one that hasn't been used. On Linux, all of 127.0.0.0/8 is local.
+def connect(address=None):
+    address = address or str(ipaddress.ip_address("127.1.0.1") + next(connection_numbers))
+    return socket.create_connection(("127.0.0.1", PORT), timeout=30, source_address=(address, 0))
 
 
 class Player:
@@ -78,6 +83,16 @@ def ride_often(broom):
     return [lean for _ in range(RIDES_PER_BROOM) for lean in ride(broom, dice)]
 
 
+# Returns whether the name was accepted.
+def arrive_from_school(number):
+    with connect("127.0.0.2") as pupil, pupil.makefile("r") as lines:
+        pupil.sendall(f"pupil{number}\nquit\n".encode())
+        told = lines.read()
+    refusal = "apprentice?\nToo many arrivals from your address. Try again in a minute.\n"
+    assert ("Welcome" in told) != told.endswith(refusal), told
+    return "Welcome" in told
+
+
 server = start_server()
 try:
     crowd = [Player(f"fan{number}") for number in range(SPECTATORS)]
@@ -103,6 +118,13 @@ try:
     while "   2  right" not in judge.ask("replay heckled"):
         assert time.monotonic() < deadline, "the leans weren't played"
         time.sleep(0.05)
+
+    # One address gets 60 arrivals, however many connections it tries at once.
+    began = time.monotonic()
+    with ThreadPoolExecutor(8) as pool:
+        welcomed = sum(pool.map(arrive_from_school, range(500)))
+    assert 60 <= welcomed <= 60 + (time.monotonic() - began) // 30, welcomed
+    Player("pupil499").quit()
 
     # A web page that posts to this port doesn't get to play.
     page = connect()
