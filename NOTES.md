@@ -1,6 +1,11 @@
 # Notes
 
 ## Open questions
+- **Who should give way when too many addresses arrive to count?** Exact counts for any number of
+  addresses can't fit in a fixed memory. The server counts one address for each KB of its memory
+  limit, which is 65,536 at 64 MB. Beyond that, a new address is told "The paddock is full. Try again
+  soon." until some counts are dropped. That takes a flood from that many addresses, and never touches
+  those who are in. Dropping or sharing counts would let newcomers in, but would break rule 7.
 - **Should a name need a password?** The spec says that riders drop in, so there is none. Whoever
   gives a name that isn't in use rides with its trust and adds to its habits. Neither can be lowered,
   but they do replace its latest replay, and keep its owner out for as long as they stay.
@@ -28,6 +33,7 @@
 7. However often someone reconnects, their address never makes more arrivals than the limit allows,
    and no other address pays for it.
 8. The limit on arrivals never ends a ride or a visit that has begun.
+9. Counting arrivals never fills the server's memory.
 
 ## Other rules
 - A habit only predicts if one lean leads the others. If none that fits does, the broom hovers and

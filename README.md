@@ -44,6 +44,7 @@ and then `l`, `r`, `l`, `r`, `l`, `r`, `l`, one to a line, ends like this:
   network, may make 60 in a burst, and earns one back every 30 seconds, up to 60. With none left,
   you're told to try again in a minute, and disconnected. That costs nothing, and those who are
   already in stay in. Someone with many connections or many addresses can still be a nuisance.
+  While more addresses are arriving than the server has room to count, new ones are told that it's full.
 
 ## What's proved
 The proofs take the store and the standard library at their word, and don't rule out a panic.

@@ -7,20 +7,35 @@ test "an IPv6 /64 counts as one address, and no other two addresses do" {
     ("192.0.2.2", "192.0.2.3", false),
     ("0.0.0.0", "::1", false),
   )
-  var arrivals = Arrivals()
+  var arrivals = Arrivals(1 << 20)
   now = Clock.monotonic()
-  for _ in 0..60 { expect arrivals.spend(ip(one), now) }
-  expect arrivals.spend(ip(other), now) == not is_shared
+  for _ in 0..60 { expect arrivals.spend(ip(one), now) is none }
+  expect arrivals.spend(ip(other), now) == if is_shared { some(:too_many_arrivals) } else { none }
 }
 
 test "an address is forgotten once it has earned everything back, and no sooner" {
-  var arrivals = Arrivals()
+  var arrivals = Arrivals(1 << 20)
   start = Clock.monotonic()
-  for _ in 0..60 { expect arrivals.spend(:v4(0), start) }
-  for number in 1..=1000 { expect arrivals.spend(:v4(u32(number)), start) }
+  for _ in 0..60 { expect arrivals.spend(:v4(0), start) is none }
+  for number in 1..=1000 { expect arrivals.spend(:v4(u32(number)), start) is none }
 
-  expect arrivals.spend(:v4(0), start + 30s) and not arrivals.spend(:v4(0), start + 30s)
+  expect arrivals.spend(:v4(0), start + 30s) is none
+  expect arrivals.spend(:v4(0), start + 30s) == :too_many_arrivals
   expect arrivals.buckets.size() == 1
-  expect arrivals.spend(:v4(1), start + 30s + 30m)
+  expect arrivals.spend(:v4(1), start + 30s + 30m) is none
   expect arrivals.buckets.keys() == [:v4(1)]
+}
+
+test "with no room for more counts, a new address waits, and those that are counted go on" {
+  var arrivals = Arrivals(3 << 10)
+  start = Clock.monotonic()
+  for _ in 0..60 { expect arrivals.spend(:v4(0), start) is none }
+  for number in 1..1000 {
+    refusal = arrivals.spend(:v4(u32(number)), start)
+    expect refusal == if number < 3 { none } else { some(:too_many_addresses) }
+  }
+
+  expect arrivals.spend(:v4(0), start) == :too_many_arrivals
+  expect arrivals.spend(:v4(1), start) is none
+  expect arrivals.spend(:v4(999), start + 30s) is none
 }

@@ -3,6 +3,7 @@
 // The Unbroken Brooms, a game for a plain line-by-line client. README.md says how to play.
 import cli
 import net
+import runtime
 import system
 import tasks
 import server/listener
@@ -58,8 +59,9 @@ fn main() {
   system.private_file_modes()
   options = cli.read<Options>("brooms")
   folder: Path = options.data?.path() else "data"
+  memory_limit = runtime.read(:memory_limit) else Size.largest()
   with saved_state.Store = database.open_in(folder, saved_state.Options {}),
-      Present = paddock.new() {
+      Present = paddock.new(memory_limit) {
     database.upkeep().run(() => run_listener(options.listen))
   }
 }

@@ -2,7 +2,7 @@
 import addr { Addr }
 import shared_state { SharedState, Table, Tx, Visitor }
 import tasks
-import ./arrivals { Arrivals }
+import ./arrivals { Arrivals, Refusal }
 import ./herd { Broom }
 
 // A guest who falls further behind than this misses news, but keeps their place and their ride.
@@ -19,7 +19,7 @@ pub shared port Present = SharedState<Paddock>
 
 pub type Paddock {
   guests: Table<Text, Guest> = Table(),
-  arrivals: Arrivals = Arrivals(),
+  arrivals: Arrivals,
   pub readonly riders: Map<Broom, Text> = Map(),
   in_shed: Map<Text, List<Broom>> = Map(),  // The `out` of each ShedVisit, by its player's name.
 }
@@ -30,13 +30,15 @@ fn Paddock.visit_tables(edit self, edit visitor: Visitor) {
   @arrivals.visit_tables(edit visitor)
 }
 
-pub fn new() -> SharedState<Paddock> { shared_state.new(Paddock {}, Paddock.visit_tables) }
+pub fn new(memory_limit: Size) -> SharedState<Paddock> {
+  shared_state.new(Paddock { arrivals: Arrivals(memory_limit) }, Paddock.visit_tables)
+}
 
-pub type Admission = welcome | name_in_use | too_many_arrivals
+pub type Admission = welcome | name_in_use | turned_away(Refusal)
 
 pub fn Paddock.enter(edit self, name: Str, address: Addr, now: MonotonicTime) -> Admission {
   if @guests.has(name) { return :name_in_use }
-  if not @arrivals.spend(address, now) { return :too_many_arrivals }
+  if @arrivals.spend(address, now) is some(refusal) { return :turned_away(refusal) }
   @guests.put(name, Guest {})
   :welcome
 }

@@ -1,5 +1,5 @@
 test "a rider who is sent too much misses some of it, and stays on the broom" {
-  var here = Paddock {}, tx = Tx.for_test()
+  var here = Paddock { arrivals: Arrivals(1 << 20) }, tx = Tx.for_test()
   expect here.enter("ann", :v4(1), Clock.monotonic()) is :welcome and here.mount("ann", :clover)
   for _ in 0..1000 { _ = here.tell(edit tx, "bo", :clover, "boo".repeat(100)) }
 
@@ -13,7 +13,7 @@ test "a rider who is sent too much misses some of it, and stays on the broom" {
 }
 
 test "news is taken in whole lines, and the rest waits its turn" {
-  var here = Paddock {}, tx = Tx.for_test()
+  var here = Paddock { arrivals: Arrivals(1 << 20) }, tx = Tx.for_test()
   expect here.enter("ann", :v4(1), Clock.monotonic()) is :welcome
   for line in ["olé", "hop", "là"] { _ = here.tell(edit tx, "bo", none, line) }
 

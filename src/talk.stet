@@ -50,7 +50,8 @@ fn admit(edit connection: listener.Connection) -> Pass? {
     match shared_state.change(Present, (here, _) => here.enter(name, address, Clock.monotonic())) {
       :welcome => return Pass { name }
       :name_in_use => remark = "Someone called {name} is here already."
-      :too_many_arrivals => {
+      :turned_away(:too_many_addresses) => fail listener.EndReason.full
+      :turned_away(:too_many_arrivals) => {
         connection.send("Too many arrivals from your address. Try again in a minute.\n")
         return none
       }

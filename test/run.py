@@ -22,9 +22,9 @@ salts = []  # From every buck that has been opened.
 connection_numbers = itertools.count()
 
 
-def start_server():
+def start_server(**settings):
     command = [os.environ["PROGRAM"], "--listen", f"127.0.0.1:{PORT}", "--data", "data"]
-    server = subprocess.Popen(command, stdout=subprocess.PIPE)
+    server = subprocess.Popen(command, stdout=subprocess.PIPE, env=os.environ | settings)
     assert server.stdout.readline().startswith(b"listening")
     return server
 
@@ -83,11 +83,16 @@ def ride_often(broom):
     return [lean for _ in range(RIDES_PER_BROOM) for lean in ride(broom, dice)]
 
 
+# Gives a name and quits, and returns all that the server said.
+def visit(name, address=None):
+    with connect(address) as guest, guest.makefile("r") as lines:
+        guest.sendall(f"{name}\nquit\n".encode())
+        return lines.read()
+
+
 # Returns whether the name was accepted.
 def arrive_from_school(number):
-    with connect("127.0.0.2") as pupil, pupil.makefile("r") as lines:
-        pupil.sendall(f"pupil{number}\nquit\n".encode())
-        told = lines.read()
+    told = visit(f"pupil{number}", "127.0.0.2")
     refusal = "apprentice?\nToo many arrivals from your address. Try again in a minute.\n"
     assert ("Welcome" in told) != told.endswith(refusal), told
     return "Welcome" in told
@@ -159,6 +164,20 @@ try:
     for name in riders:
         assert "   2  right" in visitor.ask(f"replay {name}"), name
         assert re.findall(r'(\w+)  "', visitor.ask(f"seals {name}")) == seals[name]
+
+    server.terminate()
+    assert server.wait(10) == 0
+
+    # A small server counts one address for each KB, and then is full to new ones. Rides go on.
+    server = start_server(STET_MEMORY="16M")
+    rider = Player("steady")
+    rider.ask("ride sorrel")
+    for number in range(100_000):
+        if "Welcome" not in (told := visit(f"passer{number}")):
+            break
+    assert told.endswith("apprentice?\nThe paddock is full. Try again soon.\n"), told
+    assert number >= (16 << 10) - 1, number
+    assert "Tick 2" in rider.ask("l")
 
     server.terminate()
     assert server.wait(10) == 0
