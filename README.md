@@ -82,6 +82,17 @@ The proofs take the store and the standard library at their word, and don't rule
   that player. Mounting, dismounting and leaving unseat nobody else. That a name belongs to one
   connection, which frees only that name when it ends, is only tested.
 
+**Arrivals**
+- A player is only let in once an arrival has been spent on their name. A name that's in use costs
+  none, and nor does being turned away.
+- Whoever else comes, an address gets in at most 60 times, and once more for each 30 seconds. It's
+  told that it has no arrival left exactly when that's so, and never pays for another's.
+- A try at the gate changes nothing for those who are in, and nothing else asks the limit.
+- No more addresses are counted than the server was given room for, and a new one is only refused for
+  lack of room when it's all in use. That this room is a small share of memory is only tested.
+- These take the address and the time as given, for one run of the server. That they're the
+  connection's own address and the steady clock is only tested.
+
 ## What's checked on every change
 The rules against losing counts, catches, trust or tricks, and against false tricks, also run before
 each save, and nothing is saved if one is broken.
@@ -96,5 +107,6 @@ each save, and nothing is saved if one is broken.
 - That two falls, dismounts, swaps or mounts at once leave the herd as if one had come first.
 - That calls can't hold up a rider's leans, which needs a system that reports how much a connection
   has yet to deliver, as Linux and macOS do.
-- The limit on arrivals, against a plain model over generated comings and goings.
+- What a player who's turned away is told, and that a badly formed name costs no arrival. The whole
+  limit is also compared with a plain model over generated comings and goings.
 - Winning grip back, the grip that trust gives, ranks, swaps, studies, spectators and time limits.

@@ -1,29 +1,30 @@
 // How many arrivals each address has left. None of this is saved.
 import addr { Addr }
-import rate_limit { Bucket, BucketLimit }
 import shared_state { Table, Visitor }
 
-const allowance = BucketLimit { n: 1, per: 30s, burst: 60 }
+const burst = 60
+const time_to_earn_one = 30s
 const sweep_interval = 5s
 
-// A row takes about 100 bytes, and twice that as it's swept, so most memory is left for the game.
+// A row takes under 100 bytes, and twice that as it's swept, so most memory is left for the game.
 const memory_per_row = 1 << 10
 
 pub type Refusal = too_many_arrivals | too_many_addresses
 
 // The library's `rate.spend` won't do, since once it's full it has addresses share a count.
 pub type Arrivals {
-  // By `source_of`. An address that has no row has all of its arrivals.
-  buckets: Table<Addr, Bucket> = Table(),
+  // When each address will have earned all of its arrivals back, by `source_of`.
+  restored_at: Table<Addr, MonotonicTime> = Table(),
   swept_at: MonotonicTime = MonotonicTime.distant_past(),
   max_rows: Size,
 }
+  claim @restored_at.size() <= @max_rows
 
 pub fn Arrivals.new(memory_limit: Size) -> Arrivals {
   Arrivals { max_rows: memory_limit / memory_per_row }
 }
 
-pub fn Arrivals.visit_tables(edit self, edit visitor: Visitor) { @buckets.visit(edit visitor) }
+pub fn Arrivals.visit_tables(edit self, edit visitor: Visitor) { @restored_at.visit(edit visitor) }
 
 // An IPv6 /64 counts as one address, where `Connection.source` would take in a whole /48.
 fn source_of(address: Addr) -> Addr {
@@ -33,22 +34,93 @@ fn source_of(address: Addr) -> Addr {
   }
 }
 
+spec fn is_same_source(one: Addr, other: Addr) -> Bool {
+  one == other or (one is :v6(network, _) and other is :v6(others, _) and network == others)
+}
+
+// How long the address still needs, at this time, to earn back the arrivals that it has made.
+spec fn Arrivals.debt(self, address: Addr, time: MonotonicTime) -> Duration {
+  max((@restored_at.get(source_of(address)) else time) - time, 0s)
+}
+
 // Spends one of the address's arrivals. If it can't, it returns the reason.
 pub fn Arrivals.spend(edit self, address: Addr, now: MonotonicTime) -> Refusal? {
+  spec owed = (old self).debt(address, now)
+  spec has_time = now + 1h < MonotonicTime.distant_future()  // That's 18,000 years away.
+
+  // An address is told that it has none left exactly when it has yet to earn back all 60.
+  claim if has_time { (result == :too_many_arrivals) == (owed > 59 * 30s) }
+  claim if result == :too_many_addresses { @restored_at.size() == @max_rows }
+
+  // An arrival takes 30 seconds to earn back. Nobody else pays for it, and a refusal is free.
+  claim every other: Addr {
+    every time: MonotonicTime {
+      is_charged = result is none and is_same_source(other, address)
+      expected = if is_charged {
+        max(owed + 30s - (time - now), 0s)
+      } else {
+        (old self).debt(other, time)
+      }
+
+      if has_time and time >= now { @debt(other, time) == expected }
+    }
+  }
+
   if now - @swept_at >= sweep_interval { @sweep(now) }
   source = source_of(address)
 
   // Dropping another row to make room would give that address its arrivals back early.
-  if not @buckets.has(source) and @buckets.size() >= @max_rows { return :too_many_addresses }
+  if not @restored_at.has(source) and @restored_at.size() >= @max_rows {
+    return :too_many_addresses
+  }
 
-  var bucket = @buckets.get(source) else Bucket.full(allowance, now)
-  if bucket.try_take(allowance, now) is :wait(_) { return :too_many_arrivals }
-  @buckets.put(source, bucket)
+  restored_at = max(@restored_at.get(source) else now, now) + time_to_earn_one
+  if restored_at - now > time_to_earn_one * burst { return :too_many_arrivals }
+  @restored_at.put(source, restored_at)
   none
 }
 
 // Forgets the addresses that have earned all of their arrivals back.
 fn Arrivals.sweep(edit self, now: MonotonicTime) {
-  @buckets.retain((_, bucket) => not bucket.is_full(allowance, now))
+  claim every address: Addr {
+    every time: MonotonicTime {
+      if time >= now { @debt(address, time) == (old self).debt(address, time) }
+    }
+  }
+
+  // `retain` has no claims to prove that from.
+  for source in @restored_at.keys() {
+    if @restored_at.at(source) <= now { @restored_at.remove(source) }
+  }
+
   @swept_at = now
+}
+
+// Whoever tries to arrive and whenever, one address gets in 60 times at most, and once more for
+// each 30 seconds since the first try. Nothing calls this, and it's here for its claim.
+pub fn stays_within_limit(
+  take arrivals: Arrivals,
+  tries: [(Addr, MonotonicTime)],
+  watched: Addr,
+) -> Bool {
+  require every i in 1..tries.size { tries[i - 1].1 <= tries[i].1 }
+  require every (_, time) in tries { time + 1h < MonotonicTime.distant_future() }
+  claim result
+
+  (_, start) = tries.first() else return true
+  var welcomed = 0, latest = copy start
+  for done, (address, now) in tries {
+    invariant latest == tries[max(done - 1, 0)].1 and latest >= start and welcomed >= 0
+    invariant welcomed == 0 or arrivals.debt(watched, latest) <= 30m
+    invariant welcomed * 30_000_000
+      <= (latest - start).micros() + arrivals.debt(watched, latest).micros()
+
+    if arrivals.spend(address, now) is none and source_of(address) == source_of(watched) {
+      welcomed += 1
+    }
+
+    latest = now
+  }
+
+  welcomed <= 60 + (latest - start).seconds() / 30
 }

@@ -21,9 +21,9 @@ test "an address is forgotten once it has earned everything back, and no sooner"
 
   expect arrivals.spend(:v4(0), start + 30s) is none
   expect arrivals.spend(:v4(0), start + 30s) == :too_many_arrivals
-  expect arrivals.buckets.size() == 1
+  expect arrivals.restored_at.size() == 1
   expect arrivals.spend(:v4(1), start + 30s + 30m) is none
-  expect arrivals.buckets.keys() == [:v4(1)]
+  expect arrivals.restored_at.keys() == [:v4(1)]
 }
 
 test "with no room for more counts, a new address waits, and those that are counted go on" {

@@ -8,6 +8,7 @@ import system
 import tasks
 import server/listener
 import server/saved_state
+import ./arrivals { Arrivals }
 import ./memories { Memories }
 import ./paddock { Paddock, Present }
 import ./player { Player }
@@ -37,6 +38,10 @@ claim never uses State.advance except [Player.lean]
 
 // A broom is only freed by its own rider's connection.
 claim never uses Paddock.dismount except [Player.step_down, talk.leave]
+
+// The limit on arrivals is only asked at the gate, so it can't end a visit that has begun.
+claim never uses Arrivals.spend except [Paddock.enter]
+claim never uses Paddock.enter except [talk.admit]
 
 data Options is cli.Cli {
   listen: net.Address,  // where players connect

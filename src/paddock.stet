@@ -37,6 +37,17 @@ pub fn new(memory_limit: Size) -> SharedState<Paddock> {
 pub type Admission = welcome | name_in_use | turned_away(Refusal)
 
 pub fn Paddock.enter(edit self, name: Str, address: Addr, now: MonotonicTime) -> Admission {
+  // A name is accepted exactly when an arrival was spent on it, and one that's in use costs none.
+  claim (result == :welcome) == (Arrivals.spend returned none)
+  claim Arrivals.spend.calls.size == if (old @guests).has(name) { 0 } else { 1 }
+  claim before Arrivals.spend(_, payer, time) { payer == address and time == now }
+
+  // Those who are in are left alone, and a refusal leaves the name free.
+  claim every other: Text {
+    (result == :welcome and other == name and not (old @guests).has(name))
+      or @guests.get(other) == (old @guests).get(other)
+  }
+
   if @guests.has(name) { return :name_in_use }
   if @arrivals.spend(address, now) is some(refusal) { return :turned_away(refusal) }
   @guests.put(name, Guest {})

@@ -4,7 +4,7 @@ import shared_state
 import tasks
 import server/listener
 import ./command
-import ./paddock { Present }
+import ./paddock { Paddock, Present }
 import ./player { Player }
 
 const max_line_size = 1_000
@@ -35,6 +35,10 @@ fn leave(name: Str) { shared_state.change(Present, (here, _) => here.leave(name)
 // Asks for a name until it gets one that's free. Returns none if the player quits or is turned
 // away.
 fn admit(edit connection: listener.Connection) -> Pass? {
+  claim if succeeds and result is some(pass) {
+    last Paddock.enter(_, name, _, _) returned :welcome and name == pass.name
+  }
+
   address = connection.address() else fail listener.EndReason.closed
   var remark: Text = banner
   loop {
