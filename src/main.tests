@@ -433,6 +433,25 @@ test "the seal shown before a lean opens to the buck that met it, whichever lean
   })
 }
 
+// A server whose seals had 16 digits saved this folder, less the zeros at the end of its log.
+const short_seals = embed "../test/short_seals/"
+
+test "a ride that was saved when seals were shorter opens to the same texts, with 32 digits" {
+  files: List<(Str, [u8])> = short_seals.map(((name, bytes)) => (name, bytes))
+  scenarios.run(main, settings: ["--listen", ":8090", "--data", "."], files: files, () => {
+    join(["bo"])
+
+    // Ann saw bb7ad58fb7fd841a, 37765f3b055fbe89 and 19a69e2238ca442b.
+    expect send("bo", "seals ann") == """
+      Each seal is the start of the SHA-256 of the text in quotes.
+         1  bb7ad58fb7fd841ab4e8b68f2a3918cd  "hover e9121f65de5aa68128ac1ad1"
+         2  37765f3b055fbe8993c608e5dc42cd46  "left a3be824b078b2b290e17a81c"
+         3  19a69e2238ca442b6478d4d42405f738  "hover a6e8a52135f0fcb513a1a96c"
+
+      """
+  })
+}
+
 // ## The secret of the buck
 
 fn seals_in(told: Str) -> List<Text> {

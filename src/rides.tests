@@ -49,3 +49,15 @@ test "a pattern is the latest leans, oldest first" {
 
 // The digits are from sha256sum.
 expect against_left().seal() == "15eb378deffd9cc3"
+
+test "two bucks whose hashes begin alike have different seals" {
+  left = Buck { ..against_left(), salt: "000000005affba3d96ac4fff" }
+  right = Buck {
+    prediction: left.prediction.map(it => Prediction { ..it, lean: :right }),
+    salt: "000000008faec180a4e976aa",
+  }
+
+  expect left.seal() != right.seal()
+  expect left.seal() == "4c5b845d67d7777789524ab8e96bff42"
+  expect right.seal() == "4c5b845d67d777776985268cd1da76a0"
+}

@@ -1,0 +1,2 @@
+
+4097384311 2896 8 2 2090
