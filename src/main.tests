@@ -433,6 +433,27 @@ test "the seal shown before a lean opens to the buck that met it, whichever lean
   })
 }
 
+test "every seal that a rider or a spectator sees is 32 digits of the hash of its opening" {
+  with_server(() => {
+    join(["ann", "bo"])
+    (broom, letters) = (each(Mount.all).name, each("l", "lrl", "ffff", "lrf".repeat(14)))
+    _ = send("bo", "watch {broom}")
+    told = ride("ann", broom, letters) + send("ann", "off")
+    seen = seals_in(told)
+    expect seals_in(heard("bo")) == seen
+
+    // A rider who gets off leaves one buck unplayed.
+    rows = send("bo", "seals ann").lines()[1..].map(row => copy row)
+    expect rows.size == told.count("ann leans ")
+    expect seen.size == rows.size + told.count("ann slides off")
+    for at, row in rows {
+      opening = row.split('"').get(1) else panic("no opening")
+      expect seen[at] == codec.hex(sha256.sha256(opening)).first_bytes(32)
+      expect row.words().get(1) == seen[at]
+    }
+  })
+}
+
 // A server whose seals had 16 digits saved this folder, less the zeros at the end of its log.
 const short_seals = embed "../test/short_seals/"
 

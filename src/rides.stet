@@ -20,6 +20,9 @@ pub fn Buck.opening(self) -> Text { "{@prediction?.lean.name else "hover"} {@sal
 
 // This is shown before the rider leans, and the opening afterward, so that anyone can check it.
 pub fn Buck.seal(self) -> Text {
+  // It shows 128 bits of the hash, so finding two bucks with one seal takes about 2^64 tries.
+  claim result.size == 32 and codec.hex(sha256.sha256(@opening())).starts_with(result)
+
   codec.hex(sha256.sha256(@opening())).first_bytes(seal_digits)
 }
 
