@@ -15,10 +15,6 @@
   spectators study and call advice, and the server can't tell who is behind a name. Such a rider is
   never caught, and tames any broom in three rides. Hiding `study` while a broom is out would make
   that harder, and would also take it from honest spectators.
-- **Should a seal be longer?** It's 16 digits. That hides the buck, but an operator who changed the
-  server could fool `seals`: four minutes on four cores found `left 000000005affba3d96ac4fff` and
-  `right 000000008faec180a4e976aa`, which have one seal. 32 digits would put that out of reach, and
-  would change the prompt that players see.
 
 ## What must always hold
 1. A broom picks its buck before it sees my lean, and can't change it afterward. Until I've leaned,
@@ -34,6 +30,8 @@
    and no other address pays for it.
 8. The limit on arrivals never ends a ride or a visit that has begun.
 9. Counting arrivals never fills the server's memory.
+10. The seal that I saw before I leaned is the first 32 digits of the SHA-256 of the text that `seals`
+    shows afterward.
 
 ## Other rules
 - A habit only predicts if one lean leads the others. If none that fits does, the broom hovers and
@@ -57,6 +55,7 @@
 - A crash or a failed save ends a ride with no replay. Its saved ticks and trust are kept.
 - Only each rider's latest ride is kept for `replay` and `seals`. Anyone may see it. A ride with no
   lean leaves no replay, and no tricks are shared after it.
+- `seals` shows 32 digits even for a ride from when seals had 16. Its rider saw the first 16.
 - A call is heard by those beside the same broom, or by those at the fence if that's where the caller
   is. A ride's end puts its rider back at the fence.
 - A name that's badly formed or already here is told so, even if its address has no arrival left.

@@ -37,7 +37,7 @@ and then `l`, `r`, `l`, `r`, `l`, `r`, `l`, one to a line, ends like this:
 - **Bring a friend.** A rider can't study. A spectator can `watch nettle`, look up the latest leans
   with `study nettle after llf`, and `call not left!`.
 - **Check the broom.** After a ride, `seals` shows the text behind each seal. Its SHA-256 begins with
-  the digits that you saw before you leaned.
+  the 32 digits that you saw before you leaned.
 
 ## Sharing the paddock
 - **Arrivals are limited.** An arrival is a name that the server accepts. One address, or one IPv6 /64
@@ -55,6 +55,8 @@ The proofs take the store and the standard library at their word, and don't rule
 - Each buck has a salt of at least 96 random bits, drawn for that turn. The prompt shows nothing of
   the buck but its seal, and a rider's `study` is never answered. The proof stops at the seal: that it
   can't be read rests on SHA-256 and the system's random numbers. The other replies are only tested.
+- A buck's seal is the first 32 digits of the SHA-256 of its text. That `seals` prints that text and
+  that seal is only tested.
 - A lean costs grip only if that buck predicted it. A fall always comes on a catch, and takes at least
   as many catches as the rider's starting grip.
 

@@ -428,7 +428,7 @@ test "the seal shown before a lean opens to the buck that met it, whichever lean
 
     opening = send("ann", "seals").lines()[3].split('"').get(1) else panic("no opening")
     expect opening.starts_with("forward ")
-    expect prompt.contains("buck sealed {codec.hex(sha256.sha256(opening)).first_bytes(16)}")
+    expect prompt.contains("buck sealed {codec.hex(sha256.sha256(opening)).first_bytes(32)}")
     expect not prompt.contains("forward")
   })
 }
@@ -491,7 +491,7 @@ fn told_before_leaning(expected: Lean?) -> Text {
     join(["ann"])
     told = send("ann", "ride clover")
     [seal] = seals_in(told) else panic("one buck is sealed")
-    expect seal.size == 16
+    expect seal.size == 32
     for line in every_command_but_a_lean { told.add(send("ann", line)) }
     told = told.replace(seal, "")
 

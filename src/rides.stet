@@ -6,7 +6,7 @@ import ./herd { Broom }
 
 pub const full_ride = 40         // A broom that hasn't thrown its rider by this tick lands.
 pub const streak_to_recover = 5  // This many ticks in a row without a catch win back one grip.
-const seal_digits = 16
+const seal_digits = 32
 
 pub type FullGrip = Int where it >= 1
 

@@ -48,7 +48,7 @@ test "a pattern is the latest leans, oldest first" {
 }
 
 // The digits are from sha256sum.
-expect against_left().seal() == "15eb378deffd9cc3"
+expect against_left().seal() == "15eb378deffd9cc383dae5041be52698"
 
 test "two bucks whose hashes begin alike have different seals" {
   left = Buck { ..against_left(), salt: "000000005affba3d96ac4fff" }

@@ -71,7 +71,7 @@ def ride(broom, dice):
 
     assert f"What gave on{broom} away" in told or "rode all 40 ticks" in told, told
     openings = re.findall(r'"(.*)"', rider.ask("seals"))
-    assert [hashlib.sha256(text.encode()).hexdigest()[:16] for text in openings] == seals
+    assert [hashlib.sha256(text.encode()).hexdigest()[:32] for text in openings] == seals
     assert [text.split()[0] == lean for text, lean in zip(openings, leans)] == catches
     salts.extend(text.split()[1] for text in openings)
     rider.quit()
