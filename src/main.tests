@@ -352,6 +352,16 @@ test "a fall ends with a replay that shows the habit and its counts" {
   })
 }
 
+test "a verdict tells a player named riders from riders in general" {
+  with_server(() => {
+    join(["riders", "bo"])
+    expect ride("riders", "clover", "llll")
+      .contains("\nBy then Clover knew that riders had done so 3 of 3 times.\n")
+    expect ride("bo", "clover", "lll")
+      .contains("\nBy then Clover knew that riders in general had done so 6 of 6 times.\n")
+  })
+}
+
 test "a ride that ends with a dropped connection can be replayed" {
   with_server(() => {
     join(["ann", "bo"])
