@@ -1,3 +1,4 @@
+import ./command
 import ./habits { Cue, Habit, Subject, Trick }
 import ./rides { Buck }
 
@@ -45,4 +46,25 @@ test "a replay tells each trick's counts from the total, and says whose leans th
     What gave ann away: leaning left at any time, caught on tick 1.
     By then Clover knew that {who} had done so 111 of 176 times.
     """
+}
+
+// The lines of a fall that's blamed on this subject's counts.
+fn fall_blamed_on(subject: Subject, rider: Str) -> List<Text> {
+  habit = Habit { felt: Counts { left: 3 } }
+  prediction = Prediction { lean: :left, cue: Cue { subject, pattern: "" }, habit }
+  fall = Ride(:clover, rider, 1).commit(Buck { prediction, salt: "" }).play(:left)
+  Replay.of(fall).text().lines().map(line => copy line)
+}
+
+// Only one of a replay's own words could pass for everyone, so this tries each as a name.
+test "whatever a rider is named, each line that says whose counts they are tells theirs apart" {
+  for line in fall_blamed_on(:anyone, "ann") {
+    for word in line.words() {
+      name = command.parse_name(word.trim_chars(ascii_set(".,:"))) catch _ { continue }
+      (own, everyones) = (fall_blamed_on(:rider(name), name), fall_blamed_on(:anyone, name))
+      for at, anns in fall_blamed_on(:rider("ann"), "ann") {
+        if anns != fall_blamed_on(:anyone, "ann")[at] { expect own[at] != everyones[at] }
+      }
+    }
+  }
 }
