@@ -49,6 +49,7 @@
 - The habit blamed for a fall is the one that caught the rider most often, or of those, the latest.
   Catches of the same lean after the same pattern count together, whether they came from the rider's
   counts or anyone's. Its counts are those from before its last catch, tricks included.
+- A verdict says "riders in general" where the counts are everyone's, since "riders" may be a name.
 - The tick that throws a rider earns no trust.
 - Leaving, two minutes without a lean, or a shutdown is a dismount and not a fall. The ride's replay
   is kept. A shutdown only waits about five seconds for the disk, and then that's a failed save.

@@ -139,7 +139,7 @@ fn verdict(broom: Mount, rider: Str, catches: [Catch]) -> List<Text> {
   last = catches.max_by(it => (alike(catches, it).size, it.tick)) else panic("a fall is a catch")
   ticks = alike(catches, last).map(it => "{it.tick}")
   when = "{if ticks.size == 1 { "tick" } else { "ticks" }} {ticks.join(", ")}"
-  who = if last.note.whose == "anyone" { "riders" } else { rider }
+  who = if last.note.whose == "anyone" { "riders in general" } else { rider }
   leans = last.note.leans()
   record = "{leans.count(last.lean)} of {leans.size.with_noun("time", "times")}"
   [

@@ -117,7 +117,7 @@ fn Replay.verdict(self) -> List<Text> {
 
   counts = blamed.habit.counts()
   who = match blamed.cue.subject {
-    :anyone => "riders"
+    :anyone => "riders in general"  // "riders" alone could be a name.
     :rider(name) => name
   }
 

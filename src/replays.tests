@@ -26,7 +26,7 @@ test "of habits that caught equally often, the last is blamed" {
 
 test "a replay tells each trick's counts from the total, and says whose leans they were" {
   (subject, counted_for, who) =
-    each((Subject.anyone, "anyone", "riders"), (:rider("ann"), "ann", "ann"))
+    each((Subject.anyone, "anyone", "riders in general"), (:rider("ann"), "ann", "ann"))
   habit = Habit {
     felt: Counts { left: 1, right: 2, forward: 3 },
     tricks: [
