@@ -6,15 +6,6 @@
   limit, which is 65,536 at 64 MB. Beyond that, a new address is told "The paddock is full. Try again
   soon." until some counts are dropped. That takes a flood from that many addresses, and never touches
   those who are in. Dropping or sharing counts would let newcomers in, but would break rule 7.
-- **Should a name need a password?** The spec says that riders drop in, so there is none. Whoever
-  gives a name that isn't in use rides with its trust and adds to its habits. Neither can be lowered,
-  but they do replace its latest replay, and keep its owner out for as long as they stay.
-- **Should ticks run on a clock?** They don't, since a line client can't answer quickly. A tick is
-  played when the rider leans. So six slow riders can each keep a broom for 80 minutes, and mount again.
-- **Should a rider be stopped from studying on a second connection?** They aren't. The spec lets
-  spectators study and call advice, and the server can't tell who is behind a name. Such a rider is
-  never caught, and tames any broom in three rides. Hiding `study` while a broom is out would make
-  that harder, and would also take it from honest spectators.
 
 ## What must always hold
 1. A broom picks its buck before it sees my lean, and can't change it afterward. Until I've leaned,

@@ -40,6 +40,13 @@ and then `l`, `r`, `l`, `r`, `l`, `r`, `l`, one to a line, ends like this:
   the 32 digits that you saw before you leaned.
 
 ## Sharing the paddock
+- **Names have no password.** Whoever gives yours while you're away rides with your trust and adds to
+  your habits. They can't lower your trust, but they can replace your latest replay, and keep you out
+  of that name for as long as they stay.
+- **A tick waits for you.** It's played when you lean, and you have two minutes for each lean. After
+  that you slide off, which isn't a fall. So a slow rider can keep a broom for up to 80 minutes a ride.
+- **Anyone who isn't riding may study any broom.** That includes a rider's own second connection, so
+  a high rank doesn't show that somebody rode without help.
 - **Arrivals are limited.** An arrival is a name that the server accepts. One address, or one IPv6 /64
   network, may make 60 in a burst, and earns one back every 30 seconds, up to 60. With none left,
   you're told to try again in a minute, and disconnected. That costs nothing, and those who are
