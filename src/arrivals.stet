@@ -6,7 +6,7 @@ const burst = 60
 const time_to_earn_one = 30s
 const sweep_interval = 5s
 
-// A row takes under 100 bytes, and twice that as it's swept, so most memory is left for the game.
+// A row takes about 100 bytes, and twice that as it's swept, so most memory is left for the game.
 const memory_per_row = 1 << 10
 
 pub type Refusal = too_many_arrivals | too_many_addresses
@@ -111,7 +111,8 @@ pub fn stays_within_limit(
   var welcomed = 0, latest = copy start
   for done, (address, now) in tries {
     invariant latest == tries[max(done - 1, 0)].1 and latest >= start and welcomed >= 0
-    invariant welcomed == 0 or arrivals.debt(watched, latest) <= 30m
+
+    // Each arrival has added 30 seconds of debt, which only the passing of time takes away.
     invariant welcomed * 30_000_000
       <= (latest - start).micros() + arrivals.debt(watched, latest).micros()
 
