@@ -1,11 +1,10 @@
 # Notes
 
 ## Open questions
-- **Who should give way when too many addresses arrive to count?** Exact counts for any number of
-  addresses can't fit in a fixed memory. The server counts one address for each KB of its memory
-  limit, which is 65,536 at 64 MB. Beyond that, a new address is told "The paddock is full. Try again
-  soon." until some counts are dropped. That takes a flood from that many addresses, and never touches
-  those who are in. Dropping or sharing counts would let newcomers in, but would break rule 7.
+- **Should a rider on trial be kept from `replay`, `seals` and `brooms`?** The ticket doesn't list them
+  among what differs, so they stay open, and rule 11 is read as being about words and not moves. But
+  an old replay shows some of the broom's counts. And a friend who copied the counts beforehand could
+  signal by their leans on another broom, or by a swap, as they could by the name that they pick.
 
 ## What must always hold
 1. A broom picks its buck before it sees my lean, and can't change it afterward. Until I've leaned,
@@ -23,6 +22,10 @@
 9. Counting arrivals never fills the server's memory.
 10. The seal that I saw before I leaned is the first 32 digits of the SHA-256 of the text that `seals`
     shows afterward.
+11. While my trial lasts, the server lets nobody study that broom, and passes me nothing that another
+    player has written but their name.
+12. A score is the ticks that I really stayed on in one trial, and my best never goes down, even if
+    the server restarts.
 
 ## Other rules
 - A habit only predicts if one lean leads the others. If none that fits does, the broom hovers and
@@ -42,19 +45,30 @@
   counts or anyone's. Its counts are those from before its last catch, tricks included.
 - A verdict says "riders in general" where the counts are everyone's, since "riders" may be a name.
 - The tick that throws a rider earns no trust.
-- Leaving, two minutes without a lean, or a shutdown is a dismount and not a fall. The ride's replay
+- Leaving, running out of time to lean, or a shutdown is a dismount and not a fall. The ride's replay
   is kept. A shutdown only waits about five seconds for the disk, and then that's a failed save.
-- A crash or a failed save ends a ride with no replay. Its saved ticks and trust are kept.
+- A crash or a failed save ends a ride with no replay. Its saved ticks, trust and score are kept.
 - Only each rider's latest ride is kept for `replay` and `seals`. Anyone may see it. A ride with no
   lean leaves no replay, and no tricks are shared after it.
 - `seals` shows 32 digits even for a ride from when seals had 16. Its rider saw the first 16.
 - A call is heard by those beside the same broom, or by those at the fence if that's where the caller
   is. A ride's end puts its rider back at the fence.
+- `trial` is refused wherever `ride` is, in the same words, and only then for lack of trust.
+- A trial lasts from when its broom is taken until it's free again. News that hadn't been sent to its
+  rider when it began, such as an earlier call, waits until it's over.
+- A rider on trial who studies any broom is told only "You can't study from up there." Everyone else
+  who studies a broom on trial is told that it is, even if they're on an ordinary ride.
+- A best rises with each tick that's saved, so the boards show a trial that's still going on. For a
+  tie, a number is reached on that tick. Equaling your own best doesn't change your place.
+- A trial that a failed save calls off is told the score of the ticks before that one. If that tick
+  turns out to have been saved, it counts on the boards.
 - A name that's badly formed or already here is told so, even if its address has no arrival left.
 - An address's count is dropped once it has earned every arrival back. A restart drops them all.
+- The server counts one address for each KB of its memory limit. Beyond that, a new address is told
+  "The paddock is full. Try again soon." until some counts are dropped.
 - There is no cap on names beyond the limit on arrivals.
-- A connection may ride, swap or call 10 times in a burst, and then once a second.
+- A connection may ride, begin a trial, swap or call 10 times in a burst, and then once a second.
 - Someone who falls 64 KB behind misses news and is told so, but keeps their ride.
 - A connection ends if the server has waited a minute for it to read anything, or is still waiting to
-  send to it when its rider's two minutes are up. Calls made during a ride never make it wait.
+  send to it when its rider's time to lean is up. Calls made during a ride never make it wait.
 - A name is 1 to 16 letters or digits, in any case. A line of over 1,000 bytes ends the connection.
