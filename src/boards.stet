@@ -2,13 +2,14 @@
 import unicode
 import ./habits { Prediction }
 import ./herd { Broom }
+import ./paddock { Rider }
 import ./state { State }
 import ./trust
 
 const ranks_shown = 10
 const habits_shown = 12
 
-pub fn brooms(state: State, riders: Map<Broom, Text>, viewer: Str) -> Text {
+pub fn brooms(state: State, riders: Map<Broom, Rider>, viewer: Str) -> Text {
   apprentice = state.apprentice(viewer)
   var rows: List<List<Text>> = [["Broom", "Stall", "Remembers", "Your trust", "Your best", "Notes"]]
   for broom in Broom.all {
@@ -19,7 +20,11 @@ pub fn brooms(state: State, riders: Map<Broom, Text>, viewer: Str) -> Text {
       memory_of(broom),
       "{bond.trust} ({trust.standing(bond.trust).name})",
       "{bond.longest_ride}",
-      if riders.get(broom) is some(rider) { "out with {rider}" } else { "{broom.temper}" },
+      match riders.get(broom) {
+        some(Rider { name, kind: :ordinary }) => "out with {name}"
+        some(Rider { name, kind: :trial }) => "on trial with {name}"
+        none => "{broom.temper}"
+      },
     ])
   }
 

@@ -1,12 +1,13 @@
 // What a player can type.
 import ./habits { Lean }
 import ./herd { Broom }
+import ./rides { RideKind }
 
 const max_name_size = 16
 
 pub type Command =
   | lean(Lean)
-  | mount(Broom)
+  | mount(Broom, RideKind)
   | dismount
   | replay(rider: Text?)
   | seals(rider: Text?)
@@ -26,6 +27,7 @@ pub data Unclear { hint: Text }
 pub const help = """
   brooms               list the herd, and how far each broom trusts you
   ride BROOM           mount a broom. Every 10 ticks that you stay on earn its trust
+  trial BROOM          ride for a score, with 3 grip, 20 seconds a lean and no advice
   l, r, f              lean left, right or forward. If the broom expected it, you lose grip
   off                  dismount
   watch BROOM          follow its rides, until you unwatch
@@ -85,7 +87,8 @@ pub fn parse(line: Str) -> Command fails Unclear {
     ["l"] | ["left"] => :lean(:left)
     ["r"] | ["right"] => :lean(:right)
     ["f"] | ["forward"] => :lean(:forward)
-    ["ride", broom] => :mount(parse_broom(broom))
+    ["ride", broom] => :mount(parse_broom(broom), :ordinary)
+    ["trial", broom] => :mount(parse_broom(broom), :trial)
     ["off"] => :dismount
     ["replay"] => :replay(none)
     ["replay", rider] => :replay(parse_name(rider))
@@ -101,7 +104,9 @@ pub fn parse(line: Str) -> Command fails Unclear {
     ["study", broom, rider, "after", leans] => {
       :study(parse_broom(broom), parse_name(rider), parse_leans(leans))
     }
-    ["ride"] | ["watch"] | ["study"] => fail Unclear { hint: "Which broom? {broom_names()}" }
+    ["ride"] | ["trial"] | ["watch"] | ["study"] => fail Unclear {
+      hint: "Which broom? {broom_names()}",
+    }
     ["brooms"] => :brooms
     ["ranks"] => :ranks
     ["help"] | ["?"] => :help
@@ -111,7 +116,8 @@ pub fn parse(line: Str) -> Command fails Unclear {
 }
 
 expect parse("  BROOMS ") == :brooms
-expect parse("Ride Nettle") == :mount(:nettle)
+expect parse("Ride Nettle") == :mount(:nettle, :ordinary)
+expect parse("Trial Nettle") == :mount(:nettle, :trial)
 expect parse("ride mop") fails Unclear { .. }
 expect parse(" Call  Go LEFT! ") == :call("Go LEFT!")
 expect parse("call a\rTick 2") fails Unclear { .. }

@@ -522,6 +522,7 @@ const every_command_but_a_lean: List<Text> = [
   "help",
   "ride clover",
   "ride nettle",
+  "trial clover",
   "watch clover",
   "unwatch",
   "study clover",
@@ -796,6 +797,78 @@ test "a study counts a broom's tricks with its own leans, and names their teache
   })
 }
 
+// ## Trials
+
+// Earns 3 trust from Clover, which never catches a rider who keeps all three leans level.
+fn qualify(name: Str) {
+  expect send(name, "ride clover\n{leans("lrf".repeat(10))}off").contains("after 30 ticks.")
+}
+
+// Puts each letter on a line.
+fn leans(letters: Str) -> Text { letters.chars.map(letter => "{letter}\n").join("") }
+
+// Begins a trial on Clover, and sends each letter as a lean. Returns all that the rider is told.
+fn trial(name: Str, letters: Str) -> Text { send(name, "trial clover\n{leans(letters)}") }
+
+test "a trial takes 3 trust from that broom, and has 3 grip whatever the trust" {
+  with_server(() => {
+    join(["ann", "bo"])
+    expect trial("ann", "") == "Clover doesn't trust you enough for a trial. It takes 3 trust.\n"
+    expect send("ann", "l").starts_with("You aren't on a broom.")
+    qualify("ann")
+    expect send("ann", "trial thistle")
+      == "Thistle doesn't trust you enough for a trial. It takes 3 trust.\n"
+
+    _ = heard("bo")
+    news = "ann swings onto Clover, a dozy hearth brush, for a trial."
+    told = trial("ann", "")
+    expect told.starts_with(news) and told.contains("Tick 1  grip ###  ")
+    expect heard("bo") == "{news} To see it, type: watch clover\n"
+    expect trial("bo", "") == "Someone is riding Clover already.\n"
+    expect send("bo", "brooms").contains("on trial with ann")
+    expect send("ann", "off") == "ann slides off Clover after 0 ticks.\n"
+    expect ride("ann", "clover", "").contains("Tick 1  grip ####  ")
+  })
+}
+
+test "2 trust is too little for a trial, and a refusal leaves a spectator where they were" {
+  with_server(() => {
+    join(["ann", "bo"])
+    _ = send("ann", "ride clover\n{leans("lrf".repeat(9))}off\nwatch nettle")
+    expect trial("ann", "").starts_with("Clover doesn't trust you enough")
+    expect send("bo", "watch nettle\ncall hello").ends_with("Heard by 1.\n")
+    expect ride("bo", "clover", "").contains("Tick 1")
+  })
+}
+
+test "a trial is refused as a ride is, and takes the same breath" {
+  with_server(() => {
+    join(["ann"])
+    for words in ["", " mop", " clover now"] {
+      expect send("ann", "trial{words}") == send("ann", "ride{words}")
+    }
+
+    _ = ride("ann", "nettle", "")
+    wait(10s)
+    expect send("ann", "trial clover\nride clover\n".repeat(6))
+      == "You're still on Nettle.\n".repeat(10)
+        + "Catch your breath, and try again in a second.\n".repeat(2)
+  })
+}
+
+test "a trial's replay says that it was one, even after a restart" {
+  with_server(() => {
+    join(["ann"])
+    qualify("ann")
+    _ = trial("ann", "l")
+    send_sigterm()
+
+    start([])
+    join(["bo"])
+    expect send("bo", "replay ann").starts_with("--- Replay: ann on Clover (trial) ---\n")
+  })
+}
+
 // ## Races and failures
 
 test "stablemates whose riders fall at once lose no lean, and count none twice" {
@@ -966,8 +1039,7 @@ test "every replay and every trick is what a plain model gives" (seed: u64) {
       routine = List.filled_by(1 + dice.below(20), _ => Lean.all[dice.below(3)].letter).join("")
       letters = routine.repeat(60).first_bytes(1 + dice.below(60))
       outcome = model.ride(broom, name, letters)
-      leans = letters.first_bytes(outcome.ticks).chars.map(letter => "{letter}\n").join("")
-      told = send(name, "ride {broom.name}\n{leans}off")
+      told = send(name, "ride {broom.name}\n{leans(letters.first_bytes(outcome.ticks))}off")
       replay = send(name, "replay")
       expect replay.lines().map(line => line.words().list().join(" ")) == outcome.replay
       expect told.contains(replay) == outcome.has_fallen

@@ -9,7 +9,8 @@ fn grip_bar(ride: Ride) -> Text {
 }
 
 pub fn mounting(ride: Ride) -> Text {
-  "{ride.rider} swings onto {ride.broom.title}, {ride.broom.temper}."
+  purpose = if ride.kind is :trial { ", for a trial" } else { "" }
+  "{ride.rider} swings onto {ride.broom.title}, {ride.broom.temper}{purpose}."
 }
 
 // All that a rider is told before leaning.

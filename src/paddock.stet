@@ -4,6 +4,7 @@ import shared_state { SharedState, Table, Tx, Visitor }
 import tasks
 import ./arrivals { Arrivals, Refusal }
 import ./herd { Broom }
+import ./rides { RideKind }
 
 // A guest who falls further behind than this misses news, but keeps their place and their ride.
 pub const max_outbox_size = 64 << 10
@@ -15,12 +16,14 @@ data Outbox { text: Text = "", has_overflowed: Bool = false }
 // `beside` is the broom that the guest is riding or watching, or none for one at the fence.
 data Guest { beside: Broom? = none, outbox: Outbox = Outbox {} }
 
+pub data Rider { name: Text, kind: RideKind }
+
 pub shared port Present = SharedState<Paddock>
 
 pub type Paddock {
   guests: Table<Text, Guest> = Table(),
   arrivals: Arrivals,
-  pub readonly riders: Map<Broom, Text> = Map(),
+  pub readonly riders: Map<Broom, Rider> = Map(),
   in_shed: Map<Text, List<Broom>> = Map(),  // The `out` of each ShedVisit, by its player's name.
 }
   claim every method except [mount, dismount, leave] { identical(@riders, old @riders) }
@@ -62,15 +65,15 @@ pub fn Paddock.leave(edit self, name: Str) {
 }
 
 // Returns false if the broom has a rider.
-pub fn Paddock.mount(edit self, name: Str, broom: Broom) -> Bool {
+pub fn Paddock.mount(edit self, name: Str, broom: Broom, kind: RideKind) -> Bool {
   claim result == not (old @riders).has(broom)
-  claim if result { @riders.get(broom) == name }
+  claim if result { @riders.get(broom) == Rider { name, kind } }
 
   // Mounting never unseats anyone.
   claim every ridden, rider in old @riders { @riders.get(ridden) == rider }
 
   if @riders.has(broom) { return false }
-  @riders[broom] = name
+  @riders[broom] = Rider { name, kind }
   @stand(name, broom)
   true
 }
@@ -78,14 +81,14 @@ pub fn Paddock.mount(edit self, name: Str, broom: Broom) -> Bool {
 pub fn Paddock.dismount(edit self, name: Str) {
   claim frees_only(name, old @riders, @riders)
 
-  @riders.retain((_, rider) => rider != name)
+  @riders.retain((_, rider) => rider.name != name)
   @stand(name, none)
 }
 
 // The player's own broom is freed, and nobody else's.
-spec fn frees_only(name: Str, before: Map<Broom, Text>, after: Map<Broom, Text>) -> Bool {
+spec fn frees_only(name: Str, before: Map<Broom, Rider>, after: Map<Broom, Rider>) -> Bool {
   every broom, rider in before {
-    if rider == name { not after.has(broom) } else { after.get(broom) == rider }
+    if rider.name == name { not after.has(broom) } else { after.get(broom) == rider }
   }
 }
 
@@ -112,7 +115,7 @@ fn end_visit(name: Str) {
 // Returns the brooms that are out. One whose rider is in the shed is home, though not yet free.
 fn Paddock.enter_shed(edit self, name: Str) -> List<Broom> {
   out = Broom.all.filter(broom => {
-    @riders.get(broom) is some(rider) and rider != name and not @in_shed.has(rider)
+    @riders.get(broom)?.name is some(rider) and rider != name and not @in_shed.has(rider)
   })
 
   @in_shed[name] = out

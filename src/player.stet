@@ -13,7 +13,7 @@ import ./memories { Lesson, Memories }
 import ./narration
 import ./paddock { Paddock, Present }
 import ./replays { Replay }
-import ./rides { Buck, Ride, Turn }
+import ./rides { Buck, Ride, RideKind, Turn }
 import ./state { database, State, SwapRefusal }
 import ./trust
 
@@ -49,14 +49,14 @@ pub fn Player.run(edit self, wish: Command) -> Text {
   claim before Player.lean(_, lean) { wish == :lean(lean) }
   claim Player.lean.calls.size <= 1
 
-  if wish is :mount(_) | :swap(_, _) | :call(_)
+  if wish is :mount(_, _) | :swap(_, _) | :call(_)
       and @breath.try_take(pace, Clock.monotonic()) is :wait(_) {
     return "Catch your breath, and try again in a second."
   }
 
   match wish {
     :lean(lean) => @lean(lean)
-    :mount(broom) => @mount(broom)
+    :mount(broom, kind) => @mount(broom, kind)
     :dismount => @dismount()
     :replay(rider) => show_latest_ride(rider else @name, replay => replay.text())
     :seals(rider) => show_latest_ride(rider else @name, replay => replay.seals())
@@ -78,7 +78,7 @@ fn show_latest_ride(rider: Str, show: fn(Replay) -> Text) -> Text {
   show(database.state().replays.get(rider) else return "{rider} hasn't finished a ride yet.")
 }
 
-fn Player.mount(edit self, broom: Broom) -> Text {
+fn Player.mount(edit self, broom: Broom, kind: RideKind) -> Text {
   // A ride only begins on a broom that the paddock has given to this player.
   claim before Player.begin_turn(_, ride) {
     ride.broom == broom
@@ -87,12 +87,19 @@ fn Player.mount(edit self, broom: Broom) -> Text {
   }
 
   if @turn is some(turn) { return "You're still on {turn.ride.broom.title}." }
-  if not shared_state.change(Present, (here, _) => here.mount(@name, broom)) {
+
+  // A broom that's taken is refused for that reason, whatever its trust.
+  if kind is :trial and rider_of(broom) is none and @trust_of(broom) < trust.needed_for_trial {
+    needed = trust.needed_for_trial
+    return "{broom.title} doesn't trust you enough for a trial. It takes {needed} trust."
+  }
+
+  if not shared_state.change(Present, (here, _) => here.mount(@name, broom, kind)) {
     return "Someone is riding {broom.title} already."
   }
 
   paddock.wait_until_out(broom)
-  ride = Ride(broom, @name, trust.standing(@trust_of(broom)).grip)
+  ride = Ride(broom, @name, trust.full_grip(kind, @trust_of(broom)), kind)
   news = narration.mounting(ride)
   prompt = @begin_turn(ride)
   @tell(none, "{news} To see it, type: watch {broom.name}")
@@ -229,7 +236,7 @@ fn Player.watch(self, place: Broom?) -> Text {
   if @turn is not none { return "You need both eyes on your own broom." }
   shared_state.change(Present, (here, _) => here.stand(@name, place))
   broom = place else return "You wander back to the fence."
-  match shared_state.read(Present, here => here.riders.get(broom)) {
+  match rider_of(broom) {
     some(rider) => "You're watching {rider} on {broom.title}."
     none => "You're watching {broom.title}, who has no rider yet."
   }
@@ -243,7 +250,7 @@ fn Player.study(self, broom: Broom, named: Text?, after: Text?) -> Text {
     return "You can't study from up there. Listen to the spectators!"
   }
 
-  rider = named else shared_state.read(Present, here => here.riders.get(broom)) else @name
+  rider = named else rider_of(broom) else @name
   boards.study(database.state(), broom, rider, after)
 }
 
@@ -258,6 +265,10 @@ fn Player.call(self, words: Str) -> Text {
 // Tells the others who are beside a broom, or with none, those at the fence.
 fn Player.tell(self, place: Broom?, text: Str) {
   _ = shared_state.change(Present, (here, tx) => here.tell(edit tx, @name, place, text))
+}
+
+fn rider_of(broom: Broom) -> Text? {
+  shared_state.read(Present, here => here.riders.get(broom)?.name)
 }
 
 fn Player.trust_of(self, broom: Broom) -> Size {

@@ -1,9 +1,15 @@
 // A finished ride, shown again with the counts behind each buck.
 import ./habits { Counts, Lean, Prediction }
 import ./herd { Broom }
-import ./rides { Ride, Tick }
+import ./rides { Ride, RideKind, Tick }
 
-pub data Replay { broom: Broom, rider: Text, has_fallen: Bool, ticks: List<Tick> }
+pub data Replay {
+  broom: Broom,
+  rider: Text,
+  has_fallen: Bool,
+  ticks: List<Tick>,
+  kind: RideKind = :ordinary,
+}
 
 pub fn Replay.of(ride: Ride) -> Replay {
   claim result.ticks == ride.ticks and result.has_fallen == ride.has_fallen()
@@ -11,7 +17,13 @@ pub fn Replay.of(ride: Ride) -> Replay {
   // Every fall has a habit to blame.
   claim if ride.has_fallen() { giveaway(result.ticks) is not none }
 
-  Replay { broom: ride.broom, rider: ride.rider, has_fallen: ride.has_fallen(), ticks: ride.ticks }
+  Replay {
+    broom: ride.broom,
+    rider: ride.rider,
+    has_fallen: ride.has_fallen(),
+    ticks: ride.ticks,
+    kind: ride.kind,
+  }
 }
 
 // Whether the rider was caught on this tick making the same lean after the same pattern.
@@ -86,7 +98,7 @@ spec fn catches_like(ticks: [Tick], sample: Tick) -> Int {
 
 pub fn Replay.text(self) -> Text {
   var lines: List<Text> = [
-    "--- Replay: {@rider} on {@broom.title} ---",
+    "--- Replay: {@rider} on {@broom.title}{if @kind is :trial { " (trial)" } else { "" }} ---",
     "tick  lean     expected       L    R    F  counted for",
   ]
   for index, tick in @ticks { lines.append(tick_rows(index + 1, tick)) }

@@ -13,6 +13,9 @@ pub type FullGrip = Int where it >= 1
 // A broom files what it knows of all riders under the empty name.
 type RiderName = Text where it.size > 0
 
+// A trial is a ride for a score, with no advice.
+pub type RideKind = ordinary | trial
+
 // A broom with no prediction just hovers. The salt keeps the seal from giving the buck away.
 pub data Buck { prediction: Prediction?, salt: Text }
 
@@ -37,6 +40,7 @@ pub fn Tick.is_catch(self) -> Bool {
 pub type Ride {
   pub readonly broom: Broom,
   pub readonly rider: RiderName,
+  pub readonly kind: RideKind,
   pub readonly full_grip: FullGrip,
   pub readonly grip: Size,
   pub readonly ticks: List<Tick> = [],
@@ -48,8 +52,8 @@ pub type Ride {
   claim if @grip == 0 { @ticks.size > 0 and @ticks[@ticks.size - 1].is_catch() }
   claim @ticks.count(tick => tick.is_catch()) >= @full_grip - @grip
 
-pub fn Ride.new(broom: Broom, rider: Str, full_grip: FullGrip) -> Ride {
-  Ride { broom, rider, full_grip, grip: full_grip }
+pub fn Ride.new(broom: Broom, rider: Str, full_grip: FullGrip, kind: RideKind = :ordinary) -> Ride {
+  Ride { broom, rider, kind, full_grip, grip: full_grip }
 }
 
 pub fn Ride.has_fallen(self) -> Bool { @grip == 0 }
@@ -62,6 +66,7 @@ pub fn Ride.latest_tick(self) -> Tick { @ticks.last() else panic("the ride hasn'
 pub spec fn Ride.follows(self, before: Ride) -> Bool {
   @broom == before.broom
     and @rider == before.rider
+    and @kind == before.kind
     and @ticks.size == before.ticks.size + 1
     and @ticks[..before.ticks.size] == before.ticks
 }

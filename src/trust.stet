@@ -1,8 +1,10 @@
 // How long rides win a broom over.
 import ./herd { Broom }
-import ./rides { FullGrip, Ride }
+import ./rides { FullGrip, Ride, RideKind }
 
 pub const ticks_per_trust = 10
+pub const needed_for_trial = 3
+const trial_grip = 3
 
 // `from` is the trust that it takes, and `grip` is what the broom then allows its rider.
 pub table Standing | from: Size | grip: FullGrip {
@@ -13,6 +15,13 @@ pub table Standing | from: Size | grip: FullGrip {
 
 pub fn standing(trust: Size) -> Standing {
   Standing.all.last_where(it => it.from <= trust) else panic("every broom starts wild")
+}
+
+pub fn full_grip(kind: RideKind, trust: Size) -> FullGrip {
+  match kind {
+    :ordinary => standing(trust).grip
+    :trial => trial_grip
+  }
 }
 
 // What one rider has built up with one broom.
@@ -48,3 +57,4 @@ pub fn Apprentice.tamed(self) -> Int {
 }
 
 expect [0, 2, 3, 9, 10, 99].map(trust => standing(trust).grip) == [3, 3, 4, 4, 5, 5]
+expect full_grip(:trial, each(3, 10, 99)) == 3
