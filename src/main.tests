@@ -869,6 +869,42 @@ test "a trial's replay says that it was one, even after a restart" {
   })
 }
 
+test "a trial gives 20 seconds for each lean, and the next ordinary ride has its two minutes" {
+  with_server(() => {
+    join(["ann"])
+    qualify("ann")
+    _ = trial("ann", "")
+    for lean in ["l", "r", "f"] {
+      wait(19s)
+      expect send("ann", lean).starts_with("ann leans ")
+    }
+
+    wait(19s)
+    expect heard("ann") == ""
+    wait(1s)
+    expect heard("ann")
+      .starts_with("You've sat still for too long.\nann slides off Clover after 3 ticks.\n")
+
+    _ = ride("ann", "clover", "")
+    wait(100s)
+    expect send("ann", "l").starts_with("ann leans left.")
+  })
+}
+
+test "no line but a lean keeps a trial going past 20 seconds, however many go unread" {
+  with_server(() => {
+    join(["ann", "bo"])
+    qualify("ann")
+    _ = trial("ann", "l")
+    wait(12s)
+    _ = write_bytes("ann", "{each(every_command_but_a_lean)}\n".repeat(each(1, 4000)), 0s)
+    wait(5s)
+    expect send("bo", "brooms").contains("on trial with ann")
+    wait(5s)
+    expect send("bo", "ride clover").contains("Tick 1")
+  })
+}
+
 // ## Races and failures
 
 test "stablemates whose riders fall at once lose no lean, and count none twice" {

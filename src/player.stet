@@ -18,7 +18,6 @@ import ./state { database, State, SwapRefusal }
 import ./trust
 
 const salt_size = 12
-const time_to_lean = 2m  // A rider who takes longer slides off, so that others can have the broom.
 
 // How often one player may do the things that others hear of, apart from leaning.
 const pace = BucketLimit { n: 1, per: 1s, burst: 10 }
@@ -39,7 +38,8 @@ pub fn Player.is_riding(self) -> Bool { @turn is not none }
 
 // How much longer the player may take over their next lean.
 pub fn Player.time_left(self) -> Duration {
-  if @turn is none { forever } else { time_to_lean - (Clock.monotonic() - @turn_began) }
+  turn = @turn else return forever
+  turn.ride.kind.time_to_lean - (Clock.monotonic() - @turn_began)
 }
 
 // Returns the reply.

@@ -13,8 +13,12 @@ pub type FullGrip = Int where it >= 1
 // A broom files what it knows of all riders under the empty name.
 type RiderName = Text where it.size > 0
 
-// A trial is a ride for a score, with no advice.
-pub type RideKind = ordinary | trial
+// A trial is a ride for a score, with no advice. A rider who takes longer than `time_to_lean`
+// slides off.
+pub table RideKind | time_to_lean: Duration {
+  ordinary         | 2m
+  trial            | 20s
+}
 
 // A broom with no prediction just hovers. The salt keeps the seal from giving the buck away.
 pub data Buck { prediction: Prediction?, salt: Text }
