@@ -905,6 +905,107 @@ test "no line but a lean keeps a trial going past 20 seconds, however many go un
   })
 }
 
+const on_trial = "Clover is on trial. Study it afterward.\n"
+
+test "a trial shuts out studies and calls, and the next ordinary ride doesn't" {
+  with_server(() => {
+    join(["ann", "bo", "cy"])
+    qualify("ann")
+    for name in ["bo", "cy"] { _ = send(name, "watch clover") }
+    bramble = send("bo", "study bramble")
+    _ = trial("ann", "")
+    for form in ["", " ann", " after l", " bo after l"] {
+      expect send("bo", "study clover{form}") == on_trial
+    }
+
+    expect send("bo", "study bramble") == bramble
+    for broom in ["clover", "bramble"] {
+      expect send("ann", "study {broom}") == "You can't study from up there.\n"
+    }
+
+    _ = heard("cy")
+    expect send("bo", "call not left") == "Heard by 1.\n"
+    expect heard("cy") == "bo calls: not left\n"
+    told = write_bytes("ann", "l\noff\n", 5s).bytes().utf8_lossy() + heard("ann")
+    expect told.contains("ann slides off") and not told.contains("not left")
+    expect heard("cy").starts_with("ann leans left.")
+    expect send("bo", "study clover").starts_with("Clover bucks against")
+
+    _ = ride("ann", "clover", "")
+    expect send("bo", "study clover").starts_with("Clover bucks against")
+    expect send("bo", "call not right") == "Heard by 2.\n"
+    expect heard("ann") == "bo calls: not right\n"
+  })
+}
+
+test "a rider on trial can still call, and a rider elsewhere is told of the trial" {
+  with_server(() => {
+    join(["ann", "bo"])
+    qualify("ann")
+    _ = trial("ann", "") + send("bo", "watch clover")
+    expect send("bo", "call hello") == "Nobody is near enough to hear.\n"
+    expect send("ann", "call quiet") == "Heard by 1.\n"
+    _ = ride("bo", "nettle", "")
+    expect send("bo", "study clover") == on_trial
+    expect send("bo", "study nettle")
+      == "You can't study from up there. Listen to the spectators!\n"
+  })
+}
+
+test "a call that is still waiting as a trial is asked for comes before it begins" {
+  with_server(() => {
+    join(["ann", "bo"])
+    qualify("ann")
+
+    // Bo calls while the end of ann's ride is being saved, with her next command already sent.
+    _ = ride("ann", "clover", "l") + send("bo", "watch clover")
+    set_disk_fault(:slow(1s))
+    _ = write_bytes("ann", "off\ntrial clover\n", 0s)
+    expect write_bytes("bo", "call before\n", 100ms).bytes() == "Heard by 1.\n"
+    wait(2s)
+    set_disk_fault(:ok)
+    _ = send("bo", "call during")
+
+    (before, during) = heard("ann").cut_text("for a trial.")
+    expect before.contains("bo calls: before") and during?.contains("calls") == false
+  })
+}
+
+test "a call that races the start of a trial is heard before it, after it or not at all" {
+  with_server(() => {
+    join(["ann", "bo"])
+    qualify("ann")
+    _ = send("ann", "watch clover") + send("bo", "watch clover")
+    lines: List<(Str, Str)> = [("ann", "trial clover\n"), ("bo", "call psst\n")]
+    replies = simulate(only: [], () => tasks.map(lines, ((name, line)) => {
+      write_bytes_until(name, line, 1s, _ => false).bytes().utf8_lossy()
+    }))
+
+    expect replies[0].cut_text("for a trial.").1?.contains("psst") == false
+    told = replies[0] + send("ann", "off") + heard("ann")
+    expect told.contains("psst") == replies[1].contains("Heard by 1.")
+  })
+}
+
+test "however a trial ends, its broom can be studied again" {
+  with_server(() => {
+    join(["ann", "bo"])
+    qualify("ann")
+    _ = trial("ann", "l")
+    match each("off", "quit", "l\nl\nl", "hang up", "sit still", "full disk") {
+      "hang up" => close("ann")
+      "sit still" => wait(20s)
+      "full disk" => {
+        set_disk_fault(:full)
+        _ = send("ann", "r")
+      }
+      lines => _ = send("ann", lines)
+    }
+
+    expect send("bo", "study clover").starts_with("Clover bucks against")
+  })
+}
+
 // ## Races and failures
 
 test "stablemates whose riders fall at once lose no lean, and count none twice" {

@@ -92,6 +92,12 @@ spec fn frees_only(name: Str, before: Map<Broom, Rider>, after: Map<Broom, Rider
   }
 }
 
+pub fn Paddock.is_broom_on_trial(self, broom: Broom) -> Bool { @riders.get(broom)?.kind == :trial }
+
+fn Paddock.is_rider_on_trial(self, name: Str) -> Bool {
+  @riders.any((_, rider) => rider.kind is :trial and rider.name == name)
+}
+
 pub fn Paddock.stand(edit self, name: Str, beside: Broom?) {
   @guests.at_to_edit(name).beside = beside
 }
@@ -138,9 +144,13 @@ pub fn wait_until_out(broom: Broom) {
 
 // ## News
 
-// Sends text to everyone in one place but the speaker, and returns how many that is.
+// Sends text to everyone in one place but the speaker and a rider on trial, and returns how many
+// that is.
 pub fn Paddock.tell(edit self, edit tx: Tx, speaker: Str, place: Broom?, text: Str) -> Size {
-  audience = @guests.keys_where((name, guest) => name != speaker and guest.beside == place)
+  audience = @guests.keys_where((name, guest) => {
+    name != speaker and guest.beside == place and not @is_rider_on_trial(name)
+  })
+
   for name in audience {
     if @guests.at(name).outbox.has_overflowed { continue }
     edit outbox = @guests.at_to_edit(name).outbox
@@ -157,10 +167,14 @@ pub fn Paddock.tell(edit self, edit tx: Tx, speaker: Str, place: Broom?, text: S
 
 pub fn news_for(name: Str) -> tasks.Notify { news_added.derive_from_text(name) }
 
-pub fn Paddock.has_news(self, name: Str) -> Bool { not @guests.at(name).outbox.text.is_empty() }
+pub fn Paddock.has_news(self, name: Str) -> Bool {
+  not @guests.at(name).outbox.text.is_empty() and not @is_rider_on_trial(name)
+}
 
-// Takes as many whole lines as fit in `max_size` bytes.
+// Takes as many whole lines as fit in `max_size` bytes. A call can be in the outbox as a trial
+// begins, so what's there waits until the trial is over.
 pub fn Paddock.take_news(edit self, name: Str, max_size: Size = Size.largest()) -> Text {
+  if @is_rider_on_trial(name) { return "" }
   edit outbox = @guests.at_to_edit(name).outbox
   if outbox.text.size <= max_size { return replace(edit outbox, Outbox {}).text }
   end = 1 + (outbox.text.first_bytes(max_size).find_last('\n') else return "")

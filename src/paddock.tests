@@ -23,3 +23,15 @@ test "news is taken in whole lines, and the rest waits its turn" {
   expect here.take_news("ann", 8) == "hop\nlà\n"
   expect not here.has_news("ann")
 }
+
+test "news from before a trial waits until it's over, and news during it is never kept" {
+  var here = Paddock { arrivals: Arrivals(1 << 20) }, tx = Tx.for_test()
+  expect here.enter("ann", :v4(1), Clock.monotonic()) is :welcome
+  expect here.tell(edit tx, "bo", none, "before") == 1
+  expect here.mount("ann", :clover, :trial)
+  expect here.tell(edit tx, "bo", :clover, "during") == 0
+  expect not here.has_news("ann") and here.take_news("ann") == ""
+
+  here.dismount("ann")
+  expect here.has_news("ann") and here.take_news("ann") == "before\n"
+}

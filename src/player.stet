@@ -246,6 +246,11 @@ fn Player.study(self, broom: Broom, named: Text?, after: Text?) -> Text {
   // A rider can't look the buck up.
   claim before boards.study(_, _, _, _) { @turn is none }
 
+  if @turn?.ride.kind == :trial { return "You can't study from up there." }
+  if shared_state.read(Present, here => here.is_broom_on_trial(broom)) {
+    return "{broom.title} is on trial. Study it afterward."
+  }
+
   if @turn is not none {
     return "You can't study from up there. Listen to the spectators!"
   }
