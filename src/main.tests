@@ -882,8 +882,12 @@ test "a trial gives 20 seconds for each lean, and the next ordinary ride has its
     wait(19s)
     expect heard("ann") == ""
     wait(1s)
-    expect heard("ann")
-      .starts_with("You've sat still for too long.\nann slides off Clover after 3 ticks.\n")
+    expect heard("ann") == """
+      You've sat still for too long.
+      ann slides off Clover after 3 ticks.
+      ann scores 3 in a trial on Clover. A paddock record!
+
+      """
 
     _ = ride("ann", "clover", "")
     wait(100s)
@@ -1003,6 +1007,78 @@ test "however a trial ends, its broom can be studied again" {
     }
 
     expect send("bo", "study clover").starts_with("Clover bucks against")
+  })
+}
+
+// ## Scores
+
+// Repeats l, r, f in a trial on Clover for this many ticks, gets off, and returns the score's line.
+fn score(name: Str, ticks: Size) -> Text {
+  told = trial(name, "lrf".repeat(14).first_bytes(ticks)) + send(name, "off")
+  told.lines().first_where(line => line.starts_with("{name} scores ")) else panic("no score")
+}
+
+test "the tick that throws a rider doesn't count, and all who hear of the fall hear the score" {
+  with_server(() => {
+    join(["ann", "bo", "cy"])
+    qualify("ann")
+    _ = send("bo", "watch clover")
+    told = trial("ann", "lrflrflrfllll")
+    expect told.contains("10 ticks! Clover's trust in ann rises to 4.\nTick 11  grip ###  ")
+    expect told.count("CAUGHT!") == 3
+    for news in [told, heard("bo"), heard("cy")] {
+      expect news.contains("""
+        Clover throws ann into the hay on tick 13!
+        ann scores 12 in a trial on Clover. A paddock record!
+
+        """)
+    }
+
+    replay = send("cy", "replay ann")
+    expect replay.starts_with("--- Replay: ann on Clover (trial) ---\n") and told.contains(replay)
+    expect replay.ends_with("By then Clover knew that ann had done so 16 of 42 times.\n")
+  })
+}
+
+test "a score is praised if it beats everyone's or the rider's own, and a tie beats nothing" {
+  with_server(() => {
+    join(["ann", "bo"])
+    for name in ["ann", "bo"] { qualify(name) }
+    expect score("bo", 6) == "bo scores 6 in a trial on Clover. A paddock record!"
+    expect score("ann", 6) == "ann scores 6 in a trial on Clover. A personal best!"
+    expect score("bo", 3) == "bo scores 3 in a trial on Clover."
+    qualify("ann")
+    expect score("bo", 6) == "bo scores 6 in a trial on Clover."
+    expect score("ann", 9) == "ann scores 9 in a trial on Clover. A paddock record!"
+  })
+}
+
+test "spectators hear the score of a rider who leaves, and it stands" {
+  with_server(() => {
+    join(["ann", "bo", "cy"])
+    for name in ["ann", "bo"] { qualify(name) }
+    _ = send("bo", "watch clover") + trial("ann", "lrf")
+    if each(false, true) { close("ann") } else { _ = send("ann", "quit") }
+    for name in ["bo", "cy"] {
+      expect heard(name)
+        .ends_with("after 3 ticks.\nann scores 3 in a trial on Clover. A paddock record!\n")
+    }
+
+    expect score("bo", 3) == "bo scores 3 in a trial on Clover. A personal best!"
+  })
+}
+
+test "a trial that a failed save calls off scores the ticks before it" {
+  with_server(() => {
+    join(["ann", "bo"])
+    qualify("ann")
+    (letters, line) =
+      each(("", ""), ("lrf", "ann scores 3 in a trial on Clover. A paddock record!\n"))
+    _ = send("bo", "watch clover") + trial("ann", letters) + heard("bo")
+    set_disk_fault(:full)
+    expect send("ann", "l")
+      == "That tick may not have been saved, so the ride is called off.\n{line}"
+    expect heard("bo") == "ann's ride is called off.\n{line}"
   })
 }
 

@@ -2,6 +2,7 @@
 import ./habits { Lean }
 import ./memories { Lesson }
 import ./rides { Ride, Turn }
+import ./scores { Marks }
 import ./trust
 
 fn grip_bar(ride: Ride) -> Text {
@@ -72,6 +73,17 @@ pub fn ending(ride: Ride) -> Text {
   }
 
   "{ride.rider} slides off {title} after {ride.ticks.size.with_noun("tick", "ticks")}."
+}
+
+// Returns the line that follows the end of a scored trial, with a line break before it.
+pub fn score(ride: Ride, marks: Marks) -> Text {
+  ticks = ride.score() else return ""
+  "\n{ride.rider} scores {ticks} in a trial on {ride.broom.title}.{praise(ticks, marks)}"
+}
+
+fn praise(ticks: Size, marks: Marks) -> Str {
+  if ticks > marks.record { return " A paddock record!" }
+  if ticks > marks.own_best { " A personal best!" } else { "" }
 }
 
 // Returns a line for each lesson, each with a line break before it.

@@ -14,6 +14,7 @@ import ./narration
 import ./paddock { Paddock, Present }
 import ./replays { Replay }
 import ./rides { Buck, Ride, RideKind, Turn }
+import ./scores { Marks }
 import ./state { database, State, SwapRefusal }
 import ./trust
 
@@ -26,6 +27,7 @@ pub type Player {
   pub readonly name: Text,
   turn: Turn? = none,
   turn_began: MonotonicTime,
+  marks: Marks = Marks {},  // As they stood when the ride began, since its own ticks raise them.
   breath: Bucket,
 }
 
@@ -100,6 +102,7 @@ fn Player.mount(edit self, broom: Broom, kind: RideKind) -> Text {
 
   paddock.wait_until_out(broom)
   ride = Ride(broom, @name, trust.full_grip(kind, @trust_of(broom)), kind)
+  @marks = database.state().scores.marks(@name, broom)
   news = narration.mounting(ride)
   prompt = @begin_turn(ride)
   @tell(none, "{news} To see it, type: watch {broom.name}")
@@ -148,8 +151,9 @@ fn Player.lean(edit self, lean: Lean) -> Text {
   // The buck is only revealed once the broom is sure to remember this tick.
   lessons = save_tick(turn.ride, ride) catch e {
     Log.line("can't save a tick: {e}")
-    @step_down(ride.broom, "{@name}'s ride is called off.")
-    return "That tick may not have been saved, so the ride is called off."
+    score = narration.score(turn.ride, @marks)
+    @step_down(ride.broom, "{@name}'s ride is called off.{score}")
+    return "That tick may not have been saved, so the ride is called off.{score}"
   }
 
   var story = narration.latest_tick(turn.ride, ride)
@@ -202,7 +206,7 @@ pub fn Player.dismount(edit self) -> Text {
 }
 
 fn Player.end_ride(self, ride: Ride, lessons: [Lesson]) -> Text {
-  var story = narration.ending(ride)
+  var story = narration.ending(ride) + narration.score(ride, @marks)
   @tell(none, story)
   if ride.has_fallen() { story.add("\n{Replay.of(ride).text()}") }
   story.add(narration.lessons(lessons))

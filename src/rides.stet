@@ -66,6 +66,13 @@ pub fn Ride.is_over(self) -> Bool { @has_fallen() or @ticks.size == full_ride }
 
 pub fn Ride.latest_tick(self) -> Tick { @ticks.last() else panic("the ride hasn't begun") }
 
+// The ticks that the rider has stayed on. An ordinary ride has no score, nor has a trial with no
+// lean.
+pub fn Ride.score(self) -> Size? {
+  if @kind is not :trial or @ticks.is_empty() { return none }
+  if @has_fallen() { @ticks.size - 1 } else { @ticks.size }
+}
+
 // Whether this is the same ride, one tick on.
 pub spec fn Ride.follows(self, before: Ride) -> Bool {
   @broom == before.broom

@@ -7,8 +7,8 @@ fn against_left() -> Buck {
 }
 
 // Rides a broom that always expects a lean to the left.
-fn ride_of(letters: Str) -> Ride {
-  var ride = Ride(:clover, "ann", 3)
+fn ride_of(letters: Str, kind: RideKind = :ordinary) -> Ride {
+  var ride = Ride(:clover, "ann", 3, kind)
   for letter in letters.chars {
     ride = ride.commit(against_left()).play(if letter == 'L' { :left } else { :right })
   }
@@ -34,6 +34,13 @@ test "a ride ends at tick 40, where it can still be a fall" {
   expect not ride_of("R".repeat(39)).is_over()
   expect ride_of("R".repeat(40)).is_over() and not ride_of("R".repeat(40)).has_fallen()
   expect ride_of("R".repeat(37) + "LLL").has_fallen()
+}
+
+test "a trial with a lean scores each tick but the one that throws its rider" {
+  expect ride_of("", :trial).score() is none and ride_of("RR").score() is none
+  expect ride_of("L", :trial).score() == 1 and ride_of("LLL", :trial).score() == 2
+  expect ride_of("R".repeat(40), :trial).score() == 40
+  expect ride_of("R".repeat(37) + "LLL", :trial).score() == 39
 }
 
 test "a hovering broom catches nobody" {

@@ -5,6 +5,7 @@ import ./herd { Broom }
 import ./memories { Lesson, Memories }
 import ./replays { Replay }
 import ./rides { Ride }
+import ./scores { Scores }
 import ./trust { Apprentice, Bond }
 
 data Ranking { by_trust: store.Index<(Int, Int)> }
@@ -26,6 +27,8 @@ pub type State {
 
   // Each rider's latest ride.
   pub readonly replays: store.Table<Text, Replay> = store.Table(),
+
+  pub readonly scores: Scores = Scores(),
 }
 
 pub State is store.Tables
@@ -59,6 +62,10 @@ pub State is saved_state.Stored {
 
     kept_trust = tx.keeps_rule("trust is never lost", keeps_trust)
     proved require kept_trust
+
+    keeps_bests = after.scores.keeps_bests(before.scores)
+    kept_bests = tx.keeps_rule("a best score never goes down", keeps_bests)
+    proved require kept_bests
   }
 }
 
@@ -88,7 +95,8 @@ pub fn State.advance(edit self, before: Ride, after: Ride, out: [Broom]) -> List
   if after.is_over() { @finish(after, out) } else { [] }
 }
 
-// Counts a tick's lean, and pays the trust that it earned.
+// Counts a tick's lean, and pays the trust that it earned. A trial's score is kept with each tick,
+// so that it stands after a crash.
 fn State.record(edit self, before: Ride, after: Ride) {
   require not after.ticks.is_empty()
   claim @memories.has_counted(old @memories, before, after.ticks[after.ticks.size - 1])
@@ -107,6 +115,8 @@ fn State.record(edit self, before: Ride, after: Ride) {
   var apprentice = @apprentice(after.rider)
   apprentice.bonds.get_or_insert(after.broom.name, Bond {}).credit(after)
   @apprentices.put(after.rider, apprentice)
+
+  if after.score() is some(score) { @scores.raise(after.rider, after.broom, score) }
 }
 
 // Leans, catches and trust come from ticks alone, so every other change claims this.

@@ -20,6 +20,19 @@ test "a change that takes trust away is refused" {
   expect not is_allowed(with_trust(2), State {})
 }
 
+fn with_best(broom: Broom, score: Size) -> State {
+  var state = State {}
+  state.scores.raise("ann", broom, score)
+  state
+}
+
+test "a change that lowers or loses a best score is refused" {
+  expect is_allowed(with_best(:nettle, 2), with_best(:nettle, 3))
+  expect not is_allowed(with_best(:nettle, 2), with_best(:nettle, 1))
+  expect not is_allowed(with_best(:nettle, 2), with_best(:clover, 3))
+  expect not is_allowed(with_best(:nettle, 2), State {})
+}
+
 test "a tamed broom ranks above more trust that is spread over several" {
   var state = with_trust(10)
   bonds: Map<Text, Bond> =
