@@ -3,10 +3,12 @@ import unicode
 import ./habits { Prediction }
 import ./herd { Broom }
 import ./paddock { Rider }
+import ./scores { Scores }
 import ./state { State }
 import ./trust
 
 const ranks_shown = 10
+const trials_shown = 10
 const habits_shown = 12
 
 pub fn brooms(state: State, riders: Map<Broom, Rider>, viewer: Str) -> Text {
@@ -86,6 +88,29 @@ pub fn ranks(state: State) -> Text {
   }
 
   lined_up(rows)
+}
+
+// The best trials on one broom, or with none, the best totals.
+pub fn trials(scores: Scores, board: Broom?, viewer: Str) -> Text {
+  var placings = scores.leaders(board, trials_shown)
+  if placings.is_empty() { return "Nobody has a trial score here yet." }
+  if scores.placing(board, viewer) is some(own) and own.place > trials_shown { placings.push(own) }
+
+  columns: List<Broom> = if board is none { copy Broom.all } else { [] }
+  heading: List<Text> = ["Place", "Apprentice", if board is none { "Total" } else { "Score" }]
+  var rows = List<List<Text>>()
+  rows.push(heading + columns.map(broom => Text(broom.title)))
+  for placing in placings {
+    card = placing.card
+    row: List<Text> = ["{placing.place}", placing.rider, "{card.on_board(board).score}"]
+    rows.push(row + columns.map(broom => best_or_dash(card.best(broom))))
+  }
+
+  lined_up(rows)
+}
+
+fn best_or_dash(score: Size) -> Text {
+  if score == 0 { "-" } else { "{score}" }
 }
 
 fn lined_up(rows: [List<Text>]) -> Text { unicode.format_table(rows, []).trim_end() }

@@ -18,6 +18,7 @@ pub type Command =
   | study(Broom, rider: Text?, after: Text?)
   | brooms
   | ranks
+  | trials(Broom?)
   | help
   | quit
 
@@ -38,6 +39,7 @@ pub const help = """
   seals [RIDER]        check that each of its bucks was chosen before the lean
   swap BROOM BROOM     have two brooms trade stalls. Stablemates share their best tricks
   ranks                list the most trusted apprentices
+  trials [BROOM]       list the best trial scores on a broom, or the best totals
   help, quit
   """
 
@@ -109,6 +111,8 @@ pub fn parse(line: Str) -> Command fails Unclear {
     }
     ["brooms"] => :brooms
     ["ranks"] => :ranks
+    ["trials"] => :trials(none)
+    ["trials", broom] => :trials(parse_broom(broom))
     ["help"] | ["?"] => :help
     ["quit"] => :quit
     else => fail Unclear { hint: "That isn't a command. Type help to see them." }
@@ -118,6 +122,7 @@ pub fn parse(line: Str) -> Command fails Unclear {
 expect parse("  BROOMS ") == :brooms
 expect parse("Ride Nettle") == :mount(:nettle, :ordinary)
 expect parse("Trial Nettle") == :mount(:nettle, :trial)
+expect parse("trials") == :trials(none) and parse("trials nettle") == :trials(:nettle)
 expect parse("ride mop") fails Unclear { .. }
 expect parse(" Call  Go LEFT! ") == :call("Go LEFT!")
 expect parse("call a\rTick 2") fails Unclear { .. }

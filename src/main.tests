@@ -5,7 +5,7 @@ import random
 import sha256
 import tasks
 import server/scenarios {
-  close, host, power_loss, send_sigterm, set_disk_fault, start, wait, write_bytes,
+  close, host, kill, power_loss, send_sigterm, set_disk_fault, start, wait, write_bytes,
   write_bytes_until,
 }
 import ./habits { Lean }
@@ -519,6 +519,7 @@ fn told_before_leaning(expected: Lean?) -> Text {
 const every_command_but_a_lean: List<Text> = [
   "brooms",
   "ranks",
+  "trials",
   "help",
   "ride clover",
   "ride nettle",
@@ -799,6 +800,8 @@ test "a study counts a broom's tricks with its own leans, and names their teache
 
 // ## Trials
 
+const no_scores = "Nobody has a trial score here yet.\n"
+
 // Earns 3 trust from Clover, which never catches a rider who keeps all three leans level.
 fn qualify(name: Str) {
   expect send(name, "ride clover\n{leans("lrf".repeat(10))}off").contains("after 30 ticks.")
@@ -827,6 +830,7 @@ test "a trial takes 3 trust from that broom, and has 3 grip whatever the trust" 
     expect trial("bo", "") == "Someone is riding Clover already.\n"
     expect send("bo", "brooms").contains("on trial with ann")
     expect send("ann", "off") == "ann slides off Clover after 0 ticks.\n"
+    expect send("ann", "trials") == no_scores
     expect ride("ann", "clover", "").contains("Tick 1  grip ####  ")
   })
 }
@@ -1018,6 +1022,11 @@ fn score(name: Str, ticks: Size) -> Text {
   told.lines().first_where(line => line.starts_with("{name} scores ")) else panic("no score")
 }
 
+// Returns a board's rows, with single spaces between their words.
+fn board(name: Str, line: Str) -> List<Text> {
+  send(name, line).lines()[1..].map(row => row.words().list().join(" "))
+}
+
 test "the tick that throws a rider doesn't count, and all who hear of the fall hear the score" {
   with_server(() => {
     join(["ann", "bo", "cy"])
@@ -1049,7 +1058,9 @@ test "a score is praised if it beats everyone's or the rider's own, and a tie be
     expect score("bo", 3) == "bo scores 3 in a trial on Clover."
     qualify("ann")
     expect score("bo", 6) == "bo scores 6 in a trial on Clover."
+    expect board("ann", "trials clover") == ["1 bo 6", "2 ann 6"]
     expect score("ann", 9) == "ann scores 9 in a trial on Clover. A paddock record!"
+    expect board("ann", "trials clover") == ["1 ann 9", "2 bo 6"]
   })
 }
 
@@ -1079,6 +1090,57 @@ test "a trial that a failed save calls off scores the ticks before it" {
     expect send("ann", "l")
       == "That tick may not have been saved, so the ride is called off.\n{line}"
     expect heard("bo") == "ann's ride is called off.\n{line}"
+  })
+}
+
+test "a trial's score stands after a crash, which opens its broom again" {
+  with_server(() => {
+    join(["ann"])
+    qualify("ann")
+    _ = trial("ann", "lrflrflrf")
+    if each(false, true) { kill() } else { power_loss() }
+
+    start([])
+    close("ann")
+    join(["ann"])
+    expect board("ann", "trials clover") == ["1 ann 9"]
+
+    // Its totals are level, so it has no habit to list.
+    expect send("ann", "study clover") == "Clover doesn't know what to expect of ann yet.\n"
+    expect trial("ann", "lrf".repeat(13) + "l")
+      .contains("ann rode all 40 ticks!\nann scores 40 in a trial on Clover. A paddock record!\n")
+  })
+}
+
+// Thistle never catches these leans, for 30 ticks and then for 14.
+const past_thistle = ("lrlfrrfllrlffrrfllrllffrrflrll", "ffrrflfflrrllf")
+
+test "a board lists ten riders, and then the viewer if they have a score further down" {
+  with_server(() => {
+    names: List<Text> = ["ann"] + List.filled_by(10, at => "p{at + 2}") + ["bo"]
+    for name in names { join([name]) }
+    _ = send("ann", "ride thistle\n{leans(past_thistle.0)}off")
+    _ = send("ann", "trial thistle\n{leans(past_thistle.1)}off")
+    for at, name in names {
+      qualify(name)
+      _ = score(name, at + 1)
+
+      // This levels Clover's totals again.
+      _ = send(name, "ride clover\n{leans("lrf"[(at + 1) % 3..])}off")
+    }
+
+    ten = List.filled_by(10, at => "{at + 1} {names[11 - at]} {12 - at}")
+    expect board("ann", "trials clover") == ten + ["12 ann 1"]
+    expect board("p2", "trials clover") == ten + ["11 p2 2"]
+    for name in ["bo", "p3"] { expect board(name, "trials clover") == ten }
+    expect send("bo", "trials thistle") == "Place  Apprentice  Score\n1      ann         14\n"
+    expect send("bo", "trials nettle") == no_scores
+    expect send("ann", "trials").lines()[..3] == [
+      "Place  Apprentice  Total  Clover  Thistle  Sorrel  Bramble  Nettle  Hemlock",
+      "1      ann         15     1       14       -       -        -       -",
+      "2      bo          12     12      -        -       -        -       -",
+    ]
+    expect board("p2", "trials")[9..] == ["10 p4 4 4 - - - - -", "12 p2 2 2 - - - - -"]
   })
 }
 

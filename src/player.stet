@@ -71,6 +71,7 @@ pub fn Player.run(edit self, wish: Command) -> Text {
       boards.brooms(database.state(), shared_state.read(Present, here => here.riders), @name)
     }
     :ranks => boards.ranks(database.state())
+    :trials(broom) => boards.trials(database.state().scores, broom, @name)
     :help => command.help
     :quit => "Mind the gate on your way out."
   }

@@ -4,18 +4,37 @@ import ./herd { Broom }
 
 // `reached` puts scores in the order that they were reached. It's a count and not a time, since
 // the clock can stand still or go back. A rider with no trial has a score of 0.
-data Best { score: Size = 0, reached: Size = 0 }
+pub data Best { score: Size = 0, reached: Size = 0 }
 
 // One rider's bests, by the broom's name.
-data Card { bests: Map<Text, Best> = Map() }
+pub data Card { bests: Map<Text, Best> = Map() }
 
-fn Card.best(self, broom: Broom) -> Size { @bests.get(broom.name)?.score else 0 }
+pub fn Card.best(self, broom: Broom) -> Size { @bests.get(broom.name)?.score else 0 }
+
+// Each broom has a board, and none stands for the board of totals.
+fn board_name(board: Broom?) -> Text { board?.name else "" }
+
+// A total was reached when the latest of its bests was.
+pub fn Card.on_board(self, board: Broom?) -> Best {
+  bests = Broom.all
+    .filter(broom => board is none or board == broom)
+    .map(broom => @bests.get(broom.name) else Best {})
+  Best { score: bests.sum(it => it.score), reached: bests.map(it => it.reached).max() else 0 }
+}
+
+// A board is in the order of these keys. A rider with no score there has none.
+fn Card.key(self, board: Broom?) -> (Text, Int, Int)? {
+  best = @on_board(board)
+  if best.score == 0 { none } else { (board_name(board), -best.score, best.reached) }
+}
 
 data Boards { places: store.Index<(Text, Int, Int)> }
 
 Boards is store.Indexes<Text, Card> {
   fn add_keys(edit self, _name: Text, card: Card) {
-    for broom, best in card.bests { @places.add((broom, -best.score, best.reached)) }
+    for board in Broom.all.map(broom => some(broom)) + [none] {
+      if card.key(board) is some(key) { @places.add(key) }
+    }
   }
 }
 
@@ -51,6 +70,21 @@ pub fn Scores.keeps_bests(self, before: Scores) -> Bool {
 pub data Marks { record: Size = 0, own_best: Size = 0 }
 
 pub fn Scores.marks(self, rider: Str, broom: Broom) -> Marks {
-  leaders = @cards.all_by(it => it.places).under(broom.name).limit(1).values()
-  Marks { record: leaders.first()?.best(broom) else 0, own_best: @best(rider, broom) }
+  record = @leaders(broom, 1).first()?.card.best(broom) else 0
+  Marks { record, own_best: @best(rider, broom) }
+}
+
+pub data Placing { place: Int, rider: Text, card: Card }
+
+pub fn Scores.leaders(self, board: Broom?, count: Size) -> List<Placing> {
+  rows = @cards.all_by(it => it.places).under(board_name(board)).limit(count).to_list()
+  List.filled_by(rows.size, at => Placing { place: at + 1, rider: rows[at].0, card: rows[at].1 })
+}
+
+// Returns none if the rider has no score on that board.
+pub fn Scores.placing(self, board: Broom?, rider: Str) -> Placing? {
+  card = try @cards.get(rider)
+  key = try card.key(board)
+  ahead = @cards.all_by(it => it.places).under(board_name(board)).before(key).count()
+  Placing { place: ahead + 1, rider, card }
 }
