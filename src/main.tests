@@ -1210,6 +1210,40 @@ test "whatever fails, a tick and its trust are saved together, and one that was 
   })
 }
 
+test "whatever fails, a trial's tick and its score are saved together, and no best goes down" {
+  with_server(() => {
+    join(["ann"])
+    qualify("ann")
+    _ = score("ann", 3) + trial("ann", "lrf")
+    reply = simulate(() => send("ann", "l"))
+
+    close("ann")
+    join(["bo"])
+    has_tick = send("bo", "study clover ann").contains("13  12  12")
+    expect board("bo", "trials clover") == ["1 ann {if has_tick { 4 } else { 3 }}"]
+    expect has_tick or not reply.contains("ann leans left")
+  })
+}
+
+test "two trials at once each keep their own broom shut, and their own score" {
+  with_server(() => {
+    join(["ann", "bo", "cy"])
+    qualify("ann")
+    _ = send("bo", "ride thistle\n{leans(past_thistle.0)}off")
+    _ = trial("ann", "lr") + send("bo", "trial thistle\n{leans(past_thistle.1.first_bytes(2))}")
+    expect send("ann", "study thistle") == "You can't study from up there.\n"
+    names: List<Str> = ["ann", "bo"]
+    _ = simulate(only: [], () => tasks.map(names, name => send(name, "f")))
+
+    expect send("ann", "off").contains("ann scores 3 in a trial on Clover. A paddock record!")
+    expect send("cy", "study thistle") == "Thistle is on trial. Study it afterward.\n"
+    expect send("bo", "off").contains("bo scores 3 in a trial on Thistle. A paddock record!")
+    (anns, bos) = ("ann 3 3 - - - - -", "bo 3 - 3 - - - -")
+    totals = board("cy", "trials")
+    expect totals == ["1 {anns}", "2 {bos}"] or totals == ["1 {bos}", "2 {anns}"]
+  })
+}
+
 // ## Two players at once
 
 // What a player does in the shed, or on the way to or from it.
@@ -1313,12 +1347,47 @@ test "every replay and every trick is what a plain model gives" (seed: u64) {
       // A routine gives the broom something to learn, and a long one is as good as dice.
       routine = List.filled_by(1 + dice.below(20), _ => Lean.all[dice.below(3)].letter).join("")
       letters = routine.repeat(60).first_bytes(1 + dice.below(60))
-      outcome = model.ride(broom, name, letters)
+      outcome = model.ride(broom, name, letters, is_trial: false)
       told = send(name, "ride {broom.name}\n{leans(letters.first_bytes(outcome.ticks))}off")
       replay = send(name, "replay")
       expect replay.lines().map(line => line.words().list().join(" ")) == outcome.replay
       expect told.contains(replay) == outcome.has_fallen
       expect shed_lines(told) == outcome.shed
+    }
+  })
+}
+
+test "every trial, score and board is what a plain model gives" (seed: u64) {
+  with_server(() => {
+    var dice = random.new(seed), model = Model()
+    names: List<Str> = ["ann", "bo"]
+    join(names)
+    for name in names {
+      qualify(name)
+      _ = model.ride(:clover, name, "LRF".repeat(10), is_trial: false)
+    }
+
+    for _ in 0..24 {
+      wait(1s)
+      (name, broom) = (names[dice.below(2)], [Mount.clover, :thistle][dice.below(2)])
+      var is_trial = dice.below(4) > 0
+      if is_trial and not model.allows_trial(broom, name) {
+        expect send(name, "trial {broom.name}").contains("doesn't trust you enough")
+        is_trial = false
+      }
+
+      size = [1, 3, 3, 6, 12, 40][dice.below(6)]
+      letters = List.filled_by(size, _ => Lean.all[dice.below(3)].letter).join("")
+      outcome = model.ride(broom, name, letters, is_trial)
+      mount = "{if is_trial { "trial" } else { "ride" }} {broom.name}"
+      told = send(name, "{mount}\n{leans(letters.first_bytes(outcome.ticks))}off")
+      expect told.lines().map(line => copy line).filter(line => line.contains(" scores "))
+        == outcome.score
+      expect send(name, "replay").lines().map(line => line.words().list().join(" "))
+        == outcome.replay
+      expect shed_lines(told) == outcome.shed
+      expect board(name, "trials {broom.name}") == model.trials.board([broom], name)
+      expect board(name, "trials") == model.trials.board(Mount.all, name)
     }
   })
 }

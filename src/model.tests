@@ -1,13 +1,14 @@
 // A slow, plain paddock, written from README.md and NOTES.md. It shares no code with the server,
 // and main.tests compares the two. A lean is a letter here, and a count is a string of them.
 
+// In the order that the server lists them.
 pub table Mount | title: Str | span: Int | stall: Int {
   clover        | "Clover"   | 0         | 1
-  bramble       | "Bramble"  | 2         | 1
   thistle       | "Thistle"  | 1         | 2
-  hemlock       | "Hemlock"  | 4         | 2
   sorrel        | "Sorrel"   | 1         | 3
+  bramble       | "Bramble"  | 2         | 1
   nettle        | "Nettle"   | 3         | 3
+  hemlock       | "Hemlock"  | 4         | 2
 }
 
 // `whose` is a rider's name, or "anyone". `heard` is each teacher's leans, the latest told last.
@@ -57,20 +58,31 @@ pub type Model {
   notes: List<Note> = [],
   stalls: List<Int> = Mount.all.map(broom => broom.stall),
   trust: Map<(Text, Mount), Int> = Map(),
+  pub readonly trials: Scorebook = Scorebook {},
 }
 
 pub fn Model.new() -> Model { Model {} }
 
-// `replay` and `shed` are the lines to expect, with single spaces between their words.
-pub data Outcome { ticks: Int, has_fallen: Bool, replay: List<Text>, shed: List<Text> }
+// `score`, `replay` and `shed` are the lines to expect, with single spaces between their words.
+pub data Outcome {
+  ticks: Int,
+  has_fallen: Bool,
+  score: List<Text>,
+  replay: List<Text>,
+  shed: List<Text>,
+}
+
+pub fn Model.allows_trial(self, broom: Mount, rider: Str) -> Bool {
+  (@trust.get((rider, broom)) else 0) >= 3
+}
 
 // Leans until the ride is over, or else dismounts after the last letter.
-pub fn Model.ride(edit self, broom: Mount, rider: Str, letters: Str) -> Outcome {
+pub fn Model.ride(edit self, broom: Mount, rider: Str, letters: Str, is_trial: Bool) -> Outcome {
   trust = @trust.get((rider, broom)) else 0
-  full_grip = if trust >= 10 { 5 } else if trust >= 3 { 4 } else { 3 }
+  full_grip = if is_trial { 3 } else if trust >= 10 { 5 } else if trust >= 3 { 4 } else { 3 }
   var grip = full_grip, clean = 0, ticks = 0, catches = List<Catch>()
   var replay: List<Text> = [
-    "--- Replay: {rider} on {broom.title} ---",
+    "--- Replay: {rider} on {broom.title} {if is_trial { "(trial) " } else { "" }}---",
     "tick lean expected L R F counted for",
   ]
   while grip > 0 and ticks < min(letters.size, 40) {
@@ -90,8 +102,15 @@ pub fn Model.ride(edit self, broom: Mount, rider: Str, letters: Str) -> Outcome 
 
   has_fallen = grip == 0
   if has_fallen { replay.append(verdict(broom, rider, catches)) }
-  @trust[(rider, broom)] = trust + (if has_fallen { ticks - 1 } else { ticks }) / 10
-  Outcome { ticks, has_fallen, replay, shed: @visit_shed(broom, rider) }
+  stayed_on = if has_fallen { ticks - 1 } else { ticks }
+  @trust[(rider, broom)] = trust + stayed_on / 10
+  score: List<Text> = if is_trial and ticks > 0 {
+    [@trials.add(rider, broom, stayed_on)]
+  } else {
+    []
+  }
+
+  Outcome { ticks, has_fallen, score, replay, shed: @visit_shed(broom, rider) }
 }
 
 // Counts a lean, and returns the note that the broom had acted on.
@@ -177,6 +196,60 @@ fn Model.visit_shed(edit self, broom: Mount, rider: Str) -> List<Text> {
         heard.push((teacher, trick.felt))
       }
     }
+  }
+
+  lines
+}
+
+// ## Trials
+
+pub data Trial { rider: Text, broom: Mount, score: Int }
+
+// Every scored trial, oldest first.
+pub data Scorebook { trials: List<Trial> = [] }
+
+// Returns the line that tells the score.
+pub fn Scorebook.add(edit self, rider: Str, broom: Mount, score: Int) -> Text {
+  unbeaten = @trials.filter(it => it.broom == broom and it.score >= score)
+  var line = "{rider} scores {score} in a trial on {broom.title}."
+  if unbeaten.is_empty() {
+    line.add(" A paddock record!")
+  } else if not unbeaten.any(it => it.rider == rider) {
+    line.add(" A personal best!")
+  }
+
+  @trials.push(Trial { rider, broom, score })
+  line
+}
+
+fn sum_of_bests(trials: [Trial], rider: Str, brooms: [Mount]) -> Int {
+  brooms.sum(broom => {
+    trials.filter(it => it.rider == rider and it.broom == broom).map(it => it.score).max() else 0
+  })
+}
+
+// Returns the rows of the board for one broom, or for all six.
+pub fn Scorebook.board(self, brooms: [Mount], viewer: Str) -> List<Text> {
+  var entries = List<(Int, Int, Text)>()
+  for rider in Set.of(@trials.filter(it => brooms.has(it.broom)).map(it => it.rider)) {
+    total = sum_of_bests(@trials, rider, brooms)
+    var trials_taken = 0
+    while sum_of_bests(@trials[..trials_taken], rider, brooms) < total { trials_taken += 1 }
+    entries.push((-total, trials_taken, rider))
+  }
+
+  var lines = List<Text>()
+  for at, (negated, _, rider) in entries.sorted() {
+    if at >= 10 and rider != viewer { continue }
+    var line = "{at + 1} {rider} {-negated}"
+    for broom in brooms {
+      best = sum_of_bests(@trials, rider, [broom])
+      if brooms.size > 1 {
+        line.add(if best == 0 { " -" } else { " {best}" })
+      }
+    }
+
+    lines.push(line)
   }
 
   lines
