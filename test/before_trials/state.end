@@ -1,0 +1,2 @@
+
+3912549641 7789 35 2 2090
