@@ -13,6 +13,7 @@ import ./memories { Memories }
 import ./paddock { Paddock, Present }
 import ./player { Player }
 import ./rides { Ride, Turn }
+import ./scores { Scores }
 import ./state { database, State }
 import ./talk
 import ./trust { Bond }
@@ -33,6 +34,7 @@ claim never uses saved_state.Database.change except [
 
 claim never uses Memories.record except [State.record]
 claim never uses Bond.credit except [State.record]
+claim never uses Scores.raise except [State.record]
 claim never uses State.record except [State.advance]
 claim never uses State.advance except [Player.lean]
 

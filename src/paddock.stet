@@ -92,7 +92,11 @@ spec fn frees_only(name: Str, before: Map<Broom, Rider>, after: Map<Broom, Rider
   }
 }
 
-pub fn Paddock.is_broom_on_trial(self, broom: Broom) -> Bool { @riders.get(broom)?.kind == :trial }
+pub fn Paddock.is_broom_on_trial(self, broom: Broom) -> Bool {
+  claim result == (@riders.get(broom) is some(Rider { kind: :trial, .. }))
+
+  @riders.get(broom)?.kind == :trial
+}
 
 fn Paddock.is_rider_on_trial(self, name: Str) -> Bool {
   @riders.any((_, rider) => rider.kind is :trial and rider.name == name)
@@ -147,11 +151,18 @@ pub fn wait_until_out(broom: Broom) {
 // Sends text to everyone in one place but the speaker and a rider on trial, and returns how many
 // that is.
 pub fn Paddock.tell(edit self, edit tx: Tx, speaker: Str, place: Broom?, text: Str) -> Size {
-  audience = @guests.keys_where((name, guest) => {
-    name != speaker and guest.beside == place and not @is_rider_on_trial(name)
-  })
+  // Nothing is kept for a rider on trial, so it can't reach them later either.
+  claim every _, rider in @riders {
+    if rider.kind is :trial { @guests.get(rider.name) == (old @guests).get(rider.name) }
+  }
 
+  var audience = @guests.keys_where((name, guest) => name != speaker and guest.beside == place)
+  audience.retain(name => not @is_rider_on_trial(name))
   for name in audience {
+    invariant every other: Text {
+      audience.has(other) or @guests.get(other) == (old @guests).get(other)
+    }
+
     if @guests.at(name).outbox.has_overflowed { continue }
     edit outbox = @guests.at_to_edit(name).outbox
     outbox.has_overflowed = outbox.text.size + text.size > max_outbox_size
@@ -174,6 +185,10 @@ pub fn Paddock.has_news(self, name: Str) -> Bool {
 // Takes as many whole lines as fit in `max_size` bytes. A call can be in the outbox as a trial
 // begins, so what's there waits until the trial is over.
 pub fn Paddock.take_news(edit self, name: Str, max_size: Size = Size.largest()) -> Text {
+  claim every _, rider in @riders {
+    if rider == Rider { name, kind: :trial } { result == "" }
+  }
+
   if @is_rider_on_trial(name) { return "" }
   edit outbox = @guests.at_to_edit(name).outbox
   if outbox.text.size <= max_size { return replace(edit outbox, Outbox {}).text }

@@ -86,7 +86,15 @@ fn Player.mount(edit self, broom: Broom, kind: RideKind) -> Text {
   claim before Player.begin_turn(_, ride) {
     ride.broom == broom
       and ride.rider == old @name
-      and any Paddock.mount(_, name, taken) returned true { name == old @name and taken == broom }
+      and ride.kind == kind
+      and any Paddock.mount(_, name, taken, taken_for) returned true {
+        name == old @name and taken == broom and taken_for == kind
+      }
+  }
+
+  // A trial starts from nothing, with 3 grip.
+  claim before Player.begin_turn(_, ride) {
+    ride.ticks.is_empty() and if kind is :trial { ride.full_grip == 3 and ride.grip == 3 }
   }
 
   if @turn is some(turn) { return "You're still on {turn.ride.broom.title}." }
@@ -250,6 +258,11 @@ fn Player.watch(self, place: Broom?) -> Text {
 fn Player.study(self, broom: Broom, named: Text?, after: Text?) -> Text {
   // A rider can't look the buck up.
   claim before boards.study(_, _, _, _) { @turn is none }
+
+  // Nor can anyone else, unless the paddock has just said that this broom isn't on trial.
+  claim before boards.study(_, studied, _, _) {
+    last Paddock.is_broom_on_trial(_, asked) returned false and asked == studied
+  }
 
   if @turn?.ride.kind == :trial { return "You can't study from up there." }
   if shared_state.read(Present, here => here.is_broom_on_trial(broom)) {

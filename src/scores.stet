@@ -49,8 +49,15 @@ pub fn Scores.new() -> Scores { Scores {} }
 
 pub fn Scores.best(self, rider: Str, broom: Broom) -> Size { @cards.get(rider)?.best(broom) else 0 }
 
+pub spec fn Scores.saved_best(self, rider: Str, broom: Broom) -> Int {
+  @cards.row(rider)?.bests.get(broom.name)?.score else 0
+}
+
 // Keeps the score if it beats the rider's best on that broom.
 pub fn Scores.raise(edit self, rider: Str, broom: Broom, score: Size) {
+  // Only beating a best counts as reaching a score, so equaling one can't cost a place in a tie.
+  claim if score <= (old self).saved_best(rider, broom) { identical(self, old self) }
+
   var card = @cards.get(rider) else Card {}
   if score <= card.best(broom) { return }
   @last_reached += 1

@@ -110,6 +110,17 @@ fn State.record(edit self, before: Ride, after: Ride) {
     }
   }
 
+  // A trial raises this rider's best on this broom to the ticks that they stayed on, if that's
+  // more. No other best changes, and an ordinary ride changes none.
+  spec stayed_on = if after.grip > 0 { after.ticks.size } else { after.ticks.size - 1 }
+  claim every name: Text {
+    every broom: Broom {
+      is_scored = after.kind is :trial and name == after.rider and broom == after.broom
+      earlier = (old @scores).saved_best(name, broom)
+      @scores.saved_best(name, broom) == if is_scored { max(earlier, stayed_on) } else { earlier }
+    }
+  }
+
   @memories.record(before, after.latest_tick())
 
   var apprentice = @apprentice(after.rider)
@@ -119,9 +130,11 @@ fn State.record(edit self, before: Ride, after: Ride) {
   if after.score() is some(score) { @scores.raise(after.rider, after.broom, score) }
 }
 
-// Leans, catches and trust come from ticks alone, so every other change claims this.
+// Leans, catches, trust and scores come from ticks alone, so every other change claims this.
 spec fn State.has_no_new_tick(self, before: State) -> Bool {
-  @memories.has_felt_the_same(before.memories) and identical(@apprentices, before.apprentices)
+  @memories.has_felt_the_same(before.memories)
+    and identical(@apprentices, before.apprentices)
+    and identical(@scores, before.scores)
 }
 
 // Keeps a ride's replay, and returns its broom to the shed. `out` is the brooms that are away.
@@ -130,6 +143,7 @@ pub fn State.finish(edit self, ride: Ride, out: [Broom]) -> List<Lesson> {
   claim @replays.row(ride.rider) is some(kept)
     and kept.ticks == ride.ticks
     and kept.broom == ride.broom
+    and kept.kind == ride.kind
     and kept.has_fallen == ride.has_fallen()
 
   @replays.put(ride.rider, Replay.of(ride))
