@@ -1,7 +1,7 @@
 #!/usr/bin/env python3
 # Plays the built server over real sockets: six riders at once before a crowd, with every seal
-# checked, floods of calls and of arrivals, and then a kill, a shutdown and a restart after each. The
-# test runner sets PROGRAM and PORT.
+# checked, floods of calls and of arrivals, and then a kill, a shutdown and a restart after each.
+# Last comes a crowded board of trials. The test runner sets PROGRAM and PORT.
 import hashlib
 import ipaddress
 import itertools
@@ -17,13 +17,14 @@ PORT = int(os.environ["PORT"])
 BROOMS = ["clover", "thistle", "sorrel", "bramble", "nettle", "hemlock"]
 RIDES_PER_BROOM = 30
 SPECTATORS = 120
+TRIAL_RIDERS = 100
 
 salts = []  # From every buck that has been opened.
 connection_numbers = itertools.count()
 
 
-def start_server(**settings):
-    command = [os.environ["PROGRAM"], "--listen", f"127.0.0.1:{PORT}", "--data", "data"]
+def start_server(folder="data", **settings):
+    command = [os.environ["PROGRAM"], "--listen", f"127.0.0.1:{PORT}", "--data", folder]
     server = subprocess.Popen(command, stdout=subprocess.PIPE, env=os.environ | settings)
     assert server.stdout.readline().startswith(b"listening")
     return server
@@ -178,6 +179,31 @@ try:
     assert told.endswith("apprentice?\nThe paddock is full. Try again soon.\n"), told
     assert number >= (16 << 10) - 1, number
     assert "Tick 2" in rider.ask("l")
+
+    server.terminate()
+    assert server.wait(10) == 0
+
+    # Clover never catches a rider who keeps its totals level. The last trial is cut short by a kill.
+    server = start_server("trials")
+    scores = [3 * (1 + number % 12) for number in range(TRIAL_RIDERS)]
+    for number, score in enumerate(scores):
+        rider = Player(f"t{number}")
+        rider.ask("ride clover" + "\nl\nr\nf" * 10 + "\noff")
+        rider.ask("trial clover" + "\nl\nr\nf" * (score // 3))
+        if number < TRIAL_RIDERS - 1:
+            assert f"t{number} scores {score} in a trial on Clover." in rider.ask("off")
+            rider.quit()
+    assert Player("friend").ask("study clover") == "Clover is on trial. Study it afterward.\n"
+    server.kill()
+    server.wait()
+
+    server = start_server("trials")
+    order = sorted(range(TRIAL_RIDERS), key=lambda number: -scores[number])
+    rows = [[str(at + 1), f"t{number}", str(scores[number])] for at, number in enumerate(order)]
+    rider = Player(f"t{TRIAL_RIDERS - 1}")
+    for board in ["trials clover", "trials"]:
+        shown = [line.split()[:3] for line in rider.ask(board).splitlines()[1:]]
+        assert shown == rows[:10] + [rows[order.index(TRIAL_RIDERS - 1)]], shown
 
     server.terminate()
     assert server.wait(10) == 0
