@@ -39,14 +39,30 @@ and then `l`, `r`, `l`, `r`, `l`, `r`, `l`, one to a line, ends like this:
 - **Check the broom.** After a ride, `seals` shows the text behind each seal. Its SHA-256 begins with
   the 32 digits that you saw before you leaned.
 
+## Trials
+Once a broom's trust in you is 3, `trial clover` mounts it for a ride with a score and no advice. The
+broom learns, gives trust and shares tricks as on any ride.
+- **You're on your own.** You have 3 grip whatever your trust, and 20 seconds for each lean. Nobody can
+  study that broom until the trial ends, and no call made meanwhile ever reaches you. Spectators still
+  see each tick, and hear each other.
+- **Each tick that you stay on scores 1,** so the one that throws you doesn't. The score stands however
+  the trial ends, even in a crash, and you keep your best on each broom.
+- **See where you stand.** `trials clover` lists the ten highest bests on that broom, and `trials` the
+  ten highest totals over all six. A tie goes to whoever got there first. If you're further down, your
+  own row follows.
+- **A trial only shuts out help given through the server while it lasts.** Someone who copied the
+  counts beforehand could still work the bucks out. You can also still look at `brooms`, the boards
+  and replays, which show other players' names and what they've done.
+
 ## Sharing the paddock
 - **Names have no password.** Whoever gives yours while you're away rides with your trust and adds to
-  your habits. They can't lower your trust, but they can replace your latest replay, and keep you out
-  of that name for as long as they stay.
-- **A tick waits for you.** It's played when you lean, and you have two minutes for each lean. After
-  that you slide off, which isn't a fall. So a slow rider can keep a broom for up to 80 minutes a ride.
-- **Anyone who isn't riding may study any broom.** That includes a rider's own second connection, so
-  a high rank doesn't show that somebody rode without help.
+  your habits and scores. They can't lower your trust or your bests, but they can replace your latest
+  replay, and keep you out of that name for as long as they stay.
+- **A tick waits for you.** It's played when you lean, and outside a trial you have two minutes for
+  each lean. After that you slide off, which isn't a fall. So a slow rider can keep a broom for up to
+  80 minutes a ride.
+- **Anyone who isn't riding may study any broom that isn't on trial.** That includes a rider's own
+  second connection, so a high rank doesn't show that somebody rode without help.
 - **Arrivals are limited.** An arrival is a name that the server accepts. One address, or one IPv6 /64
   network, may make 60 in a burst, and earns one back every 30 seconds, up to 60. With none left,
   you're told to try again in a minute, and disconnected. That costs nothing, and those who are
@@ -81,7 +97,7 @@ The proofs take the store and the standard library at their word, and don't rule
   it. A pattern beyond the broom's span counts only if it's already on record. No other habit changes.
 - Saving a tick adds 1 trust if it's a tenth tick that the rider stayed on for, between that rider and
   that broom alone. A ride's last tick is saved together with its replay.
-- The only other saves are a dismount and a swap, and they add no lean, catch or trust.
+- The only other saves are a dismount and a swap, and they add no lean, catch, trust or score.
 - No saved change lowers a broom's own counts, its catches, or its trust in a rider.
 - No saved change loses a trick, and every trick holds only leans that its teacher has felt. This is
   proved for a paddock that began empty and was only changed by this server.
@@ -90,6 +106,15 @@ The proofs take the store and the standard library at their word, and don't rule
 - Mounting takes a broom exactly when it's free, and a ride only begins on a broom that was taken for
   that player. Mounting, dismounting and leaving unseat nobody else. That a name belongs to one
   connection, which frees only that name when it ends, is only tested.
+
+**Trials**
+- A trial begins with no ticks and 3 grip, on a broom that the paddock has marked as on trial.
+- A study is only answered once the paddock has said that its broom isn't on trial.
+- No call or other news is kept for a rider on trial, and none that was waiting is handed over while
+  it lasts. That the replies to their own commands hold no other player's words is only tested.
+- Saving a tick of a trial raises that rider's best on that broom to the ticks that they stayed on, if
+  that's more. No other best changes, and an ordinary ride changes none.
+- No saved change lowers a best. The line that tells a score, and the boards, are only tested.
 
 **Arrivals**
 - A player is only let in once an arrival has been spent on their name. A name that's in use costs
@@ -103,12 +128,14 @@ The proofs take the store and the standard library at their word, and don't rule
   connection's own address and the steady clock is only tested.
 
 ## What's checked on every change
-The rules against losing counts, catches, trust or tricks, and against false tricks, also run before
-each save, and nothing is saved if one is broken.
+The rules against losing counts, catches, trust, best scores or tricks, and against false tricks, also
+run before each save, and nothing is saved if one is broken.
 
 ## What's only tested
 - Every line of a replay, and which tricks are shared, against a plain model over generated evenings.
   The counts behind predictions are also recounted from a diary of generated rides.
+- Scores, their praise, and the boards with their ties, against the same model. The trust that a trial
+  takes, and that its score survives a crash or a power failure.
 - That the seal is sent before the lean is read and opens to the same buck, that no salt comes twice,
   and that apart from the seal's digits a rider's commands get the same replies whatever the buck is.
 - That a ride which a shutdown or a dropped connection cuts short keeps its replay, and that a tick
