@@ -960,6 +960,19 @@ test "a rider on trial can still call, and a rider elsewhere is told of the tria
   })
 }
 
+test "no command gets a rider on trial any word that another player has typed but their name" {
+  with_server(() => {
+    join(["ann", "bo"])
+    qualify("ann")
+    _ = trial("ann", "l")
+    _ = send("bo", "call psst\nride nettle\ncall psst\nl\noff\nwatch clover\ncall psst\npsst")
+    _ = send("bo", "study bramble psst\nreplay psst")
+    commands = every_command_but_a_lean + ["seals bo", "trials clover", "r", "off"]
+    told = write_bytes_until("ann", "{commands.join("\n")}\n", 5s, _ => false).bytes().utf8_lossy()
+    expect told.contains("ann scores 2 ") and not told.contains("psst")
+  })
+}
+
 test "a call that is still waiting as a trial is asked for comes before it begins" {
   with_server(() => {
     join(["ann", "bo"])
