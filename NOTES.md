@@ -1,10 +1,10 @@
 # Notes
 
 ## Open questions
-- **Should a rider on trial be kept from `replay`, `seals` and `brooms`?** The ticket doesn't list them
-  among what differs, so they stay open, and rule 11 is read as being about words and not moves. But
-  an old replay shows some of the broom's counts. And a friend who copied the counts beforehand could
-  signal by their leans on another broom, or by a swap, as they could by the name that they pick.
+- **Should a rider on trial see other players' signs?** The ticket has `who` show every sign, on the
+  ground or on a broom, but rule 11 forbids passing them another player's words, and a sign could say
+  "not left!". So the rule is kept: their `who` has every row, with each sign but their own left
+  empty. It still says where everyone is, so a friend could signal by which broom they watch.
 
 ## What must always hold
 1. A broom picks its buck before it sees my lean, and can't change it afterward. Until I've leaned,
@@ -26,6 +26,8 @@
     player has written but their name.
 12. A score is the ticks that I really stayed on in one trial, and my best never goes down, even if
     the server restarts.
+13. Only I can put up, change or take down my sign, and it never outlasts my visit.
+14. `who` never shows someone who has left, or puts someone where they aren't.
 
 ## Other rules
 - A habit only predicts if one lean leads the others. If none that fits does, the broom hovers and
@@ -62,6 +64,10 @@
   tie, a number is reached on that tick. Equaling your own best doesn't change your place.
 - A trial that a failed save calls off is told the score of the ticks before that one. If that tick
   turns out to have been saved, it counts on the boards.
+- `who` has someone riding from when their broom is taken until it's free again.
+- Someone has left once the server reads their `quit`, or finds that their connection has ended. If
+  they were riding, their name and their broom stay taken until that ride is saved.
+- The spaces dropped around a sign are those dropped around a call: ASCII ones, including tabs.
 - A name that's badly formed or already here is told so, even if its address has no arrival left.
 - An address's count is dropped once it has earned every arrival back. A restart drops them all.
 - The server counts one address for each KB of its memory limit. Beyond that, a new address is told
