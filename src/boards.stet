@@ -2,7 +2,7 @@
 import unicode
 import ./habits { Prediction }
 import ./herd { Broom }
-import ./paddock { Rider }
+import ./paddock { Paddock, Rider, Whereabouts }
 import ./scores { Scores }
 import ./state { State }
 import ./trust
@@ -10,6 +10,24 @@ import ./trust
 const ranks_shown = 10
 const trials_shown = 10
 const habits_shown = 12
+const guests_shown = 30
+
+pub fn who(here: Paddock) -> Text {
+  roll = here.roll(guests_shown)
+  var rows: List<List<Text>> = [["Apprentice", "Where"]]
+  for guest in roll.listed { rows.push([guest.name, describe(guest.whereabouts)]) }
+  var text = lined_up(rows)
+  if roll.more > 0 { text.add("\nAnd {roll.more} more.") }
+  text
+}
+
+fn describe(whereabouts: Whereabouts) -> Text {
+  match whereabouts {
+    :riding(broom) => "riding {broom.title}"
+    :watching(broom) => "watching {broom.title}"
+    :at_the_fence => "at the fence"
+  }
+}
 
 pub fn brooms(state: State, riders: Map<Broom, Rider>, viewer: Str) -> Text {
   apprentice = state.apprentice(viewer)

@@ -16,6 +16,7 @@ pub type Command =
   | unwatch
   | call(Text)
   | study(Broom, rider: Text?, after: Text?)
+  | who
   | brooms
   | ranks
   | trials(Broom?)
@@ -35,6 +36,7 @@ pub const help = """
   study BROOM [RIDER]  see what it expects of anyone, and of its rider or you
     ... after LEANS    only what fits the latest leans, as in: study nettle after llf
   call WORDS           shout advice to the rider and the others who are watching
+  who                  list who is here, and where
   replay [RIDER]       see the latest ride again, with the counts behind each buck
   seals [RIDER]        check that each of its bucks was chosen before the lean
   swap BROOM BROOM     have two brooms trade stalls. Stablemates share their best tricks
@@ -109,6 +111,7 @@ pub fn parse(line: Str) -> Command fails Unclear {
     ["ride"] | ["trial"] | ["watch"] | ["study"] => fail Unclear {
       hint: "Which broom? {broom_names()}",
     }
+    ["who"] => :who
     ["brooms"] => :brooms
     ["ranks"] => :ranks
     ["trials"] => :trials(none)

@@ -517,6 +517,7 @@ fn told_before_leaning(expected: Lean?) -> Text {
 }
 
 const every_command_but_a_lean: List<Text> = [
+  "who",
   "brooms",
   "ranks",
   "trials",
@@ -1205,6 +1206,47 @@ test "a folder from before there were trials reads as it did, and its trust coun
     expect send("ann", "trials") == no_scores
     expect score("ann", 1) == "ann scores 1 in a trial on Clover. A paddock record!"
     expect send("ann", "study clover").contains("11  10  10")
+  })
+}
+
+// ## Who is here
+
+test "who lists the viewer, and nobody who has yet to give a name" {
+  with_server(() => {
+    join(["ann"])
+    expect heard("nameless").ends_with("What's your name, apprentice?\n")
+    expect send("ann", "who") == "Apprentice  Where\nann         at the fence\n"
+  })
+}
+
+test "who lists riders and then the rest, each by name with digits before letters" {
+  with_server(() => {
+    join(["zed", "ab", "a9", "yo", "a10", "a", "7up"])
+    _ = ride("zed", "clover", "") + ride("yo", "hemlock", "") + send("a9", "watch clover")
+    expect board("ab", "who") == [
+      "yo riding Hemlock",
+      "zed riding Clover",
+      "7up at the fence",
+      "a at the fence",
+      "a10 at the fence",
+      "a9 watching Clover",
+      "ab at the fence",
+    ]
+  })
+}
+
+test "who lists 30 at most, and counts the others" {
+  with_server(() => {
+    names = List.filled_by(33, at => "p{(at + 1).zero_pad(2)}")
+    for name in names { join([name]) }
+    _ = ride("p33", "clover", "")
+    thirty: List<Text> = ["p33 riding Clover"] + names[..29].map(name => "{name} at the fence")
+    for (name, more) in [("p30", 3), ("p31", 2), ("p32", 1)] {
+      expect board("p01", "who") == thirty + ["And {more} more."]
+      _ = send(name, "quit")
+    }
+
+    expect board("p01", "who") == thirty
   })
 }
 

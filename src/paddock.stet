@@ -108,6 +108,32 @@ pub fn Paddock.stand(edit self, name: Str, beside: Broom?) {
 
 pub fn Paddock.place_of(self, name: Str) -> Broom? { @guests.at(name).beside }
 
+// ## Who is here
+
+pub type Whereabouts = riding(Broom) | watching(Broom) | at_the_fence
+
+pub data Sighting { name: Text, whereabouts: Whereabouts }
+
+// `more` is how many guests there was no room to list.
+pub data Roll { listed: List<Sighting>, more: Size }
+
+// Lists the riders and then the rest, each in order of name.
+pub fn Paddock.roll(self, max_listed: Size) -> Roll {
+  var names = @guests.keys()
+  names.sort_by(name => (@whereabouts(name) is not :riding(_), name[..]))
+  listed = names.first_items(max_listed).map(name => @sighting(name))
+  Roll { listed, more: names.size - listed.size }
+}
+
+fn Paddock.sighting(self, name: Str) -> Sighting {
+  Sighting { name, whereabouts: @whereabouts(name) }
+}
+
+fn Paddock.whereabouts(self, name: Str) -> Whereabouts {
+  broom = @place_of(name) else return :at_the_fence
+  if @riders.get(broom)?.name == name { :riding(broom) } else { :watching(broom) }
+}
+
 // ## The shed
 
 // A player holds this while a swap or the end of a ride is being saved. `out` is the brooms that

@@ -67,6 +67,7 @@ pub fn Player.run(edit self, wish: Command) -> Text {
     :unwatch => @watch(none)
     :call(words) => @call(words)
     :study(broom, rider, after) => @study(broom, rider, after)
+    :who => shared_state.read(Present, here => boards.who(here))
     :brooms => {
       boards.brooms(database.state(), shared_state.read(Present, here => here.riders), @name)
     }
