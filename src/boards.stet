@@ -12,10 +12,13 @@ const trials_shown = 10
 const habits_shown = 12
 const guests_shown = 30
 
-pub fn who(here: Paddock) -> Text {
-  roll = here.roll(guests_shown)
-  var rows: List<List<Text>> = [["Apprentice", "Where"]]
-  for guest in roll.listed { rows.push([guest.name, describe(guest.whereabouts)]) }
+pub fn who(here: Paddock, viewer: Str) -> Text {
+  roll = here.roll(viewer, guests_shown)
+  var rows: List<List<Text>> = [["Apprentice", "Where", "Sign"]]
+  for guest in roll.listed {
+    rows.push([guest.name, describe(guest.whereabouts), guest.sign else ""])
+  }
+
   var text = lined_up(rows)
   if roll.more > 0 { text.add("\nAnd {roll.more} more.") }
   text

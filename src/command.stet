@@ -4,6 +4,7 @@ import ./herd { Broom }
 import ./rides { RideKind }
 
 const max_name_size = 16
+const max_sign_chars = 60
 
 pub type Command =
   | lean(Lean)
@@ -17,6 +18,7 @@ pub type Command =
   | call(Text)
   | study(Broom, rider: Text?, after: Text?)
   | who
+  | sign(Text?)
   | brooms
   | ranks
   | trials(Broom?)
@@ -36,7 +38,8 @@ pub const help = """
   study BROOM [RIDER]  see what it expects of anyone, and of its rider or you
     ... after LEANS    only what fits the latest leans, as in: study nettle after llf
   call WORDS           shout advice to the rider and the others who are watching
-  who                  list who is here, and where
+  who                  list who is here, where they are and what their signs say
+  sign [WORDS]         hold up a sign for who to show, or with no words, take it down
   replay [RIDER]       see the latest ride again, with the counts behind each buck
   seals [RIDER]        check that each of its bucks was chosen before the lean
   swap BROOM BROOM     have two brooms trade stalls. Stablemates share their best tricks
@@ -76,10 +79,20 @@ fn parse_leans(word: Str) -> Text fails Unclear {
   pattern
 }
 
-// With a control character, such as CR, a call could pass for the server's own words.
+// With a control character, such as CR, a player's words could pass for the server's own.
+fn is_plain_text(words: Str) -> Bool {
+  not words.chars.any(char => char.is_unsafe_to_print() or Int(char) < 32)
+}
+
 fn parse_call(words: Str) -> Text fails Unclear {
-  if words.chars.any(char => char.is_unsafe_to_print() or Int(char) < 32) {
-    fail Unclear { hint: "A call has to be plain text." }
+  if not is_plain_text(words) { fail Unclear { hint: "A call has to be plain text." } }
+  words
+}
+
+fn parse_sign(words: Str) -> Text fails Unclear {
+  if not is_plain_text(words) { fail Unclear { hint: "A sign has to be plain text." } }
+  if words.char_count() > max_sign_chars {
+    fail Unclear { hint: "A sign can have {max_sign_chars} characters at most." }
   }
 
   words
@@ -112,6 +125,8 @@ pub fn parse(line: Str) -> Command fails Unclear {
       hint: "Which broom? {broom_names()}",
     }
     ["who"] => :who
+    ["sign"] => :sign(none)
+    ["sign", _, ..] => :sign(parse_sign(line.trim()["sign".size..].trim()))
     ["brooms"] => :brooms
     ["ranks"] => :ranks
     ["trials"] => :trials(none)
@@ -129,6 +144,7 @@ expect parse("trials") == :trials(none) and parse("trials nettle") == :trials(:n
 expect parse("ride mop") fails Unclear { .. }
 expect parse(" Call  Go LEFT! ") == :call("Go LEFT!")
 expect parse("call a\rTick 2") fails Unclear { .. }
+expect parse(" Sign \t sign  ME ") == :sign("sign  ME") and parse("sign \t ") == :sign(none)
 expect parse("study nettle ann after llf") == :study(:nettle, "ann", "LLF")
 expect parse("study nettle after up") fails Unclear { .. }
 expect parse("brooms now") fails Unclear { .. }

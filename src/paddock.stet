@@ -14,7 +14,7 @@ const visit_ended = tasks.Notify.new()
 data Outbox { text: Text = "", has_overflowed: Bool = false }
 
 // `beside` is the broom that the guest is riding or watching, or none for one at the fence.
-data Guest { beside: Broom? = none, outbox: Outbox = Outbox {} }
+data Guest { beside: Broom? = none, sign: Text? = none, outbox: Outbox = Outbox {} }
 
 pub data Rider { name: Text, kind: RideKind }
 
@@ -110,23 +110,31 @@ pub fn Paddock.place_of(self, name: Str) -> Broom? { @guests.at(name).beside }
 
 // ## Who is here
 
+// With none, the guest's sign comes down.
+pub fn Paddock.set_sign(edit self, name: Str, words: Text?) {
+  @guests.at_to_edit(name).sign = words
+}
+
 pub type Whereabouts = riding(Broom) | watching(Broom) | at_the_fence
 
-pub data Sighting { name: Text, whereabouts: Whereabouts }
+pub data Sighting { name: Text, whereabouts: Whereabouts, sign: Text? }
 
 // `more` is how many guests there was no room to list.
 pub data Roll { listed: List<Sighting>, more: Size }
 
 // Lists the riders and then the rest, each in order of name.
-pub fn Paddock.roll(self, max_listed: Size) -> Roll {
+pub fn Paddock.roll(self, viewer: Str, max_listed: Size) -> Roll {
   var names = @guests.keys()
   names.sort_by(name => (@whereabouts(name) is not :riding(_), name[..]))
-  listed = names.first_items(max_listed).map(name => @sighting(name))
+  listed = names.first_items(max_listed).map(name => @sighting(viewer, name))
   Roll { listed, more: names.size - listed.size }
 }
 
-fn Paddock.sighting(self, name: Str) -> Sighting {
-  Sighting { name, whereabouts: @whereabouts(name) }
+// A sign could hold advice, so a rider on trial sees only their own.
+fn Paddock.sighting(self, viewer: Str, name: Str) -> Sighting {
+  may_read = name == viewer or not @is_rider_on_trial(viewer)
+  sign = if may_read { @guests.at(name).sign } else { none }
+  Sighting { name, whereabouts: @whereabouts(name), sign }
 }
 
 fn Paddock.whereabouts(self, name: Str) -> Whereabouts {

@@ -67,7 +67,8 @@ pub fn Player.run(edit self, wish: Command) -> Text {
     :unwatch => @watch(none)
     :call(words) => @call(words)
     :study(broom, rider, after) => @study(broom, rider, after)
-    :who => shared_state.read(Present, here => boards.who(here))
+    :who => shared_state.read(Present, here => boards.who(here, @name))
+    :sign(words) => @set_sign(words)
     :brooms => {
       boards.brooms(database.state(), shared_state.read(Present, here => here.riders), @name)
     }
@@ -284,6 +285,11 @@ fn Player.call(self, words: Str) -> Text {
   })
 
   if listeners == 0 { "Nobody is near enough to hear." } else { "Heard by {listeners}." }
+}
+
+fn Player.set_sign(self, words: Text?) -> Text {
+  shared_state.change(Present, (here, _) => here.set_sign(@name, words))
+  if words is none { "Your sign is down." } else { "Your sign is up." }
 }
 
 // Tells the others who are beside a broom, or with none, those at the fence.
