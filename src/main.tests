@@ -1341,6 +1341,25 @@ test "a sign goes when its holder quits or drops, or the server restarts" {
   })
 }
 
+test "a rider who leaves is gone from who at once, however long their ride takes to save" {
+  with_server(() => {
+    join(["ann", "bo"])
+    _ = ride("ann", "clover", "l") + send("ann", "sign hello") + send("bo", "watch clover")
+    set_disk_fault(:slow(3s))
+    match each("hang up", "quit", "x".repeat(1002)) {
+      "hang up" => close("ann")
+      line => _ = write_bytes("ann", "{line}\n", 0s)
+    }
+
+    expect board("bo", "who") == ["bo watching Clover"]
+    expect send("bo", "ride clover") == "Someone is riding Clover already.\n"
+
+    wait(10s)
+    expect send("again", "ann").contains("Welcome, ann.")
+    expect board("bo", "who") == ["ann at the fence", "bo watching Clover"]
+  })
+}
+
 test "a rider can put up a sign and read the others, and the buck stays sealed" {
   with_server(() => {
     join(["ann", "bo"])

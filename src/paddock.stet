@@ -14,7 +14,12 @@ const visit_ended = tasks.Notify.new()
 data Outbox { text: Text = "", has_overflowed: Bool = false }
 
 // `beside` is the broom that the guest is riding or watching, or none for one at the fence.
-data Guest { beside: Broom? = none, sign: Text? = none, outbox: Outbox = Outbox {} }
+data Guest {
+  beside: Broom? = none,
+  sign: Text? = none,
+  has_left: Bool = false,
+  outbox: Outbox = Outbox {},
+}
 
 pub data Rider { name: Text, kind: RideKind }
 
@@ -56,6 +61,10 @@ pub fn Paddock.enter(edit self, name: Str, address: Addr, now: MonotonicTime) ->
   @guests.put(name, Guest {})
   :welcome
 }
+
+// Takes a guest off the roll. They keep their name and their broom until `leave`, since a ride may
+// still have to be saved.
+pub fn Paddock.see_off(edit self, name: Str) { @guests.at_to_edit(name).has_left = true }
 
 pub fn Paddock.leave(edit self, name: Str) {
   claim frees_only(name, old @riders, @riders)
@@ -124,7 +133,7 @@ pub data Roll { listed: List<Sighting>, more: Size }
 
 // Lists the riders and then the rest, each in order of name.
 pub fn Paddock.roll(self, viewer: Str, max_listed: Size) -> Roll {
-  var names = @guests.keys()
+  var names = @guests.keys_where((_, guest) => not guest.has_left)
   names.sort_by(name => (@whereabouts(name) is not :riding(_), name[..]))
   listed = names.first_items(max_listed).map(name => @sighting(viewer, name))
   Roll { listed, more: names.size - listed.size }

@@ -75,8 +75,15 @@ pub fn Player.run(edit self, wish: Command) -> Text {
     :ranks => boards.ranks(database.state())
     :trials(broom) => boards.trials(database.state().scores, broom, @name)
     :help => command.help
-    :quit => "Mind the gate on your way out."
+    :quit => {
+      @see_off()
+      "Mind the gate on your way out."
+    }
   }
+}
+
+pub fn Player.see_off(self) {
+  shared_state.change(Present, (here, _) => here.see_off(@name))
 }
 
 fn show_latest_ride(rider: Str, show: fn(Replay) -> Text) -> Text {

@@ -68,6 +68,7 @@ pub fn handle_connection(edit connection: listener.Connection) {
   connection.send("Welcome, {pass.name}.\n{command.help}\n")
   var player = Player(pass.name)
   converse(edit connection, edit player) catch reason {
+    player.see_off()
     _ = player.dismount()
     fail reason
   }
