@@ -9,7 +9,7 @@ import server/scenarios {
   write_bytes_until,
 }
 import ./habits { Lean }
-import ./model { Allowance, Model, Mount }
+import ./model { Allowance, Crowd, Model, Mount, Person }
 
 with scenarios
 
@@ -1500,6 +1500,22 @@ test "two trials at once each keep their own broom shut, and their own score" {
   })
 }
 
+test "of players who sign and reach for one broom at once, each keeps their sign and one rides" {
+  with_server(() => {
+    names: List<Str> = ["ann", "bo", "cy"]
+    join(names)
+    replies = simulate(only: [], () => tasks.map(names, name => {
+      send(name, "sign by {name}\nride nettle\nwho")
+    }))
+
+    rider = names[replies.find_where(reply => reply.contains("Tick 1")) else panic("no rider")]
+    rows: List<Text> = ["{rider} riding Nettle by {rider}"]
+      + names.filter(name => name != rider).map(name => "{name} at the fence by {name}")
+    expect replies.all(reply => reply.count("  riding Nettle  ") == 1)
+    for name in names { expect board(name, "who") == rows }
+  })
+}
+
 // ## Two players at once
 
 // What a player does in the shed, or on the way to or from it.
@@ -1644,6 +1660,62 @@ test "every trial, score and board is what a plain model gives" (seed: u64) {
       expect shed_lines(told) == outcome.shed
       expect board(name, "trials {broom.name}") == model.trials.board([broom], name)
       expect board(name, "trials") == model.trials.board(Mount.all, name)
+    }
+  })
+}
+
+test "whoever comes, moves, signs or goes, who is what a plain model gives" (seed: u64) {
+  with_server(() => {
+    var dice = random.new(seed), crowd = Crowd {}
+    names: List<Str> = ["bo", "ann", "a1", "cy"]
+    for name in names {
+      join([name])
+      qualify(name)
+      close(name)
+    }
+
+    // These take under 20 seconds in all, so no trial runs out of time.
+    for step in 0..30 {
+      (name, broom) = (names[dice.below(4)], Mount.all[dice.below(2)])
+      if not crowd.people.has(name) {
+        join([name])
+        crowd.people[name] = Person { name }
+      }
+
+      match dice.below(8) {
+        0 => {
+          _ = send(name, "ride {broom.name}")
+          crowd.go(name, "riding", broom)
+        }
+        1 => {
+          _ = send(name, "trial clover")
+          crowd.go(name, "riding", :clover, is_trial: true)
+        }
+        2 => {
+          _ = send(name, "watch {broom.name}")
+          crowd.go(name, "watching", broom)
+        }
+        3 => {
+          _ = send(name, "off")
+          crowd.stop(name, "riding")
+        }
+        4 => {
+          _ = send(name, "unwatch")
+          crowd.stop(name, "watching")
+        }
+        5 => {
+          close(name)
+          _ = crowd.people.swap_remove(name)
+        }
+        else => {
+          words = if dice.below(4) == 0 { "" } else { "step {step}" }
+          _ = send(name, "sign {words}")
+          crowd.people[name].sign = words
+        }
+      }
+
+      viewer = names[dice.below(4)]
+      if crowd.people.has(viewer) { expect board(viewer, "who") == crowd.who(viewer) }
     }
   })
 }

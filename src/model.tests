@@ -267,3 +267,37 @@ pub fn Allowance.arrive(edit self) -> Bool {
   @seconds -= 30
   true
 }
+
+// ## Who is here
+
+// `doing` is "riding", "watching" or "at", and `place` is a broom's title or "the fence".
+pub data Person {
+  name: Text,
+  doing: Text = "at",
+  place: Text = "the fence",
+  is_on_trial: Bool = false,
+  sign: Text = "",
+}
+
+pub data Crowd { people: Map<Text, Person> = Map() }
+
+// A rider can't go to another broom, and nobody can mount one that's being ridden.
+pub fn Crowd.go(edit self, name: Str, doing: Str, broom: Mount, is_trial: Bool = false) {
+  is_taken = @people.any((_, it) => it.doing == "riding" and it.place == broom.title)
+  if @people[name].doing == "riding" or (doing == "riding" and is_taken) { return }
+  @people[name] = Person { ..@people[name], doing, place: broom.title, is_on_trial: is_trial }
+}
+
+pub fn Crowd.stop(edit self, name: Str, doing: Str) {
+  if @people[name].doing == doing { @people[name] = Person { name, sign: @people[name].sign } }
+}
+
+// Returns the rows of `who`, for a crowd of up to 30.
+pub fn Crowd.who(self, viewer: Str) -> List<Text> {
+  by_name = @people.values().sorted_by(it => it.name)
+  in_order = by_name.filter(it => it.doing == "riding") + by_name.filter(it => it.doing != "riding")
+  in_order.map(it => {
+    sign = if @people[viewer].is_on_trial and it.name != viewer { "" } else { it.sign }
+    Text("{it.name} {it.doing} {it.place} {sign}".trim())
+  })
+}
