@@ -41,6 +41,11 @@ claim never uses State.advance except [Player.lean]
 // A broom is only freed by its own rider's connection.
 claim never uses Paddock.dismount except [Player.step_down, talk.leave]
 
+// A sign is only set or shown for a player's command, and only removed with its holder's Pass.
+claim never uses Paddock.set_sign except [Player.run]
+claim never uses Paddock.roll except [Player.run]
+claim never uses Paddock.leave except [talk.leave]
+
 // The limit on arrivals is only asked at the gate, so it can't end a visit that has begun.
 claim never uses Arrivals.spend except [Paddock.enter]
 claim never uses Paddock.enter except [talk.admit]

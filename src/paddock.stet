@@ -32,6 +32,9 @@ pub type Paddock {
   in_shed: Map<Text, List<Broom>> = Map(),  // The `out` of each ShedVisit, by its player's name.
 }
   claim every method except [mount, dismount, leave] { identical(@riders, old @riders) }
+  claim every method except [set_sign, leave] {
+    every name: Text { @guests.get(name)?.sign == (old @guests).get(name)?.sign }
+  }
 
 fn Paddock.visit_tables(edit self, edit visitor: Visitor) {
   @guests.visit(edit visitor)
@@ -64,10 +67,22 @@ pub fn Paddock.enter(edit self, name: Str, address: Addr, now: MonotonicTime) ->
 
 // Takes a guest off the roll. They keep their name and their broom until `leave`, since a ride may
 // still have to be saved.
-pub fn Paddock.see_off(edit self, name: Str) { @guests.at_to_edit(name).has_left = true }
+pub fn Paddock.see_off(edit self, name: Str) {
+  claim every other: Text {
+    @is_here(other) == (other != name and (old self).is_here(other))
+  }
+
+  @guests.at_to_edit(name).has_left = true
+}
 
 pub fn Paddock.leave(edit self, name: Str) {
   claim frees_only(name, old @riders, @riders)
+
+  // Their sign goes with them, and nobody else's does.
+  claim not @guests.has(name)
+  claim every other: Text {
+    other == name or @guests.get(other) == (old @guests).get(other)
+  }
 
   @dismount(name)
   @guests.remove(name)
@@ -121,6 +136,11 @@ pub fn Paddock.place_of(self, name: Str) -> Broom? { @guests.at(name).beside }
 
 // With none, the guest's sign comes down.
 pub fn Paddock.set_sign(edit self, name: Str, words: Text?) {
+  claim @guests.get(name)?.sign == words
+  claim every other: Text {
+    other == name or @guests.get(other) == (old @guests).get(other)
+  }
+
   @guests.at_to_edit(name).sign = words
 }
 
@@ -131,11 +151,45 @@ pub data Sighting { name: Text, whereabouts: Whereabouts, sign: Text? }
 // `more` is how many guests there was no room to list.
 pub data Roll { listed: List<Sighting>, more: Size }
 
+spec fn Paddock.is_here(self, name: Str) -> Bool { @guests.get(name)?.has_left == false }
+
 // Lists the riders and then the rest, each in order of name.
 pub fn Paddock.roll(self, viewer: Str, max_listed: Size) -> Roll {
+  // Nobody is left out while there's room.
+  claim result.listed.size == max_listed or every name: Text {
+    if @is_here(name) {
+      any row in result.listed { row.name == name }
+    }
+  }
+
+  // Those who are listed haven't left, and are where the roll says.
+  claim every row in result.listed { @is_here(row.name) }
+  claim every row in result.listed {
+    match row.whereabouts {
+      :riding(broom) => @riders.get(broom)?.name == row.name
+      :watching(broom) => {
+        @guests.get(row.name)?.beside == broom and @riders.get(broom)?.name != row.name
+      }
+      :at_the_fence => @guests.get(row.name)?.beside is none
+    }
+  }
+
+  // A sign is only shown in its holder's row, and never to another player who is on trial.
+  claim every row in result.listed { row.sign is none or row.sign == @guests.get(row.name)?.sign }
+  claim every _, rider in @riders {
+    if rider == Rider { name: viewer, kind: :trial } {
+      every row in result.listed { row.name == viewer or row.sign is none }
+    }
+  }
+
   var names = @guests.keys_where((_, guest) => not guest.has_left)
+  prove every name in names { @is_here(name) }
+  prove every name: Text { names.has(name) == @is_here(name) }
   names.sort_by(name => (@whereabouts(name) is not :riding(_), name[..]))
+  prove every name in names { @is_here(name) }
+  prove every name: Text { names.has(name) == @is_here(name) }
   listed = names.first_items(max_listed).map(name => @sighting(viewer, name))
+  prove every at in 0..listed.size { listed[at].name == names[at] }
   Roll { listed, more: names.size - listed.size }
 }
 

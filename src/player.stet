@@ -51,6 +51,10 @@ pub fn Player.run(edit self, wish: Command) -> Text {
   claim before Player.lean(_, lean) { wish == :lean(lean) }
   claim Player.lean.calls.size <= 1
 
+  // A player sets no sign but their own, and only as they asked. Nor can they look as someone else.
+  claim before Paddock.set_sign(_, name, words) { name == old @name and wish == :sign(words) }
+  claim before Paddock.roll(_, viewer, _) { viewer == old @name }
+
   if wish is :mount(_, _) | :swap(_, _) | :call(_)
       and @breath.try_take(pace, Clock.monotonic()) is :wait(_) {
     return "Catch your breath, and try again in a second."
