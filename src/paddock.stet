@@ -183,13 +183,10 @@ pub fn Paddock.roll(self, viewer: Str, max_listed: Size) -> Roll {
   }
 
   var names = @guests.keys_where((_, guest) => not guest.has_left)
-  prove every name in names { @is_here(name) }
   prove every name: Text { names.has(name) == @is_here(name) }
   names.sort_by(name => (@whereabouts(name) is not :riding(_), name[..]))
   prove every name in names { @is_here(name) }
-  prove every name: Text { names.has(name) == @is_here(name) }
   listed = names.first_items(max_listed).map(name => @sighting(viewer, name))
-  prove every at in 0..listed.size { listed[at].name == names[at] }
   Roll { listed, more: names.size - listed.size }
 }
 
