@@ -1,7 +1,7 @@
 #!/usr/bin/env python3
 # Plays the built server over real sockets: six riders at once before a crowd, with every seal
 # checked, floods of calls and of arrivals, and then a kill, a shutdown and a restart after each.
-# Last comes a crowded board of trials. The test runner sets PROGRAM and PORT.
+# Last come a crowded board of trials and a crowd with signs. The test runner sets PROGRAM and PORT.
 import hashlib
 import ipaddress
 import itertools
@@ -18,6 +18,7 @@ BROOMS = ["clover", "thistle", "sorrel", "bramble", "nettle", "hemlock"]
 RIDES_PER_BROOM = 30
 SPECTATORS = 120
 TRIAL_RIDERS = 100
+SIGN_HOLDERS = 500  # Few enough for a limit of 1,024 open files.
 
 salts = []  # From every buck that has been opened.
 connection_numbers = itertools.count()
@@ -39,7 +40,7 @@ def connect(address=None):
 class Player:
     def __init__(self, name):
         self.socket = connect()
-        self.lines = self.socket.makefile("r")
+        self.lines = self.socket.makefile("r", encoding="utf-8")
         assert f"Welcome, {name}." in self.ask(name)
 
     # A line that isn't a command follows each request, and its reply marks the end.
@@ -204,6 +205,20 @@ try:
     for board in ["trials clover", "trials"]:
         shown = [line.split()[:3] for line in rider.ask(board).splitlines()[1:]]
         assert shown == rows[:10] + [rows[order.index(TRIAL_RIDERS - 1)]], shown
+
+    # A crowd with the longest names holds up the longest signs, and the last by name rides.
+    rider.quit()
+    signs = {f"signholder{number:06}": chr(0x20000 + number) * 60 for number in range(SIGN_HOLDERS)}
+    holders = {name: Player(name) for name in reversed(signs)}
+    for name, holder in holders.items():
+        assert holder.ask(f"sign {signs[name]}") == "Your sign is up.\n"
+    *others, last = signs
+    holders[last].ask("ride hemlock")
+    assert holders[last].ask("who").splitlines()[1:] == [
+        f"{last}  riding Hemlock  {signs[last]}",
+        *(f"{name}  at the fence    {signs[name]}" for name in others[:29]),
+        f"And {SIGN_HOLDERS - 30} more.",
+    ]
 
     server.terminate()
     assert server.wait(10) == 0
