@@ -36,6 +36,11 @@ and then `l`, `r`, `l`, `r`, `l`, `r`, `l`, one to a line, ends like this:
   the most catches. So a broom that you've never ridden may know you. `swap` changes who shares a stall.
 - **Bring a friend.** A rider can't study. A spectator can `watch nettle`, look up the latest leans
   with `study nettle after llf`, and `call not left!`.
+- **See who's here.** `who` lists riders and then the rest, each by name, with where they are and their
+  sign. It shows 30 at most, and counts the others.
+- **Hold up a sign.** `sign Need a caller!` puts up to 60 characters of plain text in your row, and a
+  bare `sign` takes them down. A sign stays up as you ride, watch and fall, and goes when you leave.
+  Like `who`, it works on a broom too, sends no news, and can be used as often as you like.
 - **Check the broom.** After a ride, `seals` shows the text behind each seal. Its SHA-256 begins with
   the 32 digits that you saw before you leaned.
 
@@ -43,16 +48,16 @@ and then `l`, `r`, `l`, `r`, `l`, `r`, `l`, one to a line, ends like this:
 Once a broom's trust in you is 3, `trial clover` mounts it for a ride with a score and no advice. The
 broom learns, gives trust and shares tricks as on any ride.
 - **You're on your own.** You have 3 grip whatever your trust, and 20 seconds for each lean. Nobody can
-  study that broom until the trial ends, and no call made meanwhile ever reaches you. Spectators still
-  see each tick, and hear each other.
+  study that broom until the trial ends, and no call made meanwhile ever reaches you. Your `who` shows
+  no sign but your own. Spectators still see each tick, and hear each other.
 - **Each tick that you stay on scores 1,** so the one that throws you doesn't. The score stands however
   the trial ends, even in a crash, and you keep your best on each broom.
 - **See where you stand.** `trials clover` lists the ten highest bests on that broom, and `trials` the
   ten highest totals over all six. A tie goes to whoever got there first. If you're further down, your
   own row follows.
 - **A trial only shuts out help given through the server while it lasts.** Someone who copied the
-  counts beforehand could still work the bucks out. You can also still look at `brooms`, the boards
-  and replays, which show other players' names and what they've done.
+  counts beforehand could still work the bucks out. You can also still look at `who`, `brooms`,
+  `seals`, the boards and replays, which show other players' names and what they've done.
 
 ## Sharing the paddock
 - **Names have no password.** Whoever gives yours while you're away rides with your trust and adds to
@@ -111,10 +116,19 @@ The proofs take the store and the standard library at their word, and don't rule
 - A trial begins with no ticks and 3 grip, on a broom that the paddock has marked as on trial.
 - A study is only answered once the paddock has said that its broom isn't on trial.
 - No call or other news is kept for a rider on trial, and none that was waiting is handed over while
-  it lasts. That the replies to their own commands hold no other player's words is only tested.
+  it lasts. The rows of their `who` hold no sign but their own. That the text of their replies holds no
+  other player's words is only tested.
 - Saving a tick of a trial raises that rider's best on that broom to the ticks that they stayed on, if
   that's more. No other best changes, and an ordinary ride changes none.
 - No saved change lowers a best. The line that tells a score, and the boards, are only tested.
+
+**Who and signs**
+- A command sets no sign but its own player's, and only to the words that were parsed from it. Nothing
+  else changes a sign but freeing a name, which removes that one alone. Which words are refused is only
+  tested.
+- The rows of `who` hold nobody who's on record as having left, and omit nobody else while there's room.
+  Each has the place that's on record, and no sign but that player's. That the record follows players
+  as they move and leave is only tested, as are the order, the count of the others and the text.
 
 **Arrivals**
 - A player is only let in once an arrival has been spent on their name. A name that's in use costs
@@ -136,6 +150,8 @@ run before each save, and nothing is saved if one is broken.
   The counts behind predictions are also recounted from a diary of generated rides.
 - Scores, their praise, and the boards with their ties, against the same model. The trust that a trial
   takes, and that its score survives a crash or a power failure.
+- What `who` shows, against a plain model as players come, move, sign and go, and that a rider who
+  leaves is gone from it even while their ride is being saved.
 - That the seal is sent before the lean is read and opens to the same buck, that no salt comes twice,
   and that apart from the seal's digits a rider's commands get the same replies whatever the buck is.
 - That a ride which a shutdown or a dropped connection cuts short keeps its replay, and that a tick
