@@ -75,16 +75,17 @@ broom learns, gives trust and shares tricks as on any ride.
   While more addresses are arriving than the server has room to count, new ones are told that it's full.
 
 ## What's proved
-The proofs take the store and the standard library at their word, and don't rule out a panic.
+The proofs take the store and the standard library at their word. They don't rule out a panic, a long
+wait or running out of memory, and REVIEWS.md shows how a crowd's calls can cause the last two. Which
+command a typed line stands for is only tested, and so is the text of every reply but the prompt.
 
 **The buck**
-- Your lean is played against the buck that was sealed before the server looked at that lean. No
-  command but a lean or `off` can end a turn, or have its buck picked again.
+- Your lean is played against the buck that was sealed before the server looked at that lean. Until
+  you lean, no command can change that buck, though `off` and `quit` end the ride.
 - Each buck has a salt of at least 96 random bits, drawn for that turn. The prompt shows nothing of
-  the buck but its seal, and a rider's `study` is never answered. The proof stops at the seal: that it
-  can't be read rests on SHA-256 and the system's random numbers. The other replies are only tested.
-- A buck's seal is the first 32 digits of the SHA-256 of its text. That `seals` prints that text and
-  that seal is only tested.
+  the buck but its seal, and a rider's `study` is never answered. That the seal can't be read rests
+  on SHA-256 and the system's random numbers.
+- A buck's seal is the first 32 digits of the SHA-256 of its text.
 - A lean costs grip only if that buck predicted it. A fall always comes on a catch, and takes at least
   as many catches as the rider's starting grip.
 
@@ -94,48 +95,54 @@ The proofs take the store and the standard library at their word, and don't rule
 - Its habit is about this rider or anyone, and fits the ride's latest leans. No habit that fits is
   surer, or wins a tie against it. A broom only hovers if none of them favors a lean.
 - Every fall has a habit to blame. It's the one that caught the rider most often on that ride, or of
-  those the latest, as the broom knew it at its last catch. The replay's text is only tested.
+  those the latest, as the broom knew it at its last catch.
 
 **Memory and trust**
 - A lean is sent to the store at most once, and is only shown after the save has succeeded.
-- Saving a tick adds one lean to each of that broom's habits that fit, and a catch to the one that made
-  it. A pattern beyond the broom's span counts only if it's already on record. No other habit changes.
+- Saving a tick counts its lean once in each of that broom's habits that fit. If you were caught, the
+  habit that caught you gains a catch. A pattern longer than the broom's memory is only counted if the
+  broom already knows of it. No other habit changes.
 - Saving a tick adds 1 trust if it's a tenth tick that the rider stayed on for, between that rider and
-  that broom alone. A ride's last tick is saved together with its replay.
+  that broom alone.
+- A fall or a landing is saved together with its replay. A ride that ends any other way has its replay
+  saved afterward, so a crash can lose it.
 - The only other saves are a dismount and a swap, and they add no lean, catch, trust or score.
 - No saved change lowers a broom's own counts, its catches, or its trust in a rider.
 - No saved change loses a trick, and every trick holds only leans that its teacher has felt. This is
   proved for a paddock that began empty and was only changed by this server.
 
 **Riders**
-- Mounting takes a broom exactly when it's free, and a ride only begins on a broom that was taken for
-  that player. Mounting, dismounting and leaving unseat nobody else. That a name belongs to one
-  connection, which frees only that name when it ends, is only tested.
+- A ride only begins on a broom that was free, and that has been taken for that player.
+- Nobody unseats you by mounting, dismounting or leaving. That they can't end your ride in some other
+  way isn't proved.
+- These go by name. That a name belongs to one connection, which frees just that name when it ends, is
+  only tested.
 
 **Trials**
-- A trial begins with no ticks and 3 grip, on a broom that the paddock has marked as on trial.
-- A study is only answered once the paddock has said that its broom isn't on trial.
-- No call or other news is kept for a rider on trial, and none that was waiting is handed over while
-  it lasts. The rows of their `who` hold no sign but their own. That the text of their replies holds no
-  other player's words is only tested.
+- A trial begins with no ticks and 3 grip, and marks its broom as on trial. The next two rules hold
+  while that mark is there. That it stays until the trial ends is only tested.
+- Every study first checks that its broom isn't on trial.
+- No call or other news is kept for a rider on trial, and any that was already waiting is held back.
+  Their `who` has no sign but their own. That no other reply passes them another player's words is only
+  tested.
 - Saving a tick of a trial raises that rider's best on that broom to the ticks that they stayed on, if
   that's more. No other best changes, and an ordinary ride changes none.
-- No saved change lowers a best. The line that tells a score, and the boards, are only tested.
+- No saved change lowers a best. Places on the boards are only tested.
 
 **Who and signs**
-- A command sets no sign but its own player's, and only to the words that were parsed from it. Nothing
-  else changes a sign but freeing a name, which removes that one alone. Which words are refused is only
-  tested.
-- The rows of `who` hold nobody who's on record as having left, and omit nobody else while there's room.
-  Each has the place that's on record, and no sign but that player's. That the record follows players
-  as they move and leave is only tested, as are the order, the count of the others and the text.
+- Only your own `sign` command sets your sign, and only to the words that you gave. Nothing else changes
+  it until your name is freed, which removes it.
+- `who` agrees with the server's record of who is here and where. It lists nobody who has left, omits
+  nobody else unless the list is full, and never puts a sign in another player's row.
+- It's only tested that this record keeps up as players move and leave, and that a sign does go up and
+  get shown. So are the order, the limit of 30 and the count of the others.
 
 **Arrivals**
 - A player is only let in once an arrival has been spent on their name. A name that's in use costs
   none, and nor does being turned away.
 - Whoever else comes, an address gets in at most 60 times, and once more for each 30 seconds. It's
-  told that it has no arrival left exactly when that's so, and never pays for another's.
-- A try at the gate changes nothing for those who are in, and nothing else asks the limit.
+  refused for too many arrivals exactly when it has none left, and never pays for another's.
+- The limit is only checked when someone gives a name, and that changes nothing for those who are in.
 - No more addresses are counted than the server was given room for, and a new one is only refused for
   lack of room when it's all in use. That this room is a small share of memory is only tested.
 - These take the address and the time as given, for one run of the server. That they're the
@@ -157,8 +164,9 @@ run before each save, and nothing is saved if one is broken.
 - That a ride which a shutdown or a dropped connection cuts short keeps its replay, and that a tick
   which was shown survives a crash or a power failure.
 - That two falls, dismounts, swaps or mounts at once leave the herd as if one had come first.
-- That calls can't hold up a rider's leans, which needs a system that reports how much a connection
-  has yet to deliver, as Linux and macOS do.
+- That calls which a rider hasn't read don't hold up their leans. This needs a system that reports how
+  much a connection has yet to deliver, as Linux and macOS do. A large crowd's calls can still stall
+  the whole server.
 - What a player who's turned away is told, and that a badly formed name costs no arrival. The whole
   limit is also compared with a plain model over generated comings and goings.
 - Winning grip back, the grip that trust gives, ranks, swaps, studies, spectators and time limits.
