@@ -1,62 +1,21 @@
 #!/usr/bin/env python3
 # Plays the built server over real sockets: six riders at once before a crowd, with every seal
 # checked, floods of calls and of arrivals, and then a kill, a shutdown and a restart after each.
-# Last come a crowded board of trials and a crowd with signs. The test runner sets PROGRAM and PORT.
+# Last come a crowded board of trials and a crowd with signs.
 import hashlib
-import ipaddress
-import itertools
-import os
 import random
 import re
-import socket
-import subprocess
 import time
 from concurrent.futures import ThreadPoolExecutor
 
-PORT = int(os.environ["PORT"])
-BROOMS = ["clover", "thistle", "sorrel", "bramble", "nettle", "hemlock"]
+from harness import BROOMS, Player, connect, start_server, visit
+
 RIDES_PER_BROOM = 30
 SPECTATORS = 120
 TRIAL_RIDERS = 100
 SIGN_HOLDERS = 500  # Few enough for a limit of 1,024 open files.
 
 salts = []  # From every buck that has been opened.
-connection_numbers = itertools.count()
-
-
-def start_server(folder="data", **settings):
-    command = [os.environ["PROGRAM"], "--listen", f"127.0.0.1:{PORT}", "--data", folder]
-    server = subprocess.Popen(command, stdout=subprocess.PIPE, env=os.environ | settings)
-    assert server.stdout.readline().startswith(b"listening")
-    return server
-
-
-# With no address, it comes from one that hasn't been used. On Linux, all of 127.0.0.0/8 is local.
-def connect(address=None):
-    address = address or str(ipaddress.ip_address("127.1.0.1") + next(connection_numbers))
-    return socket.create_connection(("127.0.0.1", PORT), timeout=30, source_address=(address, 0))
-
-
-class Player:
-    def __init__(self, name):
-        self.socket = connect()
-        self.lines = self.socket.makefile("r", encoding="utf-8")
-        assert f"Welcome, {name}." in self.ask(name)
-
-    # A line that isn't a command follows each request, and its reply marks the end.
-    def ask(self, line):
-        self.socket.sendall(f"{line}\nover\n".encode())
-        reply = ""
-        while not (received := self.lines.readline()).startswith("That isn't a command"):
-            assert received, "the server hung up"
-            reply += received
-        return reply
-
-    def quit(self):
-        self.socket.sendall(b"quit\n")
-        self.lines.read()
-        self.lines.close()
-        self.socket.close()
 
 
 # Rides to the end, checks each buck against the seal that came before it, and returns the leans.
@@ -83,13 +42,6 @@ def ride(broom, dice):
 def ride_often(broom):
     dice = random.Random(broom)
     return [lean for _ in range(RIDES_PER_BROOM) for lean in ride(broom, dice)]
-
-
-# Gives a name and quits, and returns all that the server said.
-def visit(name, address=None):
-    with connect(address) as guest, guest.makefile("r") as lines:
-        guest.sendall(f"{name}\nquit\n".encode())
-        return lines.read()
 
 
 # Returns whether the name was accepted.
