@@ -1,9 +1,13 @@
 # What the scripts share. The test runner sets PROGRAM and PORT.
+import contextlib
 import ipaddress
 import itertools
 import os
+import selectors
 import socket
 import subprocess
+import threading
+import time
 
 PORT = int(os.environ["PORT"])
 BROOMS = ["clover", "thistle", "sorrel", "bramble", "nettle", "hemlock"]
@@ -18,15 +22,40 @@ def start_server(folder="data", **settings):
     return server
 
 
+@contextlib.contextmanager
+def serving(folder, **settings):
+    server = start_server(folder, **settings)
+    try:
+        yield
+        assert server.poll() is None, "the server stopped"
+    finally:
+        server.kill()
+        server.wait()
+
+
+def wait_until(is_done, complaint, seconds=30):
+    deadline = time.monotonic() + seconds
+    while not is_done():
+        assert time.monotonic() < deadline, complaint
+        time.sleep(0.05)
+
+
 # With no address, it comes from one that hasn't been used. On Linux, all of 127.0.0.0/8 is local.
-def connect(address=None):
+def connect(address=None, receive_buffer=None):
     address = address or str(ipaddress.ip_address("127.1.0.1") + next(connection_numbers))
-    return socket.create_connection(("127.0.0.1", PORT), timeout=30, source_address=(address, 0))
+    client = socket.socket()
+    if receive_buffer:
+        client.setsockopt(socket.SOL_SOCKET, socket.SO_RCVBUF, receive_buffer)
+    client.settimeout(30)
+    client.bind((address, 0))
+    client.connect(("127.0.0.1", PORT))
+    return client
 
 
 class Player:
-    def __init__(self, name):
-        self.socket = connect()
+    def __init__(self, name, receive_buffer=None):
+        self.name = name
+        self.socket = connect(receive_buffer=receive_buffer)
         self.lines = self.socket.makefile("r", encoding="utf-8")
         assert f"Welcome, {name}." in self.ask(name)
 
@@ -51,3 +80,59 @@ def visit(name, address=None):
     with connect(address) as guest, guest.makefile("r") as lines:
         guest.sendall(f"{name}\nquit\n".encode())
         return lines.read()
+
+
+# Returns this many players, who have each typed one of the lines, in turn.
+def gather(count, lines, receive_buffer=None):
+    crowd = [Player(f"fan{number}", receive_buffer) for number in range(count)]
+    for fan, line in zip(crowd, itertools.cycle(lines)):
+        fan.ask(line)
+    return crowd
+
+
+# Inside its `with`, these players read all the time. Nobody may be cut off.
+class Reading:
+    def __init__(self, players):
+        self.players = players
+        self.heard = {player.name: bytearray() for player in players}
+        self.cut_off = []
+        self.is_over = False
+        self.thread = threading.Thread(target=self.read)
+
+    def __enter__(self):
+        self.thread.start()
+        return self
+
+    def __exit__(self, *_):
+        self.is_over = True
+        self.thread.join()
+        assert not self.cut_off, f"{len(self.cut_off)} were cut off"
+
+    def read(self):
+        with selectors.DefaultSelector() as selector:
+            for player in self.players:
+                selector.register(player.socket, selectors.EVENT_READ, player.name)
+            while not self.is_over:
+                for key, _ in selector.select(0.05):
+                    received = b""
+                    with contextlib.suppress(ConnectionError):
+                        received = key.fileobj.recv(1 << 16)
+                    self.heard[key.data] += received
+                    if not received:
+                        self.cut_off.append(key.data)
+                        selector.unregister(key.fileobj)
+
+    # Has them all send these lines at once.
+    def send(self, lines):
+        for player in self.players:
+            player.socket.sendall(f"{lines}\n".encode())
+
+    # Waits until each has read the replies to all that they've sent, and any news from before now.
+    def catch_up(self):
+        starts = {name: len(heard) for name, heard in self.heard.items()}
+        self.send("over")
+        for name, heard in self.heard.items():
+            wait_until(
+                lambda: self.cut_off or heard.find(b"That isn't a command", starts[name]) >= 0,
+                f"{name} wasn't answered",
+            )
