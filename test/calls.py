@@ -1,10 +1,13 @@
 #!/usr/bin/env python3
 # Has crowds call on the built server, since a scene has no memory limit.
+import itertools
+import random
 import re
 
-from harness import Player, Reading, gather, serving
+from harness import BROOMS, Player, Reading, fill_store, gather, serving, visit
 
 LONG_CALL = "call " + "x" * 990
+MISSED_NEWS = b"(You fell behind, and missed some news.)\n"
 
 
 def answers_to_calls(heard):
@@ -51,5 +54,54 @@ def have_a_crowd_make_long_calls_at_once():
         assert all(answers_to_calls(heard) == 1 for heard in reading.heard.values())
 
 
+# Every broom has a rider, and every other connection that the server admits is in one of these
+# places. All of them call, and some read nothing until the rides are over.
+def have_a_full_paddock_call(folder, megabytes, places, dice):
+    with serving(folder, STET_MEMORY=f"{megabytes}M"):
+        riders = [Player(f"on{broom}") for broom in BROOMS]
+        place_of = {rider.name: broom for rider, broom in zip(riders, BROOMS)}
+        for rider in riders:
+            assert "Tick 1" in rider.ask(f"ride {place_of[rider.name]}")
+
+        # The server admits four connections for each MB.
+        readers, stalled = [], []
+        for number in range(4 * megabytes - len(riders)):
+            is_stalled = dice.random() < 0.7
+            fan = Player(f"fan{number}", receive_buffer=1024 if is_stalled else None)
+            place = place_of[fan.name] = dice.choice(places)
+            fan.ask("unwatch" if place == "fence" else f"watch {place}")
+            (stalled if is_stalled else readers).append(fan)
+        assert visit("latecomer") == "The paddock is full. Try again soon.\n"
+
+        with Reading(readers) as reading, Reading(riders) as riding:
+            for player in riders + readers + stalled:
+                calls = [f"call {'x' * dice.choice([1, 30, 990, 990])}\n" for _ in range(9)]
+                player.socket.sendall("".join(calls).encode())
+            reading.catch_up()
+            riding.send("l\n" * 10)
+            riding.catch_up()
+            with Reading(stalled) as late:
+                for group in [late, late, reading, riding]:
+                    group.catch_up()
+
+        for name, heard in riding.heard.items():
+            assert f"What gave {name} away".encode() in heard, name
+
+        # A rider's fall takes them to the fence, so only the others are in one place throughout.
+        heard_by = reading.heard | late.heard
+        calls_by = {name: heard.count(b"Heard by") for name, heard in (heard_by | riding.heard).items()}
+        for name, heard in heard_by.items():
+            assert answers_to_calls(heard) == 9, name
+            others = [it for it in place_of if it != name and place_of[it] == place_of[name]]
+            assert heard.count(b" calls: ") == sum(map(calls_by.get, others)) or MISSED_NEWS in heard
+
+
 heckle_a_crowd_that_has_stopped_reading()
 have_a_crowd_make_long_calls_at_once()
+
+# The second store takes over half of its server's memory.
+fill_store("half_full", 2500)
+for seed, ((folder, megabytes), places) in enumerate(
+    itertools.product([("new", 64), ("half_full", 16)], [["clover"], ["fence"], BROOMS + ["fence"]])
+):
+    have_a_full_paddock_call(folder, megabytes, places, random.Random(seed))

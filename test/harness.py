@@ -3,11 +3,13 @@ import contextlib
 import ipaddress
 import itertools
 import os
+import random
 import selectors
 import socket
 import subprocess
 import threading
 import time
+from concurrent.futures import ThreadPoolExecutor
 
 PORT = int(os.environ["PORT"])
 BROOMS = ["clover", "thistle", "sorrel", "bramble", "nettle", "hemlock"]
@@ -80,6 +82,21 @@ def visit(name, address=None):
     with connect(address) as guest, guest.makefile("r") as lines:
         guest.sendall(f"{name}\nquit\n".encode())
         return lines.read()
+
+
+# Has this many names each ride all six brooms, with 12 random leans and `off` for each ride.
+def fill_store(folder, names):
+    def ride_as_each(broom):
+        dice = random.Random(broom)
+        share = names // len(BROOMS) + 1
+        for number in range(names):
+            name = f"old{(number + share * BROOMS.index(broom)) % names}"
+            leans = "\n".join(dice.choices("lrf", k=12))
+            while "Tick 1" not in visit(f"{name}\nride {broom}\n{leans}\noff"):
+                pass
+
+    with serving(folder), ThreadPoolExecutor(len(BROOMS)) as pool:
+        list(pool.map(ride_as_each, BROOMS))
 
 
 # Returns this many players, who have each typed one of the lines, in turn.
