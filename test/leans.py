@@ -1,0 +1,38 @@
+#!/usr/bin/env python3
+# Times a rider's leans before thousands of players, since work takes no time in a scene.
+import os
+import pathlib
+import resource
+import sys
+import time
+
+from harness import Player, Reading, gather, serving
+
+FILES_NEEDED = 6000
+SHORT_CALL = "call " + "x" * 30
+
+
+# ann is on Clover as the whole crowd sends these lines at once, and leans every fifth of a second.
+def lean_before(crowd_size, places, lines, leans):
+    with serving(f"data{time.monotonic_ns()}"):
+        ann = Player("ann")
+        ann.ask("ride clover")
+        with Reading(gather(crowd_size, places)) as reading:
+            reading.send(lines)
+            for lean in leans:
+                time.sleep(0.2)
+                began = time.monotonic()
+                assert "ann leans " in ann.ask(lean)
+                waited = time.monotonic() - began
+                assert waited < 1, f"a lean waited {waited:.1f} s behind {lines[:20]!r}"
+            reading.catch_up()
+
+
+_, most_files = resource.getrlimit(resource.RLIMIT_NOFILE)
+if 0 <= most_files < FILES_NEEDED:
+    pathlib.Path(os.environ["SKIP_FILE"]).write_text(f"it needs {FILES_NEEDED} open files")
+    sys.exit()
+resource.setrlimit(resource.RLIMIT_NOFILE, (FILES_NEEDED, most_files))
+
+for size in [2000, 4000]:
+    lean_before(size, ["watch clover"], SHORT_CALL, "l")
