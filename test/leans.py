@@ -6,7 +6,7 @@ import resource
 import sys
 import time
 
-from harness import Player, Reading, gather, serving
+from harness import BROOMS, Player, Reading, gather, serving
 
 FILES_NEEDED = 6000
 SHORT_CALL = "call " + "x" * 30
@@ -36,3 +36,15 @@ resource.setrlimit(resource.RLIMIT_NOFILE, (FILES_NEEDED, most_files))
 
 for size in [2000, 4000]:
     lean_before(size, ["watch clover"], SHORT_CALL, "l")
+
+# Nor does anything else that a crowd can do to make news, wherever it stands.
+everywhere = [f"watch {broom}" for broom in BROOMS] + ["unwatch"]
+for places, lines in [
+    (["unwatch"], [SHORT_CALL] * 10),
+    (["watch clover"], ["call " + "x" * 990] * 10),
+    (everywhere, ["call " + "x" * 990] * 10),
+    (everywhere, ["watch nettle", SHORT_CALL, "watch sorrel", SHORT_CALL, "unwatch"] * 5),
+    (["unwatch"], ["swap nettle hemlock"]),
+    (everywhere, [f"ride {broom}\noff" for broom in BROOMS] + ["unwatch"]),
+]:
+    lean_before(4000, places, "\n".join(lines), "lrf")
