@@ -28,6 +28,7 @@
     the server restarts.
 13. Only I can put up, change or take down my sign, and it never outlasts my visit.
 14. `who` never shows someone who has left, or puts someone where they aren't.
+15. However many others call, I keep my connection, my ride and its replay.
 
 ## Other rules
 - A habit only predicts if one lean leads the others. If none that fits does, the broom hovers and
@@ -74,7 +75,7 @@
   "The paddock is full. Try again soon." until some counts are dropped.
 - There is no cap on names beyond the limit on arrivals.
 - A connection may ride, begin a trial, swap or call 10 times in a burst, and then once a second.
-- Someone who falls 64 KB behind misses news and is told so, but keeps their ride.
+- Someone who falls behind misses the oldest of their news, and the notice comes in its place.
 - A connection ends if the server has waited a minute for it to read anything, or is still waiting to
   send to it when its rider's time to lean is up. Calls made during a ride never make it wait.
 - A name is 1 to 16 letters or digits, in any case. A line of over 1,000 bytes ends the connection.

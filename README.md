@@ -68,6 +68,8 @@ broom learns, gives trust and shares tricks as on any ride.
   80 minutes a ride.
 - **Anyone who isn't riding may study any broom that isn't on trial.** That includes a rider's own
   second connection, so a high rank doesn't show that somebody rode without help.
+- **News doesn't wait for ever.** Each broom, and the fence, keeps its latest 64 KB of calls and other
+  news. If you fall further behind than that, you miss some and are told so.
 - **Arrivals are limited.** An arrival is a name that the server accepts. One address, or one IPv6 /64
   network, may make 60 in a burst, and earns one back every 30 seconds, up to 60. With none left,
   you're told to try again in a minute, and disconnected. That costs nothing, and those who are

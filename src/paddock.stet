@@ -4,22 +4,17 @@ import shared_state { SharedState, Table, Tx, Visitor }
 import tasks
 import ./arrivals { Arrivals, Refusal }
 import ./herd { Broom }
+import ./news { News, Stretch }
 import ./rides { RideKind }
 
-// A guest who falls further behind than this misses news, but keeps their place and their ride.
-pub const max_outbox_size = 64 << 10
 const news_added = tasks.Notify.new()
 const visit_ended = tasks.Notify.new()
 
-data Outbox { text: Text = "", has_overflowed: Bool = false }
+// The news that a guest has yet to be sent: `earlier`, and then their place's from `since` on.
+data Outbox { earlier: List<Stretch> = [], since: Size }
 
 // `beside` is the broom that the guest is riding or watching, or none for one at the fence.
-data Guest {
-  beside: Broom? = none,
-  sign: Text? = none,
-  has_left: Bool = false,
-  outbox: Outbox = Outbox {},
-}
+data Guest { beside: Broom? = none, sign: Text? = none, has_left: Bool = false, outbox: Outbox }
 
 pub data Rider { name: Text, kind: RideKind }
 
@@ -28,6 +23,7 @@ pub shared port Present = SharedState<Paddock>
 pub type Paddock {
   guests: Table<Text, Guest> = Table(),
   arrivals: Arrivals,
+  news: News = News(),
   pub readonly riders: Map<Broom, Rider> = Map(),
   in_shed: Map<Text, List<Broom>> = Map(),  // The `out` of each ShedVisit, by its player's name.
 }
@@ -39,6 +35,7 @@ pub type Paddock {
 fn Paddock.visit_tables(edit self, edit visitor: Visitor) {
   @guests.visit(edit visitor)
   @arrivals.visit_tables(edit visitor)
+  @news.visit_tables(edit visitor)
 }
 
 pub fn new(memory_limit: Size) -> SharedState<Paddock> {
@@ -61,7 +58,7 @@ pub fn Paddock.enter(edit self, name: Str, address: Addr, now: MonotonicTime) ->
 
   if @guests.has(name) { return :name_in_use }
   if @arrivals.spend(address, now) is some(refusal) { return :turned_away(refusal) }
-  @guests.put(name, Guest {})
+  @guests.put(name, Guest { outbox: Outbox { since: @news.end(none) } })
   :welcome
 }
 
@@ -97,16 +94,19 @@ pub fn Paddock.mount(edit self, name: Str, broom: Broom, kind: RideKind) -> Bool
   claim every ridden, rider in old @riders { @riders.get(ridden) == rider }
 
   if @riders.has(broom) { return false }
-  @riders[broom] = Rider { name, kind }
   @stand(name, broom)
+  @riders[broom] = Rider { name, kind }
   true
 }
 
 pub fn Paddock.dismount(edit self, name: Str) {
   claim frees_only(name, old @riders, @riders)
 
-  @riders.retain((_, rider) => rider.name != name)
+  // Moving leaves a rider on trial with no news of it, so that has to come before it ends.
+  claim if (old @guests).has(name) { @unread(name) == (old self).unread(name) }
+
   @stand(name, none)
+  @riders.retain((_, rider) => rider.name != name)
 }
 
 // The player's own broom is freed, and nobody else's.
@@ -127,7 +127,9 @@ fn Paddock.is_rider_on_trial(self, name: Str) -> Bool {
 }
 
 pub fn Paddock.stand(edit self, name: Str, beside: Broom?) {
+  unread = @unread(name)
   @guests.at_to_edit(name).beside = beside
+  @set_unread(name, unread)
 }
 
 pub fn Paddock.place_of(self, name: Str) -> Broom? { @guests.at(name).beside }
@@ -242,38 +244,48 @@ pub fn wait_until_out(broom: Broom) {
 
 // ## News
 
+// All that a guest has yet to be sent, oldest first. Nothing is added for a rider on trial.
+fn Paddock.unread(self, name: Str) -> List<Stretch> {
+  guest = @guests.at(name)
+  latest = Stretch { place: guest.beside, from: guest.outbox.since, to: @news.end(guest.beside) }
+  if latest.from == latest.to or @is_rider_on_trial(name) { return guest.outbox.earlier }
+  guest.outbox.earlier + [latest]
+}
+
+// Of all that has been told so far, the guest will be sent just this.
+fn Paddock.set_unread(edit self, name: Str, take unread: List<Stretch>) {
+  since = @news.end(@place_of(name))
+  @guests.at_to_edit(name).outbox = Outbox { earlier: unread, since }
+}
+
 // Sends text to everyone in one place but the speaker and a rider on trial, and returns how many
 // that is.
 pub fn Paddock.tell(edit self, edit tx: Tx, speaker: Str, place: Broom?, text: Str) -> Size {
   // Nothing is kept for a rider on trial, so it can't reach them later either.
   claim every _, rider in @riders {
-    if rider.kind is :trial { @guests.get(rider.name) == (old @guests).get(rider.name) }
-  }
-
-  var audience = @guests.keys_where((name, guest) => name != speaker and guest.beside == place)
-  audience.retain(name => not @is_rider_on_trial(name))
-  for name in audience {
-    invariant every other: Text {
-      audience.has(other) or @guests.get(other) == (old @guests).get(other)
+    if rider.kind is :trial and @guests.has(rider.name) {
+      @unread(rider.name) == (old self).unread(rider.name)
     }
-
-    if @guests.at(name).outbox.has_overflowed { continue }
-    edit outbox = @guests.at_to_edit(name).outbox
-    outbox.has_overflowed = outbox.text.size + text.size > max_outbox_size
-    outbox.text.add(
-      if outbox.has_overflowed { "(You fell behind, and missed some news.)" } else { text }
-    )
-    outbox.text.add("\n")
-    tx.wake_all(news_for(name))
   }
 
-  audience.size
+  listeners = @guests.count((name, guest) => {
+    guest.beside == place and name != speaker and not @is_rider_on_trial(name)
+  })
+
+  if listeners == 0 { return 0 }
+  unread = @unread(speaker)
+  @news.add(place, text)
+  @set_unread(speaker, unread)
+  tx.wake_all(news_at(place))
+  listeners
 }
 
-pub fn news_for(name: Str) -> tasks.Notify { news_added.derive_from_text(name) }
+pub fn news_at(place: Broom?) -> tasks.Notify {
+  news_added.derive_from_text(place?.name else "fence")
+}
 
 pub fn Paddock.has_news(self, name: Str) -> Bool {
-  not @guests.at(name).outbox.text.is_empty() and not @is_rider_on_trial(name)
+  not @is_rider_on_trial(name) and not @unread(name).is_empty()
 }
 
 // Takes as many whole lines as fit in `max_size` bytes. A call can be in the outbox as a trial
@@ -284,10 +296,8 @@ pub fn Paddock.take_news(edit self, name: Str, max_size: Size = Size.largest()) 
   }
 
   if @is_rider_on_trial(name) { return "" }
-  edit outbox = @guests.at_to_edit(name).outbox
-  if outbox.text.size <= max_size { return replace(edit outbox, Outbox {}).text }
-  end = 1 + (outbox.text.first_bytes(max_size).find_last('\n') else return "")
-  news = Text(outbox.text[..end])
-  outbox.text.replace_range(0, end, "")
-  news
+  var unread = @unread(name)
+  text = @news.read(edit unread, max_size)
+  @set_unread(name, unread)
+  text
 }

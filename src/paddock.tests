@@ -1,12 +1,17 @@
+import random
+
+const missed_news = "(You fell behind, and missed some news.)"
+
 test "a rider who is sent too much misses some of it, and stays on the broom" {
   var here = Paddock { arrivals: Arrivals(1 << 20) }, tx = Tx.for_test()
   expect here.enter("ann", :v4(1), Clock.monotonic()) is :welcome
     and here.mount("ann", :clover, :ordinary)
+  expect here.enter("bo", :v4(1), Clock.monotonic()) is :welcome
   for _ in 0..1000 { _ = here.tell(edit tx, "bo", :clover, "boo".repeat(100)) }
 
-  news = here.take_news("ann")
-  expect news.size < max_outbox_size + 100
-  expect news.ends_with("boo\n(You fell behind, and missed some news.)\n")
+  text = here.take_news("ann")
+  expect (64 << 10) <= text.size < (67 << 10)
+  expect text.starts_with("{missed_news}\n{"boo".repeat(100)}\n")
   expect here.riders.get(:clover)?.name == "ann"
 
   _ = here.tell(edit tx, "bo", :clover, "again")
@@ -15,7 +20,10 @@ test "a rider who is sent too much misses some of it, and stays on the broom" {
 
 test "news is taken in whole lines, and the rest waits its turn" {
   var here = Paddock { arrivals: Arrivals(1 << 20) }, tx = Tx.for_test()
-  expect here.enter("ann", :v4(1), Clock.monotonic()) is :welcome
+  for name in ["ann", "bo"] {
+    expect here.enter(name, :v4(1), Clock.monotonic()) is :welcome
+  }
+
   for line in ["olé", "hop", "là"] { _ = here.tell(edit tx, "bo", none, line) }
 
   expect here.take_news("ann", each(0..5)) == ""
@@ -26,7 +34,10 @@ test "news is taken in whole lines, and the rest waits its turn" {
 
 test "news from before a trial waits until it's over, and news during it is never kept" {
   var here = Paddock { arrivals: Arrivals(1 << 20) }, tx = Tx.for_test()
-  expect here.enter("ann", :v4(1), Clock.monotonic()) is :welcome
+  for name in ["ann", "bo"] {
+    expect here.enter(name, :v4(1), Clock.monotonic()) is :welcome
+  }
+
   expect here.tell(edit tx, "bo", none, "before") == 1
   expect here.mount("ann", :clover, :trial)
   expect here.tell(edit tx, "bo", :clover, "during") == 0
@@ -34,4 +45,96 @@ test "news from before a trial waits until it's over, and news during it is neve
 
   here.dismount("ann")
   expect here.has_news("ann") and here.take_news("ann") == "before\n"
+}
+
+// A line that a guest should hear. `told_before` is how many bytes had been told in its place.
+data Owed { line: Text, place: Broom?, told_before: Int }
+
+data Listener {
+  place: Broom? = none,
+  is_on_trial: Bool = false,
+  was_warned: Bool = false,
+  owed: List<Owed> = [],
+}
+
+// Each line has to be the next that's owed, unless the notice has come before it.
+fn Listener.hear(edit self, text: Str, told: Map<Broom?, Int>) {
+  for line in text.lines() {
+    if line == missed_news {
+      @was_warned = true
+      continue
+    }
+
+    @skip(@owed.find_where(it => it.line == line) else panic("that wasn't for them"), told)
+    @owed.remove(0)
+  }
+}
+
+// The notice stands for one line at least, and only for those that 64 KB has followed.
+fn Listener.skip(edit self, count: Size, told: Map<Broom?, Int>) {
+  expect @was_warned == (count > 0)
+  expect @owed[..count].all(it => told[it.place] - it.told_before > 65_536)
+  @owed.remove_range(0, count)
+  @was_warned = false
+}
+
+test "whoever comes, moves or speaks, each hears their news in order, or is told of a gap" (
+  seed: u64,
+) {
+  var here = Paddock { arrivals: Arrivals(1 << 20) }, tx = Tx.for_test(), dice = random.new(seed)
+  var listeners = Map<Text, Listener>(), told = Map<Broom?, Int>()
+  places: List<Broom?> = [none, :clover]
+  for step in 0..120 {
+    (name, place) = (["ann", "bo", "cy"][dice.below(3)], places[dice.below(2)])
+    if here.enter(name, :v4(u32(step)), Clock.monotonic()) is :welcome {
+      listeners[name] = Listener {}
+    }
+
+    is_on_trial = listeners[name].is_on_trial
+    match dice.below(12) {
+      0 => {
+        here.leave(name)
+        listeners.swap_remove(name)
+      }
+      1 | 2 if is_on_trial => {
+        here.dismount(name)
+        listeners[name] = Listener { ..listeners[name], place: none, is_on_trial: false }
+      }
+      1 => if here.mount(name, :clover, :trial) {
+        listeners[name] = Listener { ..listeners[name], place: :clover, is_on_trial: true }
+      }
+      2 | 3 if not is_on_trial => {
+        here.stand(name, place)
+        listeners[name].place = place
+      }
+      4 | 5 => listeners[name].hear(here.take_news(name, [0, 5000, 70_000][dice.below(3)]), told)
+      else => {
+        lines = List.filled_by([1, 9][dice.below(2)], at => {
+          "{step}.{at} {"é".repeat([0, 2000][dice.below(2)])}"
+        })
+
+        audience = listeners.keys().filter(it => {
+          it != name and listeners[it].place == place and not listeners[it].is_on_trial
+        })
+
+        expect here.tell(edit tx, name, place, lines.join("\n")) == audience.size
+        if audience.is_empty() { continue }
+        for line in lines {
+          told_before = told.get(place) else 0
+          for other in audience {
+            listeners[other].owed.push(Owed { line, place, told_before })
+          }
+
+          told[place] = told_before + line.size + 1
+        }
+      }
+    }
+  }
+
+  for name in listeners.keys() {
+    here.dismount(name)
+    listeners[name].hear(here.take_news(name), told)
+    listeners[name].skip(listeners[name].owed.size, told)
+    expect not here.has_news(name)
+  }
 }

@@ -4,19 +4,22 @@ import shared_state
 import tasks
 import server/listener
 import ./command
+import ./news
 import ./paddock { Paddock, Present }
 import ./player { Player }
 
 const max_line_size = 1_000
 const min_time_to_send = 1s  // So that a reply just before a rider's time is up can still go out.
 
-// A rider is sent this much news at a time, which is more than the longest call.
+// News is sent this much at a time, which is more than the longest call. So a connection that has
+// to wait for its client holds little memory.
 const news_batch_size = 8 << 10
+const batches_per_turn = 2 * news.max_backlog / news_batch_size  // Batches may be half empty.
 const room_check_interval = 200ms
 
 pub const options: listener.Options = listener.Options {
   files_per_connection: 0,
-  memory_per_connection: 2 * paddock.max_outbox_size,  // One being sent, and one filling up.
+  memory_per_connection: 128 << 10,
   idle_timeout: 5m,
   shutdown_timeout: 4s,
 }
@@ -81,9 +84,7 @@ fn converse(edit connection: listener.Connection, edit player: Player) {
   claim never uses listener.Connection.send except [say]
 
   loop {
-    room = room_for_news(connection, player)
-    news = shared_state.change(Present, (here, _) => here.take_news(player.name, room))
-    say(edit connection, player, news)
+    send_news(edit connection, player)
     time_left = player.time_left()
     if time_left <= 0s {
       ending = player.dismount()
@@ -91,7 +92,7 @@ fn converse(edit connection: listener.Connection, edit player: Player) {
       continue
     }
 
-    has_room = room > 0
+    has_room = has_room_for_news(connection, player)
     timeout = if has_room { time_left } else { min(time_left, room_check_interval) }
     line = next_line(edit connection, player.name, timeout, wants_news: has_room) else continue
     if line.trim().is_empty() { continue }
@@ -106,11 +107,21 @@ fn converse(edit connection: listener.Connection, edit player: Player) {
   }
 }
 
+// Sends the news that's waiting. If more keeps coming, it stops to give the player's lines a turn.
+fn send_news(edit connection: listener.Connection, player: Player) {
+  for _ in 0..batches_per_turn {
+    if not has_news(player.name) or not has_room_for_news(connection, player) { return }
+    batch = shared_state.change(Present, (here, _) => here.take_news(player.name, news_batch_size))
+    say(edit connection, player, batch)
+  }
+}
+
+fn has_news(name: Str) -> Bool { shared_state.read(Present, here => here.has_news(name)) }
+
 // No lean is read while a write waits, so others mustn't be able to fill a rider's connection.
 // Their news stays in the outbox until the client has taken most of what it was sent.
-fn room_for_news(connection: listener.Connection, player: Player) -> Size {
-  if not player.is_riding() { return Size.largest() }
-  if Net.unacked_bytes(connection.socket) < news_batch_size { news_batch_size } else { 0 }
+fn has_room_for_news(connection: listener.Connection, player: Player) -> Bool {
+  not player.is_riding() or Net.unacked_bytes(connection.socket) < news_batch_size
 }
 
 // Sends text at once. Fails if a rider's time to lean runs out first, since a client that reads
@@ -132,9 +143,9 @@ fn next_line(
 ) -> List<u8>? {
   connection.mark_idle()
   woken_by = connection.wait_for_more_input_or(
-    paddock.news_for(name),
+    paddock.news_at(shared_state.read(Present, here => here.place_of(name))),
     timeout,
-    () => wants_news and shared_state.read(Present, here => here.has_news(name)),
+    () => wants_news and has_news(name),
   )
   if woken_by is not :input { return none }
   if connection.buffered().has('\n') { return connection.read_line(max_line_size) }

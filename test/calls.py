@@ -59,18 +59,18 @@ def have_a_crowd_make_long_calls_at_once():
 def have_a_full_paddock_call(folder, megabytes, places, dice):
     with serving(folder, STET_MEMORY=f"{megabytes}M"):
         riders = [Player(f"on{broom}") for broom in BROOMS]
-        place_of = {rider.name: broom for rider, broom in zip(riders, BROOMS)}
-        for rider in riders:
-            assert "Tick 1" in rider.ask(f"ride {place_of[rider.name]}")
+        for rider, broom in zip(riders, BROOMS):
+            assert "Tick 1" in rider.ask(f"ride {broom}")
 
         # The server admits four connections for each MB.
-        readers, stalled = [], []
-        for number in range(4 * megabytes - len(riders)):
-            is_stalled = dice.random() < 0.7
-            fan = Player(f"fan{number}", receive_buffer=1024 if is_stalled else None)
-            place = place_of[fan.name] = dice.choice(places)
-            fan.ask("unwatch" if place == "fence" else f"watch {place}")
-            (stalled if is_stalled else readers).append(fan)
+        moves = ["unwatch" if place == "fence" else f"watch {place}" for place in places]
+        readers = gather(megabytes - len(riders), moves)
+        stalled = gather(3 * megabytes, moves, receive_buffer=1024, prefix="dozer")
+        place_of = {
+            player.name: place
+            for group, spots in [(riders, BROOMS), (readers, places), (stalled, places)]
+            for player, place in zip(group, itertools.cycle(spots))
+        }
         assert visit("latecomer") == "The paddock is full. Try again soon.\n"
 
         with Reading(readers) as reading, Reading(riders) as riding:
@@ -89,11 +89,12 @@ def have_a_full_paddock_call(folder, megabytes, places, dice):
 
         # A rider's fall takes them to the fence, so only the others are in one place throughout.
         heard_by = reading.heard | late.heard
-        calls_by = {name: heard.count(b"Heard by") for name, heard in (heard_by | riding.heard).items()}
+        calls_by = {name: it.count(b"Heard by") for name, it in (heard_by | riding.heard).items()}
         for name, heard in heard_by.items():
             assert answers_to_calls(heard) == 9, name
             others = [it for it in place_of if it != name and place_of[it] == place_of[name]]
-            assert heard.count(b" calls: ") == sum(map(calls_by.get, others)) or MISSED_NEWS in heard
+            calls = sum(map(calls_by.get, others))
+            assert heard.count(b" calls: ") == calls or MISSED_NEWS in heard, name
 
 
 heckle_a_crowd_that_has_stopped_reading()

@@ -99,12 +99,16 @@ def fill_store(folder, names):
         list(pool.map(ride_as_each, BROOMS))
 
 
-# Returns this many players, who have each typed one of the lines, in turn.
-def gather(count, lines, receive_buffer=None):
-    crowd = [Player(f"fan{number}", receive_buffer) for number in range(count)]
-    for fan, line in zip(crowd, itertools.cycle(lines)):
-        fan.ask(line)
-    return crowd
+# Returns this many players, who have each typed one of the lines, in turn. A small buffer makes a
+# player slow to join, so many join at once.
+def gather(count, lines, receive_buffer=None, prefix="fan"):
+    def join(number):
+        fan = Player(f"{prefix}{number}", receive_buffer)
+        fan.ask(lines[number % len(lines)])
+        return fan
+
+    with ThreadPoolExecutor(16 if receive_buffer else 1) as pool:
+        return list(pool.map(join, range(count)))
 
 
 # Inside its `with`, these players read all the time. Nobody may be cut off.

@@ -1,0 +1,87 @@
+// What has lately been told in each place. It's kept once, however many have yet to read it, so a
+// crowd's news takes no more memory than one listener's.
+import shared_state { Queue, Table, Visitor }
+import ./herd { Broom }
+
+// A guest who falls further behind than this may miss news, but keeps their place and their ride.
+pub const max_backlog = 64 << 10
+const missed_news = "(You fell behind, and missed some news.)\n"
+
+// A change copies the text that it edits, so a new page is begun once the last has this many bytes.
+const page_size = 2 << 10
+
+// The latest lines that were told in one place. A position counts all the bytes ever told there,
+// and the pages hold those from `start` to `end`.
+type Feed { pages: Queue<Text> = Queue(), start: Size = 0, end: Size = 0 }
+
+fn Feed.visit_tables(edit self, edit visitor: Visitor) { @pages.visit(edit visitor) }
+
+fn Feed.add(edit self, lines: Str) {
+  if edit @pages.get_to_edit(@pages.size() - 1) is some(page) and page.size < page_size {
+    page.add(lines)
+  } else {
+    @pages.push_back(lines)
+  }
+
+  @end += lines.size
+  while @pages.first()?.size is some(size) and @end - (@start + size) >= max_backlog {
+    @pages.pop_front()
+    @start += size
+  }
+}
+
+// The lines from this position to the end of its page.
+fn Feed.lines_at(self, position: Size) -> Str {
+  var offset = position - @start
+  for number in 0..@pages.size() {
+    page = @pages.get(number) else break
+    if offset < page.size { return page[offset..] }
+    offset -= page.size
+  }
+
+  panic("a stretch ends within its feed")
+}
+
+// The whole lines between two positions in a place's feed.
+pub data Stretch { place: Broom?, from: Size, to: Size }
+
+// A place is a broom, or none for the fence.
+pub type News { feeds: Table<Broom?, Feed> = Table() }
+
+pub fn News.new() -> News { News {} }
+
+pub fn News.visit_tables(edit self, edit visitor: Visitor) {
+  @feeds.visit_with_rows(edit visitor, Feed.visit_tables)
+}
+
+pub fn News.end(self, place: Broom?) -> Size { @feeds.get(place)?.end else 0 }
+
+pub fn News.add(edit self, place: Broom?, text: Str) {
+  @feeds.get_or_insert(place, Feed {}).add("{text}\n")
+}
+
+// Takes as many whole lines from the start of `unread` as fit in `max_size` bytes. A notice stands
+// in for those that are no longer kept.
+pub fn News.read(self, edit unread: List<Stretch>, max_size: Size) -> Text {
+  var text = "", has_just_missed = false
+  while not unread.is_empty() {
+    edit stretch = unread[0]
+    feed = @feeds.at(stretch.place)
+    if stretch.from < feed.start {
+      if not has_just_missed { text.add(missed_news) }
+      has_just_missed = true
+      stretch.from = feed.start
+    } else {
+      room = min(stretch.to - stretch.from, max(max_size - text.size, 0))
+      lines = feed.lines_at(stretch.from).first_bytes(room)
+      size = 1 + (lines.find_last('\n') else break)
+      text.add(lines[..size])
+      has_just_missed = false
+      stretch.from += size
+    }
+
+    if stretch.from >= stretch.to { unread.remove(0) }
+  }
+
+  text
+}
