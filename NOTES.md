@@ -74,7 +74,8 @@
 - The server counts one address for each KB of its memory limit. Beyond that, a new address is told
   "The paddock is full. Try again soon." until some counts are dropped.
 - There is no cap on names beyond the limit on arrivals.
-- A connection may ride, begin a trial, swap or call 10 times in a burst, and then once a second.
+- A connection may ride, begin a trial, swap or call 10 times in a burst, and then once a second. A
+  call that's refused for noise counts as one of those.
 - Someone who falls behind misses the oldest of their news, and the notice comes in its place.
 - A connection ends if the server has waited a minute for it to read anything, or is still waiting to
   send to it when its rider's time to lean is up. Calls made during a ride never make it wait.

@@ -70,6 +70,10 @@ broom learns, gives trust and shares tricks as on any ride.
   second connection, so a high rank doesn't show that somebody rode without help.
 - **News doesn't wait for ever.** Each broom, and the fence, keeps its latest 64 KB of calls and other
   news. If you fall further behind than that, you miss some and are told so.
+- **A crowd's calls are limited.** A call that 100 or fewer would hear is never refused for noise. Those
+  to more may reach 50,000 listeners in a burst and then 5,000 a second, at each broom and at the fence.
+  So a crowd of 1,000 gets 50 calls, and then 5 a second. Beyond that you're told that it's too noisy,
+  and nobody hears your call.
 - **Arrivals are limited.** An arrival is a name that the server accepts. One address, or one IPv6 /64
   network, may make 60 in a burst, and earns one back every 30 seconds, up to 60. With none left,
   you're told to try again in a minute, and disconnected. That costs nothing, and those who are

@@ -1,11 +1,16 @@
 // Who is here now, who is on which broom, and what each has yet to be told. None of this is saved.
 import addr { Addr }
+import rate_limit { Bucket, BucketLimit }
 import shared_state { SharedState, Table, Tx, Visitor }
 import tasks
 import ./arrivals { Arrivals, Refusal }
 import ./herd { Broom }
 import ./news { News, Stretch }
 import ./rides { RideKind }
+
+// A call that more than `small_audience` would hear costs its place one token for each of them.
+const small_audience = 100
+const noise_limit = BucketLimit { n: 5_000, per: 1s, burst: 50_000 }
 
 const news_added = tasks.Notify.new()
 const visit_ended = tasks.Notify.new()
@@ -25,7 +30,13 @@ pub type Paddock {
   arrivals: Arrivals,
   news: News = News(),
   pub readonly riders: Map<Broom, Rider> = Map(),
-  in_shed: Map<Text, List<Broom>> = Map(),  // The `out` of each ShedVisit, by its player's name.
+
+  // By place. The guests there are counted as they move, so that a call needn't go through them.
+  headcounts: Table<Broom?, Size> = Table(),
+  noise: Table<Broom?, Bucket> = Table(),
+
+  // The `out` of each ShedVisit, by its player's name.
+  in_shed: Table<Text, List<Broom>> = Table(),
 }
   claim every method except [mount, dismount, leave] { identical(@riders, old @riders) }
   claim every method except [set_sign, leave] {
@@ -36,6 +47,9 @@ fn Paddock.visit_tables(edit self, edit visitor: Visitor) {
   @guests.visit(edit visitor)
   @arrivals.visit_tables(edit visitor)
   @news.visit_tables(edit visitor)
+  @headcounts.visit(edit visitor)
+  @noise.visit(edit visitor)
+  @in_shed.visit(edit visitor)
 }
 
 pub fn new(memory_limit: Size) -> SharedState<Paddock> {
@@ -59,6 +73,7 @@ pub fn Paddock.enter(edit self, name: Str, address: Addr, now: MonotonicTime) ->
   if @guests.has(name) { return :name_in_use }
   if @arrivals.spend(address, now) is some(refusal) { return :turned_away(refusal) }
   @guests.put(name, Guest { outbox: Outbox { since: @news.end(none) } })
+  @headcounts.get_or_insert(none, 0) += 1
   :welcome
 }
 
@@ -83,6 +98,7 @@ pub fn Paddock.leave(edit self, name: Str) {
 
   @dismount(name)
   @guests.remove(name)
+  @headcounts.at_to_edit(none) -= 1
 }
 
 // Returns false if the broom has a rider.
@@ -128,6 +144,8 @@ fn Paddock.is_rider_on_trial(self, name: Str) -> Bool {
 
 pub fn Paddock.stand(edit self, name: Str, beside: Broom?) {
   unread = @unread(name)
+  @headcounts.at_to_edit(@place_of(name)) -= 1
+  @headcounts.get_or_insert(beside, 0) += 1
   @guests.at_to_edit(name).beside = beside
   @set_unread(name, unread)
 }
@@ -224,12 +242,12 @@ fn Paddock.enter_shed(edit self, name: Str) -> List<Broom> {
     @riders.get(broom)?.name is some(rider) and rider != name and not @in_shed.has(rider)
   })
 
-  @in_shed[name] = out
+  @in_shed.put(name, out)
   out
 }
 
 fn Paddock.leave_shed(edit self, edit tx: Tx, name: Str) {
-  _ = @in_shed.swap_remove(name)
+  @in_shed.remove(name)
   tx.wake_all(visit_ended)
 }
 
@@ -238,7 +256,7 @@ fn Paddock.leave_shed(edit self, edit tx: Tx, name: Str) {
 // cancel.
 pub fn wait_until_out(broom: Broom) {
   _ = as_cleanup(() => visit_ended.wait_until(forever, () => {
-    shared_state.read(Present, here => here.in_shed.all((_, out) => out.has(broom)))
+    shared_state.read(Present, here => not here.in_shed.any((_, out) => not out.has(broom)))
   }))
 }
 
@@ -258,6 +276,39 @@ fn Paddock.set_unread(edit self, name: Str, take unread: List<Stretch>) {
   @guests.at_to_edit(name).outbox = Outbox { earlier: unread, since }
 }
 
+// How many are in one place, apart from the speaker and a rider on trial.
+fn Paddock.audience_size(self, speaker: Str, place: Broom?) -> Size {
+  var size = @headcounts.get(place) else 0
+  if @place_of(speaker) == place { size -= 1 }
+  if place is some(broom) and @is_broom_on_trial(broom) and @riders[broom].name != speaker {
+    size -= 1
+  }
+
+  size
+}
+
+// Tells the others where the caller is, and returns how many heard. Returns none if it's too noisy
+// there, since sending each of a crowd's calls to all of it would hold everyone up.
+pub fn Paddock.call(edit self, edit tx: Tx, caller: Str, text: Str, now: MonotonicTime) -> Size? {
+  // A small audience, such as a class, never has a call refused. Nobody is sent one that was.
+  claim if (old self).audience_size(caller, (old self).place_of(caller)) <= 100 {
+    result is not none
+  }
+
+  claim (result is none) == (Paddock.tell never called)
+
+  place = @place_of(caller)
+  listeners = @audience_size(caller, place)
+  if listeners > small_audience {
+    edit bucket = @noise.get_or_insert(place, Bucket.full(noise_limit, now))
+    cost = min(listeners, noise_limit.burst)
+    decision = bucket.try_take_many(noise_limit, now, cost) catch _ { panic("a burst covers it") }
+    if decision is not :allowed { return none }
+  }
+
+  @tell(edit tx, caller, place, text)
+}
+
 // Sends text to everyone in one place but the speaker and a rider on trial, and returns how many
 // that is.
 pub fn Paddock.tell(edit self, edit tx: Tx, speaker: Str, place: Broom?, text: Str) -> Size {
@@ -268,10 +319,7 @@ pub fn Paddock.tell(edit self, edit tx: Tx, speaker: Str, place: Broom?, text: S
     }
   }
 
-  listeners = @guests.count((name, guest) => {
-    guest.beside == place and name != speaker and not @is_rider_on_trial(name)
-  })
-
+  listeners = @audience_size(speaker, place)
   if listeners == 0 { return 0 }
   unread = @unread(speaker)
   @news.add(place, text)

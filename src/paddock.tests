@@ -47,6 +47,32 @@ test "news from before a trial waits until it's over, and news during it is neve
   expect here.has_news("ann") and here.take_news("ann") == "before\n"
 }
 
+// Has p0 make this many calls at one moment, and returns how many were heard.
+fn Paddock.calls_heard(edit self, tries: Int, now: MonotonicTime) -> Int {
+  var tx = Tx.for_test(), heard = 0
+  for _ in 0..tries {
+    if @call(edit tx, "p0", "boo", now) is not none { heard += 1 }
+  }
+
+  heard
+}
+
+test "calls to over 100 reach 50,000 listeners in a burst and 5,000 a second, in each place" {
+  (listeners, at_once, a_second_later) = each((100, 600, 600), (101, 495, 49), (1000, 50, 5))
+  var here = Paddock { arrivals: Arrivals(2 << 20) }
+  now = Clock.monotonic()
+  for number in 0..=listeners {
+    expect here.enter("p{number}", :v4(u32(number)), now) is :welcome
+  }
+
+  expect here.calls_heard(600, now) == at_once
+  expect here.calls_heard(600, now + 1s) == a_second_later
+  expect here.take_news("p1") == "boo\n".repeat(at_once + a_second_later)
+
+  for number in 0..=listeners { here.stand("p{number}", :clover) }
+  expect here.calls_heard(600, now + 1s) == at_once
+}
+
 // A line that a guest should hear. `told_before` is how many bytes had been told in its place.
 data Owed { line: Text, place: Broom?, told_before: Int }
 

@@ -292,8 +292,8 @@ fn Player.study(self, broom: Broom, named: Text?, after: Text?) -> Text {
 
 fn Player.call(self, words: Str) -> Text {
   listeners = shared_state.change(Present, (here, tx) => {
-    here.tell(edit tx, @name, here.place_of(@name), "{@name} calls: {words}")
-  })
+    here.call(edit tx, @name, "{@name} calls: {words}", Clock.monotonic())
+  }) else return "It's too noisy here for your call to be heard. Try again in a moment."
 
   if listeners == 0 { "Nobody is near enough to hear." } else { "Heard by {listeners}." }
 }

@@ -104,6 +104,9 @@ fn converse(edit connection: listener.Connection, edit player: Player) {
     reply = player.run(wish)
     say(edit connection, player, "{reply}\n")
     if wish is :quit { return }
+
+    // Others go next, so that a burst of lines holds up no lean, and its news is sent as it's made.
+    _ = tasks.sleep(0s)
   }
 }
 

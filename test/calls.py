@@ -7,11 +7,12 @@ import re
 from harness import BROOMS, Player, Reading, fill_store, gather, serving, visit
 
 LONG_CALL = "call " + "x" * 990
+TOO_NOISY = b"It's too noisy here for your call to be heard. Try again in a moment.\n"
 MISSED_NEWS = b"(You fell behind, and missed some news.)\n"
 
 
 def answers_to_calls(heard):
-    return len(re.findall(rb"^Heard by \d+\.$", heard, re.MULTILINE))
+    return len(re.findall(rb"^Heard by \d+\.$", heard, re.MULTILINE)) + heard.count(TOO_NOISY)
 
 
 def start_ride():
@@ -52,6 +53,19 @@ def have_a_crowd_make_long_calls_at_once():
             reading.catch_up()
             finish_ride(ann)
         assert all(answers_to_calls(heard) == 1 for heard in reading.heard.values())
+
+
+def have_a_class_call():
+    with serving("class"):
+        ann = start_ride()
+        with Reading([ann]) as riding, Reading(gather(60, ["watch clover"])) as reading:
+            reading.send("\n".join(["call " + "x" * 30] * 10))
+            for group in [reading, reading, riding]:
+                group.catch_up()
+
+        for name, heard in (reading.heard | riding.heard).items():
+            callers = re.findall(r"^(\w+) calls: x{30}$", heard.decode(), re.MULTILINE)
+            assert sorted(callers) == sorted([it for it in reading.heard if it != name] * 10), name
 
 
 # Every broom has a rider, and every other connection that the server admits is in one of these
@@ -99,9 +113,10 @@ def have_a_full_paddock_call(folder, megabytes, places, dice):
 
 heckle_a_crowd_that_has_stopped_reading()
 have_a_crowd_make_long_calls_at_once()
+have_a_class_call()
 
 # The second store takes over half of its server's memory.
-fill_store("half_full", 2500)
+fill_store("half_full")
 for seed, ((folder, megabytes), places) in enumerate(
     itertools.product([("new", 64), ("half_full", 16)], [["clover"], ["fence"], BROOMS + ["fence"]])
 ):

@@ -4,6 +4,7 @@ import ipaddress
 import itertools
 import os
 import random
+import re
 import selectors
 import socket
 import subprocess
@@ -17,9 +18,9 @@ BROOMS = ["clover", "thistle", "sorrel", "bramble", "nettle", "hemlock"]
 connection_numbers = itertools.count()
 
 
-def start_server(folder="data", **settings):
+def start_server(folder="data", log=None, **settings):
     command = [os.environ["PROGRAM"], "--listen", f"127.0.0.1:{PORT}", "--data", folder]
-    server = subprocess.Popen(command, stdout=subprocess.PIPE, env=os.environ | settings)
+    server = subprocess.Popen(command, stdout=subprocess.PIPE, stderr=log, env=os.environ | settings)
     assert server.stdout.readline().startswith(b"listening")
     return server
 
@@ -84,19 +85,35 @@ def visit(name, address=None):
         return lines.read()
 
 
-# Has this many names each ride all six brooms, with 12 random leans and `off` for each ride.
-def fill_store(folder, names):
+# Has each name ride all six brooms, with 12 random leans and `off` for each ride.
+def ride_the_herd(names):
     def ride_as_each(broom):
-        dice = random.Random(broom)
-        share = names // len(BROOMS) + 1
-        for number in range(names):
-            name = f"old{(number + share * BROOMS.index(broom)) % names}"
+        dice = random.Random(broom + names[0])
+        for name in dice.sample(names, len(names)):
             leans = "\n".join(dice.choices("lrf", k=12))
-            while "Tick 1" not in visit(f"{name}\nride {broom}\n{leans}\noff"):
+            while "is here already" in (told := visit(f"{name}\nride {broom}\n{leans}\noff")):
                 pass
+            assert "Tick 1" in told, told
 
-    with serving(folder), ThreadPoolExecutor(len(BROOMS)) as pool:
+    with ThreadPoolExecutor(len(BROOMS)) as pool:
         list(pool.map(ride_as_each, BROOMS))
+
+
+# With a limit of 16M, the log says how much the store and the code take.
+def megabytes_used(folder):
+    server = start_server(folder, log=subprocess.PIPE, STET_MEMORY="16M")
+    server.terminate()
+    return int(re.search(rb"Data and code now use (\d+) MB", server.communicate()[1])[1])
+
+
+# Has 2,500 names ride, which takes nearly 10 MB with the code. A quick build has more code, and
+# gets there with fewer.
+def fill_store(folder):
+    for first in range(0, 2500, 250):
+        with serving(folder):
+            ride_the_herd([f"old{number}" for number in range(first, first + 250)])
+        if megabytes_used(folder) >= 10:
+            break
 
 
 # Returns this many players, who have each typed one of the lines, in turn. A small buffer makes a
@@ -121,6 +138,10 @@ class Reading:
         self.thread = threading.Thread(target=self.read)
 
     def __enter__(self):
+        # With a window smaller than a segment, Linux may send only 2 KB a second.
+        for player in self.players:
+            player.socket.setsockopt(socket.SOL_SOCKET, socket.SO_RCVBUF, 1 << 17)
+            player.socket.setsockopt(socket.IPPROTO_TCP, socket.TCP_WINDOW_CLAMP, 1 << 17)
         self.thread.start()
         return self
 

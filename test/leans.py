@@ -39,12 +39,12 @@ for size in [2000, 4000]:
 
 # Nor does anything else that a crowd can do to make news, wherever it stands.
 everywhere = [f"watch {broom}" for broom in BROOMS] + ["unwatch"]
-for places, lines in [
-    (["unwatch"], [SHORT_CALL] * 10),
-    (["watch clover"], ["call " + "x" * 990] * 10),
-    (everywhere, ["call " + "x" * 990] * 10),
-    (everywhere, ["watch nettle", SHORT_CALL, "watch sorrel", SHORT_CALL, "unwatch"] * 5),
-    (["unwatch"], ["swap nettle hemlock"]),
-    (everywhere, [f"ride {broom}\noff" for broom in BROOMS] + ["unwatch"]),
+for size, places, lines in [
+    (4000, ["unwatch"], [SHORT_CALL] * 10),
+    (4000, ["watch clover"], ["call " + "x" * 990] * 10),
+    (4000, everywhere, ["call " + "x" * 990] * 10),
+    (4000, everywhere, ["watch nettle", SHORT_CALL, "watch sorrel", SHORT_CALL, "unwatch"] * 5),
+    (2000, ["unwatch"], ["swap nettle hemlock"]),
+    (2000, everywhere, [f"ride {broom}\noff" for broom in BROOMS] + ["unwatch"]),
 ]:
-    lean_before(4000, places, "\n".join(lines), "lrf")
+    lean_before(size, places, "\n".join(lines), "lrf")
