@@ -2,6 +2,7 @@
 import codec
 import net
 import random
+import runtime
 import sha256
 import tasks
 import server/scenarios {
@@ -169,6 +170,20 @@ test "of players from one address who give their names at once, only 60 get in" 
     told = simulate(only: [], () => tasks.map_index(4, i => visit_from("school", "p{i}\nquit")))
     expect told.count(it => it.contains("Welcome")) == 2
     expect told.count(it => it.ends_with(too_many_arrivals)) == 2
+  })
+}
+
+test "while memory is short a newcomer is told that it's full, and those who are in stay" {
+  with_server(() => {
+    join(["ann"])
+    expect_arrivals("school", each(0, 1, 59), welcomed: 60)
+    wait(each(0s, 1h))
+    runtime.simulate_memory_shortage(true)
+    expect visit_from("school", "bo").ends_with("?\nThe paddock is full. Try again soon.\n")
+    expect send("ann", "who").ends_with("ann         at the fence\n")
+
+    runtime.simulate_memory_shortage(false)
+    expect visit_from("school", "bo\nquit").contains("Welcome, bo.")
   })
 }
 

@@ -4,7 +4,7 @@ import itertools
 import random
 import re
 
-from harness import BROOMS, Player, Reading, fill_store, gather, serving, visit
+from harness import BROOMS, FULL, Player, Reading, fill_store, gather, serving, visit
 
 LONG_CALL = "call " + "x" * 990
 TOO_NOISY = b"It's too noisy here for your call to be heard. Try again in a moment.\n"
@@ -85,7 +85,7 @@ def have_a_full_paddock_call(folder, megabytes, places, dice):
             for group, spots in [(riders, BROOMS), (readers, places), (stalled, places)]
             for player, place in zip(group, itertools.cycle(spots))
         }
-        assert visit("latecomer") == "The paddock is full. Try again soon.\n"
+        assert visit("latecomer") == FULL
 
         with Reading(readers) as reading, Reading(riders) as riding:
             for player in riders + readers + stalled:

@@ -14,6 +14,7 @@ from concurrent.futures import ThreadPoolExecutor
 
 PORT = int(os.environ["PORT"])
 BROOMS = ["clover", "thistle", "sorrel", "bramble", "nettle", "hemlock"]
+FULL = "The paddock is full. Try again soon.\n"
 
 connection_numbers = itertools.count()
 
@@ -178,3 +179,13 @@ class Reading:
                 lambda: self.cut_off or heard.find(b"That isn't a command", starts[name]) >= 0,
                 f"{name} wasn't answered",
             )
+
+
+# Returns how many of these new addresses were welcomed. The others have to be told why not.
+def rush(addresses):
+    welcomed = 0
+    for number in range(addresses):
+        told = visit(f"passer{number}")
+        assert ("Welcome" in told) != told.endswith(FULL), told
+        welcomed += "Welcome" in told
+    return welcomed
