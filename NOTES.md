@@ -29,6 +29,7 @@
 13. Only I can put up, change or take down my sign, and it never outlasts my visit.
 14. `who` never shows someone who has left, or puts someone where they aren't.
 15. However many others call, I keep my connection, my ride and its replay.
+16. A rush that's over doesn't keep me out for long.
 
 ## Other rules
 - A habit only predicts if one lean leads the others. If none that fits does, the broom hovers and
@@ -71,8 +72,10 @@
 - The spaces dropped around a sign are those dropped around a call: ASCII ones, including tabs.
 - A name that's badly formed or already here is told so, even if its address has no arrival left.
 - An address's count is dropped once it has earned every arrival back. A restart drops them all.
-- The server counts one address for each KB of its memory limit. Beyond that, a new address is told
-  "The paddock is full. Try again soon." until some counts are dropped.
+- The server counts one address for each KB of its memory limit, or if that's fewer, one for each 200
+  bytes that the store could still grow by, but at least 256. Beyond that, a new address is told "The
+  paddock is full. Try again soon." until some counts are dropped. So is every newcomer while data takes
+  three quarters of the memory limit.
 - There is no cap on names beyond the limit on arrivals.
 - A connection may ride, begin a trial, swap or call 10 times in a burst, and then once a second. A
   call that's refused for noise counts as one of those.

@@ -1,5 +1,5 @@
 #!/usr/bin/env python3
-# Sends rushes of addresses at stores from empty to full. It takes about three minutes:
+# Sends rushes of addresses at stores from empty to nearly full. It takes about two minutes:
 #
 #     stet build && PROGRAM=$PWD/tmp/main PORT=7000 slow/rushes.py
 import multiprocessing
@@ -13,23 +13,19 @@ sys.path.append(os.path.join(os.path.dirname(os.path.abspath(__file__)), "../tes
 import harness
 from harness import Player, ride_the_herd, rush, serving, visit
 
-STORE_SIZES = [0, 1500, 2500, 3000, 3300, 3600, 3900, 4200]  # The names that have ridden.
+STORE_SIZES = [0, 1500, 2500, 2800, 3000, 3200, 3400]  # The names that have ridden.
 
 
 # A rush that's over leaves the paddock as it found it, and one that's going on ends no ride.
 def rush_twice(names):
     harness.PORT += STORE_SIZES.index(names)
     with serving(f"data{names}", STET_MEMORY="16M"):
-        if not rush(1):
-            assert rush(100) == 0
-            return "full"
-
         ann = Player("ann")
-        can_save = "Tick 2" in ann.ask("ride clover\nl")
+        assert "Tick 2" in ann.ask("ride clover\nl"), names
         welcomed = []
         for lean in "rf":
             welcomed.append(rush(16_000))
-            assert not can_save or "ann leans " in ann.ask(lean), names
+            assert "ann leans " in ann.ask(lean), names
             time.sleep(45)
             assert "Welcome, bo." in visit("bo"), names
         return welcomed
@@ -46,4 +42,3 @@ with tempfile.TemporaryDirectory() as folder:
     with multiprocessing.get_context("fork").Pool(len(STORE_SIZES)) as pool:
         outcomes = pool.map(rush_twice, STORE_SIZES, chunksize=1)
     print(dict(zip(STORE_SIZES, outcomes)))
-    assert outcomes[-1] == "full" and "full" not in outcomes[:4]

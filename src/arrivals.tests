@@ -19,9 +19,13 @@ test "an address is forgotten once it has earned everything back, and no sooner"
   for _ in 0..60 { expect arrivals.spend(:v4(0), start) is none }
   for number in 1..=1000 { expect arrivals.spend(:v4(u32(number)), start) is none }
 
+  arrivals.sweep(start + 29s)
+  expect arrivals.restored_at.size == 1001
+  arrivals.sweep(start + 30s)
   expect arrivals.spend(:v4(0), start + 30s) is none
   expect arrivals.spend(:v4(0), start + 30s) == :too_many_arrivals
-  expect arrivals.restored_at.size() == 1
+  expect arrivals.restored_at.size == 1
+  arrivals.sweep(start + 30s + 30m)
   expect arrivals.spend(:v4(1), start + 30s + 30m) is none
   expect arrivals.restored_at.keys() == [:v4(1)]
 }
@@ -32,10 +36,23 @@ test "with no room for more counts, a new address waits, and those that are coun
   for _ in 0..60 { expect arrivals.spend(:v4(0), start) is none }
   for number in 1..1000 {
     refusal = arrivals.spend(:v4(u32(number)), start)
-    expect refusal == if number < 3 { none } else { some(:too_many_addresses) }
+    expect refusal == if number < 3 { none } else { some(:full) }
   }
 
   expect arrivals.spend(:v4(0), start) == :too_many_arrivals
   expect arrivals.spend(:v4(1), start) is none
+  arrivals.sweep(start + 30s)
   expect arrivals.spend(:v4(999), start + 30s) is none
+}
+
+test "with little memory spare, there's room for fewer counts, but always for 256" {
+  (spare_memory, room) = each((0, 256), (100_000, 500), (1 << 20, 1024))
+  var arrivals = Arrivals(1 << 20)
+  now = Clock.monotonic()
+  for number in 0..1100 {
+    refusal = arrivals.spend(:v4(u32(number)), now, spare_memory)
+    expect refusal == if number < room { none } else { some(:full) }
+  }
+
+  expect arrivals.spend(:v4(0), now, spare_memory: 0) is none
 }

@@ -8,7 +8,7 @@ import system
 import tasks
 import server/listener
 import server/saved_state
-import ./arrivals { Arrivals }
+import ./arrivals { Arrivals, Gate }
 import ./memories { Memories }
 import ./paddock { Paddock, Present }
 import ./player { Player }
@@ -47,8 +47,9 @@ claim never uses Paddock.roll except [Player.run]
 claim never uses Paddock.leave except [talk.leave]
 
 // The limit on arrivals is only asked at the gate, so it can't end a visit that has begun.
-claim never uses Arrivals.spend except [Paddock.enter]
-claim never uses Paddock.enter except [talk.admit]
+claim never uses Gate except [paddock.admit]
+claim never uses Paddock.enter except [paddock.admit]
+claim never uses paddock.admit except [talk.admit]
 
 data Options is cli.Cli {
   listen: net.Address,  // where players connect
@@ -73,7 +74,8 @@ fn main() {
   folder: Path = options.data?.path() else "data"
   memory_limit = runtime.read(:memory_limit) else Size.largest()
   with saved_state.Store = database.open_in(folder, saved_state.Options {}),
-      Present = paddock.new(memory_limit) {
+      Present = paddock.new(),
+      Gate = Arrivals(memory_limit) {
     database.upkeep().run(() => run_listener(options.listen))
   }
 }

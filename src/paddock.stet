@@ -3,8 +3,9 @@ import addr { Addr }
 import rate_limit { Bucket, BucketLimit }
 import shared_state { SharedState, Table, Tx, Visitor }
 import tasks
-import ./arrivals { Arrivals, Refusal }
+import ./arrivals { Gate, Refusal }
 import ./herd { Broom }
+import ./memory
 import ./news { News, Stretch }
 import ./rides { RideKind }
 
@@ -27,7 +28,6 @@ pub shared port Present = SharedState<Paddock>
 
 pub type Paddock {
   guests: Table<Text, Guest> = Table(),
-  arrivals: Arrivals,
   news: News = News(),
   pub readonly riders: Map<Broom, Rider> = Map(),
 
@@ -45,36 +45,58 @@ pub type Paddock {
 
 fn Paddock.visit_tables(edit self, edit visitor: Visitor) {
   @guests.visit(edit visitor)
-  @arrivals.visit_tables(edit visitor)
   @news.visit_tables(edit visitor)
   @headcounts.visit(edit visitor)
   @noise.visit(edit visitor)
   @in_shed.visit(edit visitor)
 }
 
-pub fn new(memory_limit: Size) -> SharedState<Paddock> {
-  shared_state.new(Paddock { arrivals: Arrivals(memory_limit) }, Paddock.visit_tables)
-}
+pub fn new() -> SharedState<Paddock> { shared_state.new(Paddock {}, Paddock.visit_tables) }
 
 pub type Admission = welcome | name_in_use | turned_away(Refusal)
 
-pub fn Paddock.enter(edit self, name: Str, address: Addr, now: MonotonicTime) -> Admission {
+// Nothing here waits, so nobody else can take the name meanwhile.
+pub fn admit(name: Str, address: Addr, now: MonotonicTime) -> Admission {
   // A name is accepted exactly when an arrival was spent on it, and one that's in use costs none.
-  claim (result == :welcome) == (Arrivals.spend returned none)
-  claim Arrivals.spend.calls.size == if (old @guests).has(name) { 0 } else { 1 }
-  claim before Arrivals.spend(_, payer, time) { payer == address and time == now }
-
-  // Those who are in are left alone, and a refusal leaves the name free.
-  claim every other: Text {
-    (result == :welcome and other == name and not (old @guests).has(name))
-      or @guests.get(other) == (old @guests).get(other)
+  claim if succeeds { (result == :welcome) == (Gate.spend returned none) }
+  claim Gate.spend.calls.size <= 1
+  claim before Gate.spend(payer, time, _) {
+    payer == address
+      and time == now
+      and last Paddock.has_guest(_, asked) returned false
+      and asked == name
   }
 
-  if @guests.has(name) { return :name_in_use }
-  if @arrivals.spend(address, now) is some(refusal) { return :turned_away(refusal) }
+  // A refusal leaves the name free.
+  claim before Paddock.enter(_, entered) { entered == name and Gate.spend returned none }
+  claim if result == :welcome { Paddock.enter(name: name) returned _ }
+
+  if shared_state.read(Present, here => here.has_guest(name)) { return :name_in_use }
+
+  // This comes first, since it may free the memory that a newcomer needs.
+  Gate.sweep(now)
+  if not memory.may_add_row() { return :turned_away(:full) }
+  if Gate.spend(address, now, memory.spare()) is some(refusal) { return :turned_away(refusal) }
+  shared_state.change(Present, (here, _) => here.enter(name))
+  :welcome
+}
+
+fn Paddock.has_guest(self, name: Str) -> Bool {
+  claim result == @guests.has(name)
+
+  @guests.has(name)
+}
+
+pub fn Paddock.enter(edit self, name: Str) {
+  require not @guests.has(name)
+
+  // Those who are in are left alone.
+  claim every other: Text {
+    other == name or @guests.get(other) == (old @guests).get(other)
+  }
+
   @guests.put(name, Guest { outbox: Outbox { since: @news.end(none) } })
   @headcounts.get_or_insert(none, 0) += 1
-  :welcome
 }
 
 // Takes a guest off the roll. They keep their name and their broom until `leave`, since a ride may

@@ -3,10 +3,9 @@ import random
 const missed_news = "(You fell behind, and missed some news.)"
 
 test "a rider who is sent too much misses some of it, and stays on the broom" {
-  var here = Paddock { arrivals: Arrivals(1 << 20) }, tx = Tx.for_test()
-  expect here.enter("ann", :v4(1), Clock.monotonic()) is :welcome
-    and here.mount("ann", :clover, :ordinary)
-  expect here.enter("bo", :v4(1), Clock.monotonic()) is :welcome
+  var here = Paddock {}, tx = Tx.for_test()
+  for name in ["ann", "bo"] { here.enter(name) }
+  expect here.mount("ann", :clover, :ordinary)
   for _ in 0..1000 { _ = here.tell(edit tx, "bo", :clover, "boo".repeat(100)) }
 
   text = here.take_news("ann")
@@ -19,10 +18,8 @@ test "a rider who is sent too much misses some of it, and stays on the broom" {
 }
 
 test "news is taken in whole lines, and the rest waits its turn" {
-  var here = Paddock { arrivals: Arrivals(1 << 20) }, tx = Tx.for_test()
-  for name in ["ann", "bo"] {
-    expect here.enter(name, :v4(1), Clock.monotonic()) is :welcome
-  }
+  var here = Paddock {}, tx = Tx.for_test()
+  for name in ["ann", "bo"] { here.enter(name) }
 
   for line in ["olé", "hop", "là"] { _ = here.tell(edit tx, "bo", none, line) }
 
@@ -33,10 +30,8 @@ test "news is taken in whole lines, and the rest waits its turn" {
 }
 
 test "news from before a trial waits until it's over, and news during it is never kept" {
-  var here = Paddock { arrivals: Arrivals(1 << 20) }, tx = Tx.for_test()
-  for name in ["ann", "bo"] {
-    expect here.enter(name, :v4(1), Clock.monotonic()) is :welcome
-  }
+  var here = Paddock {}, tx = Tx.for_test()
+  for name in ["ann", "bo"] { here.enter(name) }
 
   expect here.tell(edit tx, "bo", none, "before") == 1
   expect here.mount("ann", :clover, :trial)
@@ -59,11 +54,9 @@ fn Paddock.calls_heard(edit self, tries: Int, now: MonotonicTime) -> Int {
 
 test "calls to over 100 reach 50,000 listeners in a burst and 5,000 a second, in each place" {
   (listeners, at_once, a_second_later) = each((100, 600, 600), (101, 495, 49), (1000, 50, 5))
-  var here = Paddock { arrivals: Arrivals(2 << 20) }
+  var here = Paddock {}
   now = Clock.monotonic()
-  for number in 0..=listeners {
-    expect here.enter("p{number}", :v4(u32(number)), now) is :welcome
-  }
+  for number in 0..=listeners { here.enter("p{number}") }
 
   expect here.calls_heard(600, now) == at_once
   expect here.calls_heard(600, now + 1s) == a_second_later
@@ -107,12 +100,13 @@ fn Listener.skip(edit self, count: Size, told: Map<Broom?, Int>) {
 test "whoever comes, moves or speaks, each hears their news in order, or is told of a gap" (
   seed: u64,
 ) {
-  var here = Paddock { arrivals: Arrivals(1 << 20) }, tx = Tx.for_test(), dice = random.new(seed)
+  var here = Paddock {}, tx = Tx.for_test(), dice = random.new(seed)
   var listeners = Map<Text, Listener>(), told = Map<Broom?, Int>()
   places: List<Broom?> = [none, :clover]
   for step in 0..120 {
     (name, place) = (["ann", "bo", "cy"][dice.below(3)], places[dice.below(2)])
-    if here.enter(name, :v4(u32(step)), Clock.monotonic()) is :welcome {
+    if not listeners.has(name) {
+      here.enter(name)
       listeners[name] = Listener {}
     }
 

@@ -39,7 +39,7 @@ fn leave(name: Str) { shared_state.change(Present, (here, _) => here.leave(name)
 // away.
 fn admit(edit connection: listener.Connection) -> Pass? {
   claim if succeeds and result is some(pass) {
-    last Paddock.enter(_, name, _, _) returned :welcome and name == pass.name
+    last paddock.admit(name, _, _) returned :welcome and name == pass.name
   }
 
   address = connection.address() else fail listener.EndReason.closed
@@ -54,10 +54,10 @@ fn admit(edit connection: listener.Connection) -> Pass? {
       continue
     }
 
-    match shared_state.change(Present, (here, _) => here.enter(name, address, Clock.monotonic())) {
+    match paddock.admit(name, address, Clock.monotonic()) {
       :welcome => return Pass { name }
       :name_in_use => remark = "Someone called {name} is here already."
-      :turned_away(:too_many_addresses) => fail listener.EndReason.full
+      :turned_away(:full) => fail listener.EndReason.full
       :turned_away(:too_many_arrivals) => {
         connection.send("Too many arrivals from your address. Try again in a minute.\n")
         return none
