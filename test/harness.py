@@ -30,7 +30,7 @@ def start_server(folder="data", log=None, **settings):
 def serving(folder, **settings):
     server = start_server(folder, **settings)
     try:
-        yield
+        yield server
         assert server.poll() is None, "the server stopped"
     finally:
         server.kill()

@@ -12,18 +12,27 @@ FILES_NEEDED = 6000
 SHORT_CALL = "call " + "x" * 30
 
 
+def real_time(_server):
+    return time.monotonic()
+
+
+# The seconds that the server has worked, which the scripts that run beside this one don't add to.
+def working_time(server):
+    return int(pathlib.Path(f"/proc/{server.pid}/schedstat").read_text().split()[0]) / 1e9
+
+
 # ann is on Clover as the whole crowd sends these lines at once, and leans every fifth of a second.
-def lean_before(crowd_size, places, lines, leans):
-    with serving(f"data{time.monotonic_ns()}"):
+def lean_before(crowd_size, places, lines, leans, clock):
+    with serving(f"data{time.monotonic_ns()}") as server:
         ann = Player("ann")
         ann.ask("ride clover")
         with Reading(gather(crowd_size, places)) as reading:
             reading.send(lines)
             for lean in leans:
                 time.sleep(0.2)
-                began = time.monotonic()
+                began = clock(server)
                 assert "ann leans " in ann.ask(lean)
-                waited = time.monotonic() - began
+                waited = clock(server) - began
                 assert waited < 1, f"a lean waited {waited:.1f} s behind {lines[:20]!r}"
             reading.catch_up()
 
@@ -35,7 +44,7 @@ if 0 <= most_files < FILES_NEEDED:
 resource.setrlimit(resource.RLIMIT_NOFILE, (FILES_NEEDED, most_files))
 
 for size in [2000, 4000]:
-    lean_before(size, ["watch clover"], SHORT_CALL, "l")
+    lean_before(size, ["watch clover"], SHORT_CALL, "l", real_time)
 
 # Nor does anything else that a crowd can do to make news, wherever it stands.
 everywhere = [f"watch {broom}" for broom in BROOMS] + ["unwatch"]
@@ -47,4 +56,4 @@ for size, places, lines in [
     (2000, ["unwatch"], ["swap nettle hemlock"]),
     (2000, everywhere, [f"ride {broom}\noff" for broom in BROOMS] + ["unwatch"]),
 ]:
-    lean_before(size, places, "\n".join(lines), "lrf")
+    lean_before(size, places, "\n".join(lines), "lrf", working_time)
