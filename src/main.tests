@@ -780,6 +780,23 @@ test "however much is called, a rider's leans are played, and no call is missed 
   })
 }
 
+test "while memory is short, those who are in can move, call and get off without being cut off" {
+  with_server(() => {
+    join(["ann", "bo"])
+    _ = ride("ann", "clover", "l")
+    runtime.simulate_memory_shortage(true)
+    _ = send("bo", "watch nettle\nwatch clover")
+    call = "o".repeat(990)
+    for _ in 0..10 {
+      expect send("bo", "call {call}") == "Heard by 1.\n"
+      expect heard("ann") == "bo calls: {call}\n"
+    }
+
+    expect send("ann", "off").starts_with("ann slides off Clover after 1 tick.")
+    expect heard("bo").starts_with("ann slides off Clover after 1 tick.")
+  })
+}
+
 test "a spectator who studies a broom can tell what it will do, but its rider can't look" {
   with_server(() => {
     join(["ann", "bo"])
