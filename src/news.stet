@@ -1,6 +1,6 @@
 // What has lately been told in each place. It's kept once, however many have yet to read it, so a
 // crowd's news takes no more memory than one listener's.
-import shared_state { Queue, Table, Visitor }
+import shared_state { Table, Visitor }
 import ./herd { Broom }
 
 // A guest who falls further behind than this may miss news, but keeps their place and their ride.
@@ -12,20 +12,18 @@ const page_size = 2 << 10
 
 // The latest lines that were told in one place. A position counts all the bytes ever told there,
 // and the pages hold those from `start` to `end`.
-type Feed { pages: Queue<Text> = Queue(), start: Size = 0, end: Size = 0 }
-
-fn Feed.visit_tables(edit self, edit visitor: Visitor) { @pages.visit(edit visitor) }
+type Feed { pages: List<Frozen<Text>> = [], start: Size = 0, end: Size = 0 }
 
 fn Feed.add(edit self, lines: Str) {
-  if edit @pages.get_to_edit(@pages.size() - 1) is some(page) and page.size < page_size {
-    page.add(lines)
+  if edit @pages.last() is some(page) and page.value.size < page_size {
+    page = Frozen.of(page.value + lines)
   } else {
-    @pages.push_back(lines)
+    @pages.push(Frozen.of(Text(lines)))
   }
 
   @end += lines.size
-  while @pages.first()?.size is some(size) and @end - (@start + size) >= max_backlog {
-    @pages.pop_front()
+  while @pages.first()?.value.size is some(size) and @end - (@start + size) >= max_backlog {
+    @pages.remove(0)
     @start += size
   }
 }
@@ -33,10 +31,9 @@ fn Feed.add(edit self, lines: Str) {
 // The lines from this position to the end of its page.
 fn Feed.lines_at(self, position: Size) -> Str {
   var offset = position - @start
-  for number in 0..@pages.size() {
-    page = @pages.get(number) else break
-    if offset < page.size { return page[offset..] }
-    offset -= page.size
+  for page in @pages {
+    if offset < page.value.size { return page.value[offset..] }
+    offset -= page.value.size
   }
 
   panic("a stretch ends within its feed")
@@ -48,17 +45,18 @@ pub data Stretch { place: Broom?, from: Size, to: Size }
 // A place is a broom, or none for the fence.
 pub type News { feeds: Table<Broom?, Feed> = Table() }
 
-pub fn News.new() -> News { News {} }
-
-pub fn News.visit_tables(edit self, edit visitor: Visitor) {
-  @feeds.visit_with_rows(edit visitor, Feed.visit_tables)
+pub fn News.new() -> News {
+  var news = News {}
+  news.feeds.put(none, Feed {})
+  for broom in Broom.all { news.feeds.put(broom, Feed {}) }
+  news
 }
 
-pub fn News.end(self, place: Broom?) -> Size { @feeds.get(place)?.end else 0 }
+pub fn News.visit_tables(edit self, edit visitor: Visitor) { @feeds.visit(edit visitor) }
 
-pub fn News.add(edit self, place: Broom?, text: Str) {
-  @feeds.get_or_insert(place, Feed {}).add("{text}\n")
-}
+pub fn News.end(self, place: Broom?) -> Size { @feeds.at(place).end }
+
+pub fn News.add(edit self, place: Broom?, text: Str) { @feeds.at_to_edit(place).add("{text}\n") }
 
 // Takes as many whole lines from the start of `unread` as fit in `max_size` bytes. A notice stands
 // in for those that are no longer kept.

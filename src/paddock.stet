@@ -20,23 +20,27 @@ const visit_ended = tasks.Notify.new()
 data Outbox { earlier: List<Stretch> = [], since: Size }
 
 // `beside` is the broom that the guest is riding or watching, or none for one at the fence.
-data Guest { beside: Broom? = none, sign: Text? = none, has_left: Bool = false, outbox: Outbox }
+data Guest {
+  beside: Broom? = none,
+  sign: Text? = none,
+  has_left: Bool = false,
+  outbox: Outbox,
+  shed_visit: List<Broom>? = none,  // The `out` of the ShedVisit that they hold.
+}
 
 pub data Rider { name: Text, kind: RideKind }
 
 pub shared port Present = SharedState<Paddock>
 
+// Only `enter` adds a row to a table, since that panics when memory is short.
 pub type Paddock {
   guests: Table<Text, Guest> = Table(),
   news: News = News(),
   pub readonly riders: Map<Broom, Rider> = Map(),
 
   // By place. The guests there are counted as they move, so that a call needn't go through them.
-  headcounts: Table<Broom?, Size> = Table(),
-  noise: Table<Broom?, Bucket> = Table(),
-
-  // The `out` of each ShedVisit, by its player's name.
-  in_shed: Table<Text, List<Broom>> = Table(),
+  headcounts: Map<Broom?, Size> = Map(),
+  noise: Map<Broom?, Bucket> = Map(),
 }
   claim every method except [mount, dismount, leave] { identical(@riders, old @riders) }
   claim every method except [set_sign, leave] {
@@ -46,9 +50,6 @@ pub type Paddock {
 fn Paddock.visit_tables(edit self, edit visitor: Visitor) {
   @guests.visit(edit visitor)
   @news.visit_tables(edit visitor)
-  @headcounts.visit(edit visitor)
-  @noise.visit(edit visitor)
-  @in_shed.visit(edit visitor)
 }
 
 pub fn new() -> SharedState<Paddock> { shared_state.new(Paddock {}, Paddock.visit_tables) }
@@ -120,7 +121,7 @@ pub fn Paddock.leave(edit self, name: Str) {
 
   @dismount(name)
   @guests.remove(name)
-  @headcounts.at_to_edit(none) -= 1
+  @headcounts[none] -= 1
 }
 
 // Returns false if the broom has a rider.
@@ -166,7 +167,7 @@ fn Paddock.is_rider_on_trial(self, name: Str) -> Bool {
 
 pub fn Paddock.stand(edit self, name: Str, beside: Broom?) {
   unread = @unread(name)
-  @headcounts.at_to_edit(@place_of(name)) -= 1
+  @headcounts[@place_of(name)] -= 1
   @headcounts.get_or_insert(beside, 0) += 1
   @guests.at_to_edit(name).beside = beside
   @set_unread(name, unread)
@@ -261,15 +262,17 @@ fn end_visit(name: Str) {
 // Returns the brooms that are out. One whose rider is in the shed is home, though not yet free.
 fn Paddock.enter_shed(edit self, name: Str) -> List<Broom> {
   out = Broom.all.filter(broom => {
-    @riders.get(broom)?.name is some(rider) and rider != name and not @in_shed.has(rider)
+    @riders.get(broom)?.name is some(rider)
+      and rider != name
+      and @guests.at(rider).shed_visit is none
   })
 
-  @in_shed.put(name, out)
+  @guests.at_to_edit(name).shed_visit = out
   out
 }
 
 fn Paddock.leave_shed(edit self, edit tx: Tx, name: Str) {
-  @in_shed.remove(name)
+  if edit @guests.get_to_edit(name) is some(guest) { guest.shed_visit = none }
   tx.wake_all(visit_ended)
 }
 
@@ -278,7 +281,10 @@ fn Paddock.leave_shed(edit self, edit tx: Tx, name: Str) {
 // cancel.
 pub fn wait_until_out(broom: Broom) {
   _ = as_cleanup(() => visit_ended.wait_until(forever, () => {
-    shared_state.read(Present, here => not here.in_shed.any((_, out) => not out.has(broom)))
+    shared_state.read(
+      Present,
+      here => not here.guests.any((_, guest) => guest.shed_visit?.has(broom) == false),
+    )
   }))
 }
 
