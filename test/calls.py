@@ -1,10 +1,9 @@
 #!/usr/bin/env python3
 # Has crowds call on the built server, since a scene has no memory limit.
-import itertools
 import random
 import re
 
-from harness import BROOMS, FULL, Player, Reading, fill_store, gather, serving, visit
+from harness import BROOMS, FULL, Player, Reading, fill_store, gather, ride_the_herd, serving, visit
 
 LONG_CALL = "call " + "x" * 990
 TOO_NOISY = b"It's too noisy here for your call to be heard. Try again in a moment.\n"
@@ -76,16 +75,13 @@ def have_a_full_paddock_call(folder, megabytes, places, dice):
         for rider, broom in zip(riders, BROOMS):
             assert "Tick 1" in rider.ask(f"ride {broom}")
 
-        # The server admits four connections for each MB.
+        # The server admits four connections for each MB, if its store leaves it the room.
         moves = ["unwatch" if place == "fence" else f"watch {place}" for place in places]
         readers = gather(megabytes - len(riders), moves)
-        stalled = gather(3 * megabytes, moves, receive_buffer=1024, prefix="dozer")
-        place_of = {
-            player.name: place
-            for group, spots in [(riders, BROOMS), (readers, places), (stalled, places)]
-            for player, place in zip(group, itertools.cycle(spots))
-        }
-        assert visit("latecomer") == FULL
+        stalled = gather(3 * megabytes, moves, 1024, prefix="dozer", may_be_full=folder != "new")
+        assert stalled and visit("latecomer").endswith(FULL)
+        place_of = {fan.name: fan.first_line for fan in readers + stalled}
+        place_of |= {f"on{broom}": f"watch {broom}" for broom in BROOMS}
 
         with Reading(readers) as reading, Reading(riders) as riding:
             for player in riders + readers + stalled:
@@ -111,13 +107,19 @@ def have_a_full_paddock_call(folder, megabytes, places, dice):
             assert heard.count(b" calls: ") == calls or MISSED_NEWS in heard, name
 
 
+def have_full_paddocks_call(folder, megabytes):
+    for seed, places in enumerate([["clover"], ["fence"], BROOMS + ["fence"]]):
+        have_a_full_paddock_call(folder, megabytes, places, random.Random(seed))
+
+
 heckle_a_crowd_that_has_stopped_reading()
 have_a_crowd_make_long_calls_at_once()
 have_a_class_call()
+have_full_paddocks_call("new", 64)
 
-# The second store takes over half of its server's memory.
-fill_store("half_full")
-for seed, ((folder, megabytes), places) in enumerate(
-    itertools.product([("new", 64), ("half_full", 16)], [["clover"], ["fence"], BROOMS + ["fence"]])
-):
-    have_a_full_paddock_call(folder, megabytes, places, random.Random(seed))
+# With the code, this store takes over half of the memory, and then about three quarters.
+fill_store("large")
+have_full_paddocks_call("large", 16)
+with serving("large"):
+    ride_the_herd([f"more{number}" for number in range(700)])
+have_full_paddocks_call("large", 16)

@@ -56,6 +56,10 @@ def connect(address=None, receive_buffer=None):
     return client
 
 
+class TurnedAway(Exception):
+    pass
+
+
 class Player:
     def __init__(self, name, receive_buffer=None):
         self.name = name
@@ -68,6 +72,8 @@ class Player:
         self.socket.sendall(f"{line}\nover\n".encode())
         reply = ""
         while not (received := self.lines.readline()).startswith("That isn't a command"):
+            if received == FULL:
+                raise TurnedAway
             assert received, "the server hung up"
             reply += received
         return reply
@@ -119,14 +125,16 @@ def fill_store(folder):
 
 # Returns this many players, who have each typed one of the lines, in turn. A small buffer makes a
 # player slow to join, so many join at once.
-def gather(count, lines, receive_buffer=None, prefix="fan"):
+def gather(count, lines, receive_buffer=None, prefix="fan", may_be_full=False):
     def join(number):
-        fan = Player(f"{prefix}{number}", receive_buffer)
-        fan.ask(lines[number % len(lines)])
-        return fan
+        with contextlib.suppress(TurnedAway if may_be_full else ()):
+            fan = Player(f"{prefix}{number}", receive_buffer)
+            fan.first_line = lines[number % len(lines)]
+            fan.ask(fan.first_line)
+            return fan
 
     with ThreadPoolExecutor(16 if receive_buffer else 1) as pool:
-        return list(pool.map(join, range(count)))
+        return [fan for fan in pool.map(join, range(count)) if fan]
 
 
 # Inside its `with`, these players read all the time. Nobody may be cut off.
