@@ -74,8 +74,9 @@
 - An address's count is dropped once it has earned every arrival back. A restart drops them all.
 - The server counts one address for each KB of its memory limit, or if that's fewer, one for each 200
   bytes that the store could still grow by, but at least 256. Beyond that, a new address is told "The
-  paddock is full. Try again soon." until some counts are dropped. So is every newcomer while data takes
-  three quarters of the memory limit.
+  paddock is full. Try again soon." until some counts are dropped.
+- Any newcomer is told the same while data takes three quarters of the memory limit. Once ten are in,
+  they're also told so unless there's 32 KB to spare for each of those.
 - There is no cap on names beyond the limit on arrivals.
 - A connection may ride, begin a trial, swap or call 10 times in a burst, and then once a second. A
   call that's refused for noise counts as one of those.

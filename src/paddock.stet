@@ -76,7 +76,8 @@ pub fn admit(name: Str, address: Addr, now: MonotonicTime) -> Admission {
 
   // This comes first, since it may free the memory that a newcomer needs.
   Gate.sweep(now)
-  if not memory.may_add_row() { return :turned_away(:full) }
+  guests = shared_state.read(Present, here => here.guests.size())
+  if not memory.has_room_beside(guests) { return :turned_away(:full) }
   if Gate.spend(address, now, memory.spare()) is some(refusal) { return :turned_away(refusal) }
   shared_state.change(Present, (here, _) => here.enter(name))
   :welcome

@@ -77,9 +77,10 @@ def have_a_full_paddock_call(folder, megabytes, places, dice):
 
         # The server admits four connections for each MB, if its store leaves it the room.
         moves = ["unwatch" if place == "fence" else f"watch {place}" for place in places]
-        readers = gather(megabytes - len(riders), moves)
-        stalled = gather(3 * megabytes, moves, 1024, prefix="dozer", may_be_full=folder != "new")
-        assert stalled and visit("latecomer").endswith(FULL)
+        is_new = folder == "new"
+        readers = gather(megabytes - len(riders), moves, may_be_full=not is_new)
+        stalled = gather(3 * megabytes, moves, 1024, prefix="dozer", may_be_full=not is_new)
+        assert not is_new or visit("latecomer") == FULL
         place_of = {fan.name: fan.first_line for fan in readers + stalled}
         place_of |= {f"on{broom}": f"watch {broom}" for broom in BROOMS}
 
