@@ -6,7 +6,7 @@ import runtime
 import sha256
 import tasks
 import server/scenarios {
-  close, host, kill, power_loss, send_sigterm, set_disk_fault, start, wait, write_bytes,
+  close, host, kill, partition, power_loss, send_sigterm, set_disk_fault, start, wait, write_bytes,
   write_bytes_until,
 }
 import ./habits { Lean }
@@ -1281,6 +1281,43 @@ test "who lists 30 at most, and counts the others" {
     }
 
     expect board("p01", "who") == thirty
+  })
+}
+
+// ## Lost networks
+
+// Connects from a machine of the player's own, sends their name and these lines, and reads nothing.
+fn join_from_afar(name: Str, lines: Str) -> net.Conn {
+  connection = host(name).run_function(() => {
+    opened = net.connect("server", 8090)
+    opened.add("{name}\n{lines}\n")
+    opened
+  })
+
+  wait(1s)
+  connection
+}
+
+test "five minutes after players lose their networks, they're gone and their names are free" {
+  with_server(() => {
+    afar = [
+      join_from_afar("ann", "sign hello\nride clover\nl"),
+      join_from_afar("bo", "watch nettle"),
+    ]
+    join(["cy", "di"])
+    _ = send("cy", "watch nettle") + send("di", "watch sorrel")
+    expect board("cy", "who").size == 4
+    partition([host("ann"), host("bo")])
+    for _ in 0..10 {
+      _ = send("cy", "call anyone there?")
+      wait(29s)
+    }
+
+    expect board("cy", "who") == ["cy watching Nettle", "di watching Sorrel"]
+    join(["ann"])
+    expect board("ann", "who")[0] == "ann at the fence"
+    expect board("ann", "replay ann")[1..] == ["1 left -"]
+    _ = afar
   })
 }
 
