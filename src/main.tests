@@ -1321,6 +1321,76 @@ test "five minutes after players lose their networks, they're gone and their nam
   })
 }
 
+// Sends calls of this size to Clover and to the fence, from two visits.
+fn call_around(size: Int) {
+  calls = "call {"o".repeat(size)}\n".repeat(10)
+  for place in ["watch clover", "unwatch"] { _ = visit_from("town", "cy\n{place}\n{calls}quit") }
+}
+
+test "whatever a player was doing, and whatever news follows, a lost network frees their name" {
+  with_server(() => {
+    join(["ann"])
+    qualify("ann")
+    close("ann")
+    wait(1s)
+    ann = join_from_afar("ann", each("", "watch clover", "ride clover\nl", "trial clover\nl"))
+    partition([host("ann")])
+
+    // Keepalive takes up to 200 s. A scene has none, so slow/lost_networks.py tries no news at all.
+    (first_news, flood) = (each(0, 90, 200), each(none, some(0), some(55)))
+    for second in 0..295 by 5 {
+      if second == first_news { call_around(1) }
+      if flood is some(later) and second == first_news + later {
+        for _ in 0..12 { call_around(990) }
+      }
+
+      wait(5s)
+    }
+
+    expect visit_from("home", "ann\nquit").contains("Welcome, ann.")
+    _ = ann
+  })
+}
+
+test "a player who is silent but reads may stay, however seldom or much they're sent" {
+  with_server(() => {
+    join(["bo"])
+    (pause, visits) = (each(1s, 50s), each(1, 8))
+    for _ in 0..3 {
+      for _ in 0..visits { call_around(990) }
+      wait(pause)
+      expect write_bytes_until("bo", "", 5s, _ => false).bytes().contains("cy calls: ")
+      wait(each(0s, 10m))
+    }
+
+    expect board("bo", "who") == ["bo at the fence"]
+  })
+}
+
+test "a rider who reads nothing stays on, and has a minute afterward to see their fall" {
+  with_server(() => {
+    join(["bo"])
+    _ = send("bo", "watch sorrel")
+    ann = join_from_afar("ann", "ride clover")
+    for _ in 0..4 {
+      for _ in 0..8 { call_around(990) }
+      wait(100s)
+      expect board("bo", "who")[0] == "ann riding Clover"
+      host("ann").run_function(() => ann.add("l\n"))
+    }
+
+    wait(55s)
+    told = host("ann").run_function(() => {
+      ann.add("quit\n")
+      var bytes = List<u8>()
+      while ann.next() is some(more) { bytes.append(more) }
+      bytes.utf8_lossy()
+    })
+
+    expect told.contains("What gave ann away") and told.ends_with("on your way out.\n")
+  })
+}
+
 // ## Signs
 
 const sign_is_up = "Your sign is up.\n"

@@ -1,0 +1,56 @@
+#!/usr/bin/env python3
+# Has players lose their networks on the built server, and waits the five minutes on a real clock:
+#
+#     stet build && PROGRAM=$PWD/tmp/main PORT=7000 slow/lost_networks.py
+import ctypes
+import os
+import socket
+import struct
+import sys
+import tempfile
+import time
+
+sys.path.append(os.path.join(os.path.dirname(os.path.abspath(__file__)), "../test"))
+from harness import Player, Reading, serving, visit
+
+SO_ATTACH_FILTER = 26
+RETURN_NOTHING = ctypes.create_string_buffer(struct.pack("HBBI", 6, 0, 0, 0))
+
+
+def join(name, lines):
+    player = Player(name)
+    player.ask(lines)
+    return player
+
+
+def discard_every_packet(player):
+    program = struct.pack("HP", 1, ctypes.addressof(RETURN_NOTHING))
+    player.socket.setsockopt(socket.SOL_SOCKET, SO_ATTACH_FILTER, program)
+
+
+with tempfile.TemporaryDirectory() as folder, serving(folder):
+    lost = [
+        join("ann", "sign hello\nride clover\nl"),
+        join("bo", "watch nettle"),
+        join("unsent", "watch thistle"),
+        join("late", "watch hemlock"),
+        join("flooded", "watch bramble"),
+    ]
+    cy, di, ed = join("cy", "watch nettle"), join("di", "watch sorrel"), join("ed", "watch bramble")
+    time.sleep(1)
+    for player in lost:
+        discard_every_packet(player)
+
+    with Reading([ed]):
+        for second in range(0, 300, 30):
+            cy.ask("call anyone there?")
+            if second == 90:
+                visit("caller\nwatch hemlock\ncall hello")
+            for _ in range(5):
+                visit("caller\nwatch bramble" + f"\ncall {'x' * 990}" * 10)
+            time.sleep(29.5)
+
+    assert [row.split()[0] for row in cy.ask("who").splitlines()[1:]] == ["cy", "di", "ed"]
+    ann = Player("ann")
+    assert "ann         at the fence\n" in ann.ask("who")
+    assert ann.ask("replay ann").splitlines()[2:] == ["   1  left     -"]
