@@ -29,7 +29,7 @@
 13. Only I can put up, change or take down my sign, and it never outlasts my visit.
 14. `who` never shows someone who has left, or puts someone where they aren't.
 15. However many others call, I keep my connection, my ride and its replay.
-16. A rush that's over doesn't keep me out for long.
+16. Neither a rush that's over nor a connection that's dead keeps me out for long.
 
 ## Other rules
 - A habit only predicts if one lean leads the others. If none that fits does, the broom hovers and
@@ -83,4 +83,6 @@
 - Someone who falls behind misses the oldest of their news, and the notice comes in its place.
 - A connection ends if the server has waited a minute for it to read anything, or is still waiting to
   send to it when its rider's time to lean is up. Calls made during a ride never make it wait.
+- The minute in which someone has to take what they're sent starts again when their ride ends, and
+  with each line that they type. After five seconds of it, their news is held back until they read or type.
 - A name is 1 to 16 letters or digits, in any case. A line of over 1,000 bytes ends the connection.

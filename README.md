@@ -70,6 +70,9 @@ broom learns, gives trust and shares tricks as on any ride.
   second connection, so a high rank doesn't show that somebody rode without help.
 - **News doesn't wait for ever.** Each broom, and the fence, keeps its latest 64 KB of calls and other
   news. If you fall further behind than that, you miss some and are told so.
+- **A lost network ends your visit within five minutes,** and frees your name. If you aren't riding, and
+  your end has taken none of what was sent to it for a minute, you're treated as gone. So is a client
+  that has stopped reading, once its buffer is full. If you're silent but still read, you may stay for ever.
 - **A crowd's calls are limited.** A call that 100 or fewer would hear is never refused for noise. Those
   to more may reach 50,000 listeners in a burst and then 5,000 a second, at each broom and at the fence.
   So a crowd of 1,000 gets 50 calls, and then 5 a second. Beyond that you're told that it's too noisy,

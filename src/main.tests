@@ -1286,6 +1286,10 @@ test "who lists 30 at most, and counts the others" {
 
 // ## Lost networks
 
+// A scene only counts bytes as undelivered once its client has 32 KB unread, and it has no
+// keepalive. slow/lost_networks.py has players who are sent a line, or nothing at all.
+const fill_buffer: Text = "\nhelp".repeat(28)
+
 // Connects from a machine of the player's own, sends their name and these lines, and reads nothing.
 fn join_from_afar(name: Str, lines: Str) -> net.Conn {
   connection = host(name).run_function(() => {
@@ -1301,8 +1305,8 @@ fn join_from_afar(name: Str, lines: Str) -> net.Conn {
 test "five minutes after players lose their networks, they're gone and their names are free" {
   with_server(() => {
     afar = [
-      join_from_afar("ann", "sign hello\nride clover\nl"),
-      join_from_afar("bo", "watch nettle"),
+      join_from_afar("ann", "sign hello\nride clover\nl{fill_buffer}"),
+      join_from_afar("bo", "watch nettle{fill_buffer}"),
     ]
     join(["cy", "di"])
     _ = send("cy", "watch nettle") + send("di", "watch sorrel")
@@ -1321,10 +1325,12 @@ test "five minutes after players lose their networks, they're gone and their nam
   })
 }
 
-// Sends calls of this size to Clover and to the fence, from two visits.
-fn call_around(size: Int) {
-  calls = "call {"o".repeat(size)}\n".repeat(10)
-  for place in ["watch clover", "unwatch"] { _ = visit_from("town", "cy\n{place}\n{calls}quit") }
+// Sends this many times 10 KB of calls to Clover, and as much to the fence.
+fn call_around(visits: Int) {
+  calls = "call {"o".repeat(990)}\n".repeat(10)
+  for _ in 0..visits {
+    for place in ["watch clover", "unwatch"] { _ = visit_from("town", "cy\n{place}\n{calls}quit") }
+  }
 }
 
 test "whatever a player was doing, and whatever news follows, a lost network frees their name" {
@@ -1336,13 +1342,11 @@ test "whatever a player was doing, and whatever news follows, a lost network fre
     ann = join_from_afar("ann", each("", "watch clover", "ride clover\nl", "trial clover\nl"))
     partition([host("ann")])
 
-    // Keepalive takes up to 200 s. A scene has none, so slow/lost_networks.py tries no news at all.
-    (first_news, flood) = (each(0, 90, 200), each(none, some(0), some(55)))
+    // The first news may come as late as keepalive would have noticed, and a flood may follow it.
+    (first_news, flood) = (each(25, 90, 200), each(none, some(0), some(55)))
     for second in 0..295 by 5 {
-      if second == first_news { call_around(1) }
-      if flood is some(later) and second == first_news + later {
-        for _ in 0..12 { call_around(990) }
-      }
+      if second == first_news { call_around(4) }
+      if flood is some(later) and second == first_news + later { call_around(12) }
 
       wait(5s)
     }
@@ -1357,7 +1361,7 @@ test "a player who is silent but reads may stay, however seldom or much they're 
     join(["bo"])
     (pause, visits) = (each(1s, 50s), each(1, 8))
     for _ in 0..3 {
-      for _ in 0..visits { call_around(990) }
+      call_around(visits)
       wait(pause)
       expect write_bytes_until("bo", "", 5s, _ => false).bytes().contains("cy calls: ")
       wait(each(0s, 10m))
@@ -1373,7 +1377,7 @@ test "a rider who reads nothing stays on, and has a minute afterward to see thei
     _ = send("bo", "watch sorrel")
     ann = join_from_afar("ann", "ride clover")
     for _ in 0..4 {
-      for _ in 0..8 { call_around(990) }
+      call_around(8)
       wait(100s)
       expect board("bo", "who")[0] == "ann riding Clover"
       host("ann").run_function(() => ann.add("l\n"))

@@ -4,6 +4,7 @@ import shared_state
 import tasks
 import server/listener
 import ./command
+import ./delivery { Delivery }
 import ./news
 import ./paddock { Paddock, Present }
 import ./player { Player }
@@ -83,8 +84,9 @@ pub fn handle_connection(edit connection: listener.Connection) {
 fn converse(edit connection: listener.Connection, edit player: Player) {
   claim never uses listener.Connection.send except [say]
 
+  var delivery = Delivery()
   loop {
-    send_news(edit connection, player)
+    if not delivery.is_stalled() { send_news(edit connection, player) }
     time_left = player.time_left()
     if time_left <= 0s {
       ending = player.dismount()
@@ -92,9 +94,18 @@ fn converse(edit connection: listener.Connection, edit player: Player) {
       continue
     }
 
-    has_room = has_room_for_news(connection, player)
-    timeout = if has_room { time_left } else { min(time_left, room_check_interval) }
+    // A rider needn't read, since their time to lean ends the ride of one who has gone.
+    if player.is_riding() { delivery = Delivery() } else { delivery.check(connection.socket) }
+    if delivery.has_failed() { fail listener.EndReason.aborted }
+
+    has_room = has_room_for_news(connection, player) and not delivery.is_stalled()
+    is_clear = has_room and not delivery.is_waiting()
+    timeout = if is_clear { time_left } else { min(time_left, room_check_interval) }
     line = next_line(edit connection, player.name, timeout, wants_news: has_room) else continue
+
+    // Someone who types is still there, and their news comes before the reply.
+    if delivery.is_stalled() { send_news(edit connection, player) }
+    delivery = Delivery()
     if line.trim().is_empty() { continue }
     wish = command.parse(line.utf8_lossy()) catch unclear {
       say(edit connection, player, "{unclear.hint}\n")
@@ -136,8 +147,7 @@ fn say(edit connection: listener.Connection, player: Player, text: Str) {
   })
 }
 
-// Returns none if there's news or the time runs out first, or if only part of a line has come. A
-// spectator may listen for ever, since TCP keepalive drops a dead one.
+// Returns none if there's news or the time runs out first, or if only part of a line has come.
 fn next_line(
   edit connection: listener.Connection,
   name: Str,
