@@ -833,6 +833,35 @@ test "a study counts a broom's tricks with its own leans, and names their teache
   })
 }
 
+// ann rides Hemlock five times, and it teaches Thistle longer patterns than Thistle would find.
+fn teach_thistle() {
+  for _ in 0..5 {
+    expect send("ann", "ride hemlock\n{leans("llrr".repeat(10))}").contains("throws ann")
+  }
+}
+
+fn longer_patterns(title: Str, size: Int) -> Text {
+  "{title} also knows longer patterns. If the ride has had more leans, give the last {size}."
+}
+
+test "a study with too few leans says how many to give" {
+  with_server(() => {
+    join(["ann"])
+    teach_thistle()
+    [_, _, row, warning] = send("ann", "study thistle ann after l").lines() else panic("one row")
+    expect row.starts_with("ann at any time ") and warning == longer_patterns("Thistle", 2)
+    for latest in ["r", "rr", "lrr"] {
+      expect send("ann", "study thistle ann after {latest}")
+        .ends_with("\n{longer_patterns("Thistle", 4)}\n")
+    }
+
+    expect board("ann", "study thistle ann after ll")[1].starts_with("ann after LL right ")
+    for ending in [" after ll", " after llrr", " after f", ""] {
+      expect not send("ann", "study thistle ann{ending}").contains("longer patterns")
+    }
+  })
+}
+
 // ## Trials
 
 const no_scores = "Nobody has a trial score here yet.\n"
