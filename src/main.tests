@@ -1801,6 +1801,47 @@ test "every replay and every trick is what a plain model gives" (seed: u64) {
   })
 }
 
+// These leans, and every ride of up to five that ends in them. No pattern is that long.
+fn rides_ending_in(latest: Str) -> List<Text> {
+  if latest.size == 5 { return [latest] }
+  [Text(latest)] + Lean.all.flat_map(lean => rides_ending_in(lean.letter + latest))
+}
+
+test "a study with no warning shows first what's expected after any ride that ends so" (seed: u64) {
+  with_server(() => {
+    var dice = random.new(seed), model = Model()
+    (names, stall) = (["ann", "bo"], each([Mount.thistle, :hemlock], [Mount.clover, :bramble]))
+    join(names)
+    for _ in 0..8 {
+      (name, broom) = (names[dice.below(2)], stall[dice.below(2)])
+      routine = List.filled_by(1 + dice.below(6), _ => Lean.all[dice.below(3)].letter).join("")
+      letters = routine.repeat(20).first_bytes(1 + dice.below(20))
+      outcome = model.ride(broom, name, letters, is_trial: false)
+      _ = send(name, "ride {broom.name}\n{leans(letters.first_bytes(outcome.ticks))}off")
+    }
+
+    for _ in 0..20 {
+      (name, broom) = (names[dice.below(2)], stall[dice.below(2)])
+      given = List.filled_by(1 + dice.below(4), _ => Lean.all[dice.below(3)].letter).join("")
+      study = send("bo", "study {broom.name} {name} after {given}")
+      if not study.contains("longer patterns") {
+        first_row = study.lines().get(2).map(row => row.words().list().join(" "))
+        for whole in rides_ending_in(given) {
+          match model.expectation(broom, name, whole) {
+            some(expected) => expect first_row?.starts_with("{expected} ") == true
+            none => expect study == "{broom.title} doesn't know what to expect of {name} yet.\n"
+          }
+        }
+      }
+
+      match model.leans_wanted(broom, name, given) {
+        some(size) => expect study.ends_with("\n{longer_patterns(broom.title, size)}\n")
+        none => expect not study.contains("longer patterns")
+      }
+    }
+  })
+}
+
 test "every trial, score and board is what a plain model gives" (seed: u64) {
   with_server(() => {
     var dice = random.new(seed), model = Model()

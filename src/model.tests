@@ -201,6 +201,32 @@ fn Model.visit_shed(edit self, broom: Mount, rider: Str) -> List<Text> {
   lines
 }
 
+// ## Studies
+
+// The broom's notes about this rider or anyone which favor a lean.
+fn Model.hunches(self, broom: Mount, rider: Str) -> List<Note> {
+  @notes.filter(it => {
+    it.broom == broom and [rider, "anyone"].has(it.whose) and it.expected() is not none
+  })
+}
+
+// The habit that the broom would act on after a whole ride of these leans, and what it expects.
+pub fn Model.expectation(self, broom: Mount, rider: Str, ride: Str) -> Text? {
+  fitting = @hunches(broom, rider).filter(it => ride.ends_with(it.pattern))
+  note = try fitting.max_by(it => it.rank())
+  "{note.whose} {note.occasion()} {word(try note.expected())}"
+}
+
+// The number in the warning that ends a study after these leans.
+pub fn Model.leans_wanted(self, broom: Mount, rider: Str, given: Str) -> Int? {
+  var longest = 0
+  for note in @hunches(broom, rider) {
+    if note.pattern.ends_with(given) { longest = max(longest, note.pattern.size) }
+  }
+
+  if longest > given.size { longest } else { none }
+}
+
 // ## Trials
 
 pub data Trial { rider: Text, broom: Mount, score: Int }
