@@ -1,10 +1,7 @@
 # Notes
 
 ## Open questions
-- **Should a rider on trial see other players' signs?** The ticket has `who` show every sign, on the
-  ground or on a broom, but rule 11 forbids passing them another player's words, and a sign could say
-  "not left!". So the rule is kept: their `who` has every row, with each sign but their own left
-  empty. It still says where everyone is, so a friend could signal by which broom they watch.
+There are none.
 
 ## What must always hold
 1. A broom picks its buck before it sees my lean, and can't change it afterward. Until I've leaned,
@@ -30,6 +27,8 @@
 14. `who` never shows someone who has left, or puts someone where they aren't.
 15. However many others call, I keep my connection, my ride and its replay.
 16. Neither a rush that's over nor a connection that's dead keeps me out for long.
+17. If a study after some leans gives no warning, it shows first what the broom expects after any ride
+    that ends in them.
 
 ## Other rules
 - A habit only predicts if one lean leads the others. If none that fits does, the broom hovers and
@@ -57,6 +56,8 @@
 - `seals` shows 32 digits even for a ride from when seals had 16. Its rider saw the first 16.
 - A call is heard by those beside the same broom, or by those at the fence if that's where the caller
   is. A ride's end puts its rider back at the fence.
+- A study after some leans ends with a warning if a habit about that rider or anyone favors a lean, and
+  has a longer pattern that ends with them. It asks for as many leans as the longest such pattern has.
 - `trial` is refused wherever `ride` is, in the same words, and only then for lack of trust.
 - A trial lasts from when its broom is taken until it's free again. News that hadn't been sent to its
   rider when it began, such as an earlier call, waits until it's over.
@@ -66,6 +67,7 @@
   tie, a number is reached on that tick. Equaling your own best doesn't change your place.
 - A trial that a failed save calls off is told the score of the ticks before that one. If that tick
   turns out to have been saved, it counts on the boards.
+- A rider on trial still sees everyone's name and place in `who`.
 - `who` has someone riding from when their broom is taken until it's free again.
 - Someone has left once the server reads their `quit`, or finds that their connection has ended. If
   they were riding, their name and their broom stay taken until that ride is saved.

@@ -35,7 +35,8 @@ and then `l`, `r`, `l`, `r`, `l`, `r`, `l`, one to a line, ends like this:
 - **Mind the shed.** After a ride, the broom and its stablemate exchange the tricks that have made
   the most catches. So a broom that you've never ridden may know you. `swap` changes who shares a stall.
 - **Bring a friend.** A rider can't study. A spectator can `watch nettle`, look up the latest leans
-  with `study nettle after llf`, and `call not left!`.
+  with `study nettle after llf`, and `call not left!`. A trick can be longer than a broom's own memory,
+  so a study says if it needs more leans than you gave.
 - **See who's here.** `who` lists riders and then the rest, each by name, with where they are and their
   sign. It shows 30 at most, and counts the others.
 - **Hold up a sign.** `sign Need a caller!` puts up to 60 characters of plain text in your row, and a

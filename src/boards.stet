@@ -63,12 +63,14 @@ fn memory_of(broom: Broom) -> Text {
 pub fn study(state: State, broom: Broom, rider: Str, after: Text?) -> Text {
   known = state.memories.habits_of(broom, :rider(rider)) + state.memories.habits_of(broom, :anyone)
   var readings = habits.readings(known)
+  var warning = ""
   if after is some(leans) {
+    warning = longer_patterns(broom, readings, leans)
     readings.retain(reading => leans.ends_with(reading.cue.pattern))
   }
 
   if readings.is_empty() {
-    return "{broom.title} doesn't know what to expect of {rider} yet."
+    return "{broom.title} doesn't know what to expect of {rider} yet.{warning}"
   }
 
   readings.sort_with((one, other) => one.outranks(other))
@@ -83,7 +85,17 @@ pub fn study(state: State, broom: Broom, rider: Str, after: Text?) -> Text {
     text.add(" To narrow them: study {broom.name} {rider} after LEANS")
   }
 
-  text
+  text + warning
+}
+
+// The leans given may not be the whole ride, and then a longer pattern could fit. If there's one,
+// returns a line that says so, with a line break before it.
+fn longer_patterns(broom: Broom, readings: [Prediction], leans: Str) -> Text {
+  patterns = readings.map(reading => reading.cue.pattern[..])
+  longer = patterns.filter(pattern => pattern.size > leans.size and pattern.ends_with(leans))
+  longest = longer.map(pattern => pattern.size).max() else return ""
+  advice = "If the ride has had more leans, give the last {longest}."
+  "\n{broom.title} also knows longer patterns. {advice}"
 }
 
 fn habit_row(reading: Prediction) -> List<Text> {
