@@ -61,6 +61,14 @@ pub fn admit(name: Str, address: Addr, now: MonotonicTime) -> Admission {
   // A name is accepted exactly when an arrival was spent on it, and one that's in use costs none.
   claim if succeeds { (result == :welcome) == (Gate.spend returned none) }
   claim Gate.spend.calls.size <= 1
+  claim if succeeds {
+    (result == :name_in_use) == (Paddock.has_guest returned true)
+  }
+
+  claim if succeeds {
+    after memory.has_room_beside(_) returned true { Gate.spend called }
+  }
+
   claim before Gate.spend(payer, time, _) {
     payer == address
       and time == now
@@ -141,6 +149,9 @@ pub fn Paddock.mount(edit self, name: Str, broom: Broom, kind: RideKind) -> Bool
 
 pub fn Paddock.dismount(edit self, name: Str) {
   claim frees_only(name, old @riders, @riders)
+  claim every other: Text {
+    other == name or @guests.get(other) == (old @guests).get(other)
+  }
 
   // Moving leaves a rider on trial with no news of it, so that has to come before it ends.
   claim if (old @guests).has(name) { @unread(name) == (old self).unread(name) }
@@ -167,6 +178,10 @@ fn Paddock.is_rider_on_trial(self, name: Str) -> Bool {
 }
 
 pub fn Paddock.stand(edit self, name: Str, beside: Broom?) {
+  claim every other: Text {
+    other == name or @guests.get(other) == (old @guests).get(other)
+  }
+
   unread = @unread(name)
   @headcounts[@place_of(name)] -= 1
   @headcounts.get_or_insert(beside, 0) += 1
@@ -293,14 +308,21 @@ pub fn wait_until_out(broom: Broom) {
 
 // All that a guest has yet to be sent, oldest first. Nothing is added for a rider on trial.
 fn Paddock.unread(self, name: Str) -> List<Stretch> {
+  claim if @is_rider_on_trial(name) { @guests.get(name)?.outbox.earlier == result }
+
   guest = @guests.at(name)
+  if @is_rider_on_trial(name) { return guest.outbox.earlier }
   latest = Stretch { place: guest.beside, from: guest.outbox.since, to: @news.end(guest.beside) }
-  if latest.from == latest.to or @is_rider_on_trial(name) { return guest.outbox.earlier }
-  guest.outbox.earlier + [latest]
+  if latest.from == latest.to { guest.outbox.earlier } else { guest.outbox.earlier + [latest] }
 }
 
 // Of all that has been told so far, the guest will be sent just this.
 fn Paddock.set_unread(edit self, name: Str, take unread: List<Stretch>) {
+  claim @guests.get(name)?.outbox.earlier == old unread
+  claim every other: Text {
+    other == name or @guests.get(other) == (old @guests).get(other)
+  }
+
   since = @news.end(@place_of(name))
   @guests.at_to_edit(name).outbox = Outbox { earlier: unread, since }
 }
