@@ -86,5 +86,5 @@ There are none.
 - A connection ends if the server has waited a minute for it to read anything, or is still waiting to
   send to it when its rider's time to lean is up. Calls made during a ride never make it wait.
 - The minute in which someone has to take what they're sent starts again when their ride ends, and
-  with each line that they type. After five seconds of it, their news is held back until they read or type.
+  with each line that they type. After five seconds of it, their news waits until they read or type.
 - A name is 1 to 16 letters or digits, in any case. A line of over 1,000 bytes ends the connection.

@@ -83,11 +83,12 @@ broom learns, gives trust and shares tricks as on any ride.
   you're told to try again in a minute, and disconnected. That costs nothing, and those who are
   already in stay in. Someone with many connections or many addresses can still be a nuisance.
   While more addresses are arriving than the server has room to count, new ones are told that it's full.
+  A store that takes most of the memory limit leaves room for fewer addresses, and for fewer players.
 
 ## What's proved
 The proofs take the store and the standard library at their word. They don't rule out a panic, a long
-wait or running out of memory, and REVIEWS.md shows how a crowd's calls can cause the last two. Which
-command a typed line stands for is only tested, and so is the text of every reply but the prompt.
+wait or running out of memory. Which command a typed line stands for is only tested, and so is the text
+of every reply but the prompt.
 
 **The buck**
 - Your lean is played against the buck that was sealed before the server looked at that lean. Until
@@ -129,11 +130,12 @@ command a typed line stands for is only tested, and so is the text of every repl
   only tested.
 
 **Trials**
-- A trial begins with no ticks and 3 grip, and marks its broom as on trial. The next two rules hold
+- A trial begins with no ticks and 3 grip, and marks its broom as on trial. The next three rules hold
   while that mark is there. That it stays until the trial ends is only tested.
 - Every study first checks that its broom isn't on trial.
-- No call or other news is kept for a rider on trial, and any that was already waiting is held back.
-  Their `who` has no sign but their own. That no other reply passes them another player's words is only
+- No call or other news is added to what a rider on trial has yet to be sent, even as the trial ends,
+  and what was already waiting is held back. That just those lines are sent afterward is only tested.
+- Their `who` has no sign but their own. That no other reply passes them another player's words is only
   tested.
 - Saving a tick of a trial raises that rider's best on that broom to the ticks that they stayed on, if
   that's more. No other best changes, and an ordinary ride changes none.
@@ -147,14 +149,19 @@ command a typed line stands for is only tested, and so is the text of every repl
 - It's only tested that this record keeps up as players move and leave, and that a sign does go up and
   get shown. So are the order, the limit of 30 and the count of the others.
 
+**Calls**
+- A call is never refused for noise if the server counts 100 listeners or fewer, and one that's refused
+  is sent to nobody. That count, and the limit for larger crowds, are only tested.
+
 **Arrivals**
 - A player is only let in once an arrival has been spent on their name. A name that's in use costs
   none, and nor does being turned away.
-- Whoever else comes, an address gets in at most 60 times, and once more for each 30 seconds. It's
-  refused for too many arrivals exactly when it has none left, and never pays for another's.
+- Whoever else comes, an address gets in at most 60 times, and once more for each 30 seconds. While
+  there's memory for another player, it's refused for too many arrivals exactly when it has none left.
+  It never pays for another's.
 - The limit is only checked when someone gives a name, and that changes nothing for those who are in.
-- No more addresses are counted than the server was given room for, and a new one is only refused for
-  lack of room when it's all in use. That this room is a small share of memory is only tested.
+- A new address is only counted while there's room, and is only refused a count when that room is all
+  in use. How much memory is spare, and that old counts make way in time, are only tested.
 - These take the address and the time as given, for one run of the server. That they're the
   connection's own address and the steady clock is only tested.
 
@@ -175,8 +182,17 @@ run before each save, and nothing is saved if one is broken.
   which was shown survives a crash or a power failure.
 - That two falls, dismounts, swaps or mounts at once leave the herd as if one had come first.
 - That calls which a rider hasn't read don't hold up their leans. This needs a system that reports how
-  much a connection has yet to deliver, as Linux and macOS do. A large crowd's calls can still stall
-  the whole server.
+  much a connection has yet to deliver, as Linux and macOS do.
+- That each player gets their news in order, or is told of a gap, against a plain model.
+- That calls cost nobody their connection, ride or replay in a full paddock, with a store that's new or
+  nearly full, and that a lean is answered within a second while 4,000 players call at once.
+- That during a rush of addresses each newcomer is welcomed or told that the paddock is full, and that
+  one gets in afterward. This doesn't hold if the limit is lowered until the store and the code don't
+  fit in three quarters of it.
+- That a lost network frees its player's name in five minutes, and that a silent reader stays. This too
+  needs a system that reports what's undelivered.
+- That a study with no warning shows first what the broom expects after any ride that ends in those
+  leans, and when the warning comes, against the plain model.
 - What a player who's turned away is told, and that a badly formed name costs no arrival. The whole
   limit is also compared with a plain model over generated comings and goings.
 - Winning grip back, the grip that trust gives, ranks, swaps, studies, spectators and time limits.

@@ -20,7 +20,7 @@ const room_check_interval = 200ms
 
 pub const options: listener.Options = listener.Options {
   files_per_connection: 0,
-  memory_per_connection: 128 << 10,
+  memory_per_connection: 128 << 10,  // Each MB of the memory limit admits four.
   idle_timeout: 5m,
   shutdown_timeout: 4s,
 }
