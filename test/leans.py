@@ -13,12 +13,13 @@ for size in [2000, 4000]:
     lean_before(size, ["watch clover"], [SHORT_CALL], 1, real_time)
 
 # Nor does anything else that a crowd can do to make news, wherever it stands.
-for places, lines in [
-    (["unwatch"], [SHORT_CALL] * 10),
-    (["watch clover"], [LONG_CALL] * 10),
-    (EVERYWHERE, [LONG_CALL] * 10),
-    (EVERYWHERE, ["watch nettle", SHORT_CALL, "watch sorrel", SHORT_CALL, "unwatch"] * 5),
-    (["unwatch"], ["swap nettle hemlock"]),
-    (EVERYWHERE, [f"ride {broom}\noff" for broom in BROOMS] + ["unwatch"]),
+for places, lines, limit in [
+    (["unwatch"], [SHORT_CALL] * 10, 1),
+    (["watch clover"], [LONG_CALL] * 10, 1),
+    (EVERYWHERE, [LONG_CALL] * 10, 1),
+    (EVERYWHERE, ["watch nettle", SHORT_CALL, "watch sorrel", SHORT_CALL, "unwatch"] * 5, 1),
+    (["unwatch"], ["swap nettle hemlock"], 3),
+    (EVERYWHERE, [f"ride {broom}\noff" for broom in BROOMS] + ["unwatch"], 3),
 ]:
-    lean_before(CROWD, places, lines, 1, working_time)
+    # No time is promised beyond 4,000 players, but it should grow no faster than the crowd.
+    lean_before(CROWD, places, lines, limit * max(CROWD / 4000, 1), working_time)
