@@ -81,6 +81,9 @@ class Player:
     def quit(self):
         self.socket.sendall(b"quit\n")
         self.lines.read()
+        self.close()
+
+    def close(self):
         self.lines.close()
         self.socket.close()
 
