@@ -36,12 +36,12 @@ def working_time(server):
 
 
 # Has ann lean l, r, f over and over, each 0.3 seconds after the last was answered. Returns her
-# longest wait.
-def time_leans(server, riding, count, clock):
+# longest wait. She types the lines in `first` just before each.
+def time_leans(server, riding, count, clock, first=()):
     waits = []
     for lean in itertools.islice(itertools.cycle("lrf"), count):
         began = clock(server)
-        riding.send(lean)
+        riding.send("\n".join([*first, lean]))
         wait_until(lambda: riding.heard["ann"].count(b"ann leans ") > len(waits), "ann is waiting")
         waits.append(clock(server) - began)
         time.sleep(0.3)
@@ -86,7 +86,7 @@ def spinning(count):
 
 # Each of the crowd makes ten long calls at once, and then one a second for nine seconds more. ann
 # leans throughout, and this returns her longest wait.
-def lean_through_calls(server, riding, reading, clock):
+def lean_through_calls(server, riding, reading, clock, first=()):
     def keep_calling():
         began = time.monotonic()
         for second, calls in enumerate([10] + [1] * 9):
@@ -95,7 +95,7 @@ def lean_through_calls(server, riding, reading, clock):
 
     with ThreadPoolExecutor(1) as pool:
         calling = pool.submit(keep_calling)
-        waited = time_leans(server, riding, 30, clock)
+        waited = time_leans(server, riding, 30, clock, first)
         calling.result()
     reading.catch_up()
     return waited
