@@ -182,13 +182,14 @@ class Reading:
             player.socket.sendall(f"{lines}\n".encode())
 
     # Waits until each has read the replies to all that they've sent, and any news from before now.
-    def catch_up(self):
+    def catch_up(self, seconds=30):
         starts = {name: len(heard) for name, heard in self.heard.items()}
         self.send("over")
         for name, heard in self.heard.items():
             wait_until(
                 lambda: self.cut_off or heard.find(b"That isn't a command", starts[name]) >= 0,
                 f"{name} wasn't answered",
+                seconds,
             )
 
 
