@@ -1,7 +1,9 @@
 # Notes
 
 ## Open questions
-There are none.
+- Does "a class of 60 misses none" cover long calls? It's taken to mean the ticket's ten short calls
+  each, or any burst that fits in the 64 KB that a place keeps. Ten long calls each make 600 KB at once,
+  and then a listener can miss some and is told so. Keeping that much would take 4 MB more memory.
 
 ## What must always hold
 1. A broom picks its buck before it sees my lean, and can't change it afterward. Until I've leaned,
@@ -29,6 +31,8 @@ There are none.
 16. Neither a rush that's over nor a connection that's dead keeps me out for long.
 17. If a study after some leans gives no warning, it shows first what the broom expects after any ride
     that ends in them.
+18. However long a crowd keeps calling, my lean doesn't wait for it to stop.
+19. I hear my news in order, or am told that I missed some, and a class of 60 misses none.
 
 ## Other rules
 - A habit only predicts if one lean leads the others. If none that fits does, the broom hovers and
@@ -82,6 +86,9 @@ There are none.
 - There is no cap on names beyond the limit on arrivals.
 - A connection may ride, begin a trial, swap or call 10 times in a burst, and then once a second. A
   call that's refused for noise counts as one of those.
+- When the server is busy, those who aren't riding are served in the order that they began to wait, a
+  line at a time, with their news before the reply. That includes newcomers. A rider waits for none of
+  that, whatever they type.
 - Someone who falls behind misses the oldest of their news, and the notice comes in its place.
 - A connection ends if the server has waited a minute for it to read anything, or is still waiting to
   send to it when its rider's time to lean is up. Calls made during a ride never make it wait.

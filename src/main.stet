@@ -17,6 +17,7 @@ import ./scores { Scores }
 import ./state { database, State }
 import ./talk
 import ./trust { Bond }
+import ./turnstile { Turnstile }
 
 // Nothing else may ask what a broom expects, seal a buck or open one, so the claims on these
 // functions cover every buck.
@@ -75,6 +76,7 @@ fn main() {
   memory_limit = runtime.read(:memory_limit) else Size.largest()
   with saved_state.Store = database.open_in(folder, saved_state.Options {}),
       Present = paddock.new(),
+      Turnstile = turnstile.new(),
       Gate = Arrivals(memory_limit) {
     database.upkeep().run(() => run_listener(options.listen))
   }

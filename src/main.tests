@@ -780,6 +780,37 @@ test "however much is called, a rider's leans are played, and no call is missed 
   })
 }
 
+test "a crowd that has stopped reading keeps nobody else waiting" {
+  with_server(() => {
+    crowd = List.filled_by(40, number => "p{number}")
+    join(crowd)
+    for name in crowd { stop_reading(name) }
+    wait(1s)
+    began = Clock.monotonic()
+    expect visit_from("elsewhere", "bo\nwho\nquit").contains("And 11 more.")
+    expect Clock.monotonic() - began < 1s
+  })
+}
+
+test "a class that calls at once hears every call in order, and all of it before a later reply" {
+  with_server(() => {
+    class = List.filled_by(60, number => "p{number}")
+    join(class)
+    calls = List.filled_by(10, number => "call {number}\n").join("")
+    var told = class.map(name => write_bytes(name, calls, 0s).bytes().utf8_lossy())
+    wait(1s)
+    for at, name in class {
+      reply = write_bytes_until(name, "quit\n", 5s, _ => false)
+      told[at].add(reply.bytes().utf8_lossy())
+      expect told[at].ends_with("Mind the gate on your way out.\n")
+      for caller in class.filter(it => it != name) {
+        words = told[at].lines().filter_map(line => line.strip_prefix("{caller} calls: "))
+        expect words.join("") == "0123456789"
+      }
+    }
+  })
+}
+
 test "while memory is short, those who are in can move, call and get off without being cut off" {
   with_server(() => {
     join(["ann", "bo"])

@@ -8,6 +8,7 @@ import ./delivery { Delivery }
 import ./news
 import ./paddock { Paddock, Present }
 import ./player { Player }
+import ./turnstile
 
 const max_line_size = 1_000
 const min_time_to_send = 1s  // So that a reply just before a rider's time is up can still go out.
@@ -49,6 +50,7 @@ fn admit(edit connection: listener.Connection) -> Pass? {
     connection.send("{remark}\nWhat's your name, apprentice?\n")
     connection.mark_idle()
     line = connection.read_line(max_line_size).utf8_lossy()
+    turnstile.wait()
     if line.trim().equals_no_case_ascii("quit") { return none }
     name = command.parse_name(line) catch unclear {
       remark = unclear.hint
@@ -86,7 +88,6 @@ fn converse(edit connection: listener.Connection, edit player: Player) {
 
   var delivery = Delivery()
   loop {
-    if not delivery.is_stalled() { send_news(edit connection, player) }
     time_left = player.time_left()
     if time_left <= 0s {
       ending = player.dismount()
@@ -101,10 +102,14 @@ fn converse(edit connection: listener.Connection, edit player: Player) {
     has_room = has_room_for_news(connection, player) and not delivery.is_stalled()
     is_clear = has_room and not delivery.is_waiting()
     timeout = if is_clear { time_left } else { min(time_left, room_check_interval) }
-    line = next_line(edit connection, player.name, timeout, wants_news: has_room) else continue
+    typed = next_line(edit connection, player.name, timeout, wants_news: has_room)
+
+    // Each line and each helping of news lets others go first. Only a rider skips the crowd.
+    if player.is_riding() { turnstile.give_way() } else { turnstile.wait() }
 
     // Someone who types is still there, and their news comes before the reply.
-    if delivery.is_stalled() { send_news(edit connection, player) }
+    if typed is not none or not delivery.is_stalled() { send_news(edit connection, player) }
+    line = typed else continue
     delivery = Delivery()
     if line.trim().is_empty() { continue }
     wish = command.parse(line.utf8_lossy()) catch unclear {
@@ -115,9 +120,6 @@ fn converse(edit connection: listener.Connection, edit player: Player) {
     reply = player.run(wish)
     say(edit connection, player, "{reply}\n")
     if wish is :quit { return }
-
-    // Others go next, so that a burst of lines holds up no lean, and its news is sent as it's made.
-    _ = tasks.sleep(0s)
   }
 }
 
