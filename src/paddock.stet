@@ -76,6 +76,10 @@ pub fn admit(name: Str, address: Addr, now: MonotonicTime) -> Admission {
       and asked == name
   }
 
+  // Old counts are swept before anyone can be refused for lack of room.
+  claim before memory.has_room_beside(_) { Gate.sweep(now) called }
+  claim before Gate.spend(_, _, _) { Gate.sweep(now) called }
+
   // A refusal leaves the name free.
   claim before Paddock.enter(_, entered) { entered == name and Gate.spend returned none }
   claim if result == :welcome { Paddock.enter(name: name) returned _ }
