@@ -78,6 +78,11 @@ broom learns, gives trust and shares tricks as on any ride.
   to more may reach 50,000 listeners in a burst and then 5,000 a second, at each broom and at the fence.
   So a crowd of 1,000 gets 50 calls, and then 5 a second. Beyond that you're told that it's too noisy,
   and nobody hears your call.
+- **Riders go first.** On a busy server everyone else waits in line, and a rider doesn't. With up to 4,000
+  players, a lean is answered within about a second behind their calls, two behind their `who`, and
+  three behind their swaps and mounts. If other programs leave the server only half of a core, it's
+  about two seconds behind 2,000 callers, and four behind 4,000. No time is promised for a larger crowd,
+  or to someone who isn't riding.
 - **Arrivals are limited.** An arrival is a name that the server accepts. One address, or one IPv6 /64
   network, may make 60 in a burst, and earns one back every 30 seconds, up to 60. With none left,
   you're told to try again in a minute, and disconnected. That costs nothing, and those who are
@@ -161,7 +166,8 @@ of every reply but the prompt.
   It never pays for another's.
 - The limit is only checked when someone gives a name, and that changes nothing for those who are in.
 - A new address is only counted while there's room, and is only refused a count when that room is all
-  in use. How much memory is spare, and that old counts make way in time, are only tested.
+  in use. Old counts are swept before a newcomer's room is checked, unless that was done in the last
+  second. How much memory is spare, and that newcomers do get in after a rush, are only tested.
 - These take the address and the time as given, for one run of the server. That they're the
   connection's own address and the steady clock is only tested.
 
@@ -185,10 +191,12 @@ run before each save, and nothing is saved if one is broken.
   much a connection has yet to deliver, as Linux and macOS do.
 - That each player gets their news in order, or is told of a gap, against a plain model.
 - That calls cost nobody their connection, ride or replay in a full paddock, with a store that's new or
-  nearly full, and that a lean is answered within a second while 4,000 players call at once.
+  nearly full, and that a class of 60 who each make ten short calls at once misses none.
+- The times in which a lean is answered, and that no flood of commands, mistakes or names from 2,000
+  connections holds it up. The largest crowds and the busy machine are in slow/, which is run by hand.
 - That during a rush of addresses each newcomer is welcomed or told that the paddock is full, and that
-  one gets in afterward. This doesn't hold if the limit is lowered until the store and the code don't
-  fit in three quarters of it.
+  others get in afterward: all of 300 on a new paddock. This doesn't hold if the limit is lowered until
+  the store and the code don't fit in three quarters of it.
 - That a lost network frees its player's name in five minutes, and that a silent reader stays. This too
   needs a system that reports what's undelivered.
 - That a study with no warning shows first what the broom expects after any ride that ends in those
