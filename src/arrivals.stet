@@ -25,6 +25,7 @@ pub type Arrivals {
   max_rows: Size,
 }
   claim @restored_at.size <= @max_rows
+  claim every method except [sweep] { @swept_at == old @swept_at }
 
 pub fn Arrivals.new(memory_limit: Size) -> Arrivals {
   Arrivals { max_rows: memory_limit / memory_per_row }
@@ -107,6 +108,9 @@ pub fn Arrivals.sweep(edit self, now: MonotonicTime) {
   claim if now - old @swept_at >= 1s {
     every _, restored_at in @restored_at { restored_at > now }
   }
+
+  // A sweep that's skipped doesn't put the next one off, so steady arrivals can't starve it.
+  claim @swept_at == if now - old @swept_at >= 1s { now } else { old @swept_at }
 
   if now - @swept_at < sweep_interval { return }
   @restored_at.retain((_, restored_at) => restored_at > now)
