@@ -97,7 +97,6 @@
   paddock is full. Try again soon." until some counts are dropped.
 - Any newcomer is told the same while data takes three quarters of the memory limit. Once ten are in,
   they're also told so unless there's 32 KB to spare for each of those.
-- There is no cap on names beyond the limit on arrivals.
 - A line of over 1,000 bytes ends the connection.
 - A connection ends if the server has waited a minute for it to read anything, or is still waiting to
   send to it when its rider's time to lean is up. Calls made during a ride never make it wait.

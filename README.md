@@ -64,9 +64,14 @@ broom learns, gives trust and shares tricks as on any ride.
 - **Names have no password.** Whoever gives yours while you're away rides with your trust and adds to
   your habits and scores. They can't lower your trust or your bests, but they can replace your latest
   replay, and keep you out of that name for as long as they stay.
+- **Names are never dropped, and can fill the store.** The habits, trust, scores and latest replay of
+  every name that has ridden are kept for good, and only the limit on arrivals holds new names back.
+  Once the store is full, a tick that would add to it can't be saved, and that calls off anyone's ride.
 - **A tick waits for you.** It's played when you lean, and outside a trial you have two minutes for
   each lean. After that you slide off, which isn't a fall. So a slow rider can keep a broom for up to
   80 minutes a ride.
+- **One person can hold all six brooms.** It takes six connections with a name each, and a lean on each
+  of them every two minutes.
 - **Anyone who isn't riding may study any broom that isn't on trial.** That includes a rider's own
   second connection, so a high rank doesn't show that somebody rode without help.
 - **News doesn't wait for ever.** Each broom, and the fence, keeps its latest 64 KB of calls and other
