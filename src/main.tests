@@ -57,12 +57,50 @@ test "of players who give the same name at once, one gets it" {
   })
 }
 
+test "a word that means something here isn't a name, and quit hangs up with nothing said" {
+  with_server(() => {
+    for word in ["help", "Clover"] {
+      expect send("newcomer", word)
+        == "That word already means something here.\nWhat's your name, apprentice?\n"
+    }
+
+    reply = write_bytes("newcomer", "QUIT\n", 1s)
+    expect reply.bytes().is_empty() and reply.is_closed()
+  })
+}
+
+test "a newcomer who gives no name for five minutes is shut out" {
+  with_server(() => {
+    expect heard("newcomer").ends_with("What's your name, apprentice?\n")
+    wait(299s)
+    expect heard("newcomer") == ""
+    reply = write_bytes("newcomer", "", 1s)
+    expect reply.bytes() == "You've been quiet for a while, so the gate swings shut.\n"
+    expect reply.is_closed()
+  })
+}
+
 test "the herd is listed, and a typing mistake doesn't end the visit" {
   with_server(() => {
     join(["ann"])
     expect send("ann", "brums") == "That isn't a command. Type help to see them.\n"
     expect send("ann", "brooms").contains("Bramble  1      last 2 leans")
     expect write_bytes("ann", "quit\n", 1s).is_closed()
+  })
+}
+
+test "a command that lacks its broom or misspells its leans gets a hint, and ? is help" {
+  with_server(() => {
+    join(["ann"])
+    for word in ["ride", "trial", "watch", "study"] {
+      expect send("ann", word)
+        == "Which broom? The brooms are clover, thistle, sorrel, bramble, nettle, hemlock.\n"
+    }
+
+    help = send("ann", "help")
+    expect help.ends_with("help, quit\n") and send("ann", "?") == help
+    expect send("ann", "study clover after up")
+      == "Write the leans as letters, oldest first, as in: after llf\n"
   })
 }
 
@@ -232,6 +270,17 @@ test "a rider who keeps leaning one way is thrown, and the broom is free again" 
     expect send("ann", "l").contains("Clover throws ann into the hay on tick 5!")
     expect send("ann", "l").starts_with("You aren't on a broom.")
     expect ride("bo", "clover", "").starts_with("bo swings onto Clover")
+  })
+}
+
+test "the fifth clean tick in a row wins back a grip, and no earlier one does" {
+  with_server(() => {
+    join(["ann"])
+    earlier = ride("ann", "clover", "llrrff")
+    expect earlier.count("CAUGHT!") == 1 and earlier.contains("CAUGHT!\nTick 3  grip ##-  ")
+    expect not earlier.contains("Grip regained!")
+    expect send("ann", "l")
+      .starts_with("ann leans left. Clover hovers, watching. Grip regained!\nTick 8  grip ###  ")
   })
 }
 
@@ -635,6 +684,19 @@ test "short rides earn nothing, however many there are, and nor does a fall on t
   })
 }
 
+test "ranks lists ten riders, the most trusted first and the rest by name" {
+  with_server(() => {
+    names = List.filled_by(12, at => "p{(at + 1).zero_pad(2)}")
+    for name in names {
+      join([name])
+      _ = ride(name, "clover", "lrf".repeat(if name == "p12" { 4 } else { 1 })) + send(name, "off")
+    }
+
+    expected: List<Text> = ["p12 0 of 6 1"] + names[..9].map(name => "{name} 0 of 6 0")
+    expect board("p12", "ranks") == expected
+  })
+}
+
 // ## The shed
 
 test "a broom catches a rider that it has never carried, by its stablemate's trick" {
@@ -701,6 +763,17 @@ test "a spectator sees what the rider sees, and those at the fence get the headl
 
       """
     expect heard("di") == ""
+  })
+}
+
+test "a spectator can wander to a broom and back, and all at the fence are told of a swap" {
+  with_server(() => {
+    join(["ann", "bo"])
+    expect send("ann", "watch nettle") == "You're watching Nettle, who has no rider yet.\n"
+    expect send("ann", "unwatch") == "You wander back to the fence.\n"
+    news = "ann has Clover and Thistle trade stalls.\n"
+    expect send("ann", "swap clover thistle") == news
+    expect heard("bo") == news and heard("ann") == ""
   })
 }
 
@@ -890,6 +963,29 @@ test "a study with too few leans says how many to give" {
     for ending in [" after ll", " after llrr", " after f", ""] {
       expect not send("ann", "study thistle ann{ending}").contains("longer patterns")
     }
+  })
+}
+
+test "a study lists 12 habits, and says how to narrow the rest" {
+  with_server(() => {
+    join(["ann"])
+    _ = ride("ann", "hemlock", "llrfl") + send("ann", "off")
+    lines = send("ann", "study hemlock").lines()
+    expect lines.size == 15 and lines[2..14].all(line => line.contains("%"))
+    expect lines[14]
+      == "It has 6 more that it's no surer of. To narrow them: study hemlock ann after LEANS"
+  })
+}
+
+test "a study in which no habit fits still says that there are longer patterns" {
+  with_server(() => {
+    join(["ann"])
+    _ = ride("ann", "bramble", "lrf".repeat(3)) + send("ann", "off")
+    expect send("ann", "study clover after r") == """
+      Clover doesn't know what to expect of ann yet.
+      Clover also knows longer patterns. If the ride has had more leans, give the last 2.
+
+      """
   })
 }
 
