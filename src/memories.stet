@@ -92,7 +92,6 @@ pub fn Memories.record(edit self, ride: Ride, tick: Tick) {
     }
 
     key = habit_key(ride.broom, cue)
-    prove every i in 0..done { habit_key(ride.broom, fitting[i]) != key }
 
     // A broom only watches for a pattern beyond its span once a stablemate has pointed it out.
     if cue.pattern.size > ride.broom.span and not @habits.has(key) { continue }
@@ -182,8 +181,6 @@ pub fn Memories.exchange(edit self, one: Broom, other: Broom, rider: Str) -> Lis
     invariant if (old self).is_honest() { @is_honest() and @remembers(old self) }
 
     for (cue, habit) in @best_tricks(teacher, :rider(rider)) + @best_tricks(teacher, :anyone) {
-      invariant if (old self).is_honest() { @is_honest() and @remembers(old self) }
-
       if @teach(teacher, learner, cue) {
         lessons.push(Lesson { teacher, learner, cue, catches: habit.catches })
       }

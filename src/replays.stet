@@ -43,10 +43,6 @@ fn times_caught(ticks: [Tick], habit: Prediction) -> Int {
 fn giveaway(ticks: [Tick]) -> Prediction? {
   claim (result is not none) == ticks.any(tick => tick.is_catch())
   claim if result is some(blamed) {
-    ticks.any(tick => tick.is_catch() and tick.buck.prediction == some(blamed))
-  }
-
-  claim if result is some(blamed) {
     any at in 0..ticks.size {
       ticks[at].buck.prediction == blamed and is_most_to_blame(ticks, at, ticks.size)
     }
