@@ -57,7 +57,7 @@ pub fn Arrivals.spend(
   edit self,
   address: Addr,
   now: MonotonicTime,
-  spare_memory: Size = Size.largest(),
+  spare_memory: Size,
 ) -> Refusal? {
   spec owed = (old self).debt(address, now)
   spec has_time = now + 1h < MonotonicTime.distant_future()  // That's 18,000 years away.

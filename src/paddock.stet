@@ -393,7 +393,7 @@ pub fn Paddock.has_news(self, name: Str) -> Bool {
 
 // Takes as many whole lines as fit in `max_size` bytes. A call can be in the outbox as a trial
 // begins, so what's there waits until the trial is over.
-pub fn Paddock.take_news(edit self, name: Str, max_size: Size = Size.largest()) -> Text {
+pub fn Paddock.take_news(edit self, name: Str, max_size: Size) -> Text {
   claim every _, rider in @riders {
     if rider == Rider { name, kind: :trial } { result == "" }
   }

@@ -2,19 +2,21 @@ import random
 
 const missed_news = "(You fell behind, and missed some news.)"
 
+fn Paddock.take_all_news(edit self, name: Str) -> Text { @take_news(name, Size.largest()) }
+
 test "a rider who is sent too much misses some of it, and stays on the broom" {
   var here = Paddock {}, tx = Tx.for_test()
   for name in ["ann", "bo"] { here.enter(name) }
   expect here.mount("ann", :clover, :ordinary)
   for _ in 0..1000 { _ = here.tell(edit tx, "bo", :clover, "boo".repeat(100)) }
 
-  text = here.take_news("ann")
+  text = here.take_all_news("ann")
   expect (64 << 10) <= text.size < (67 << 10)
   expect text.starts_with("{missed_news}\n{"boo".repeat(100)}\n")
   expect here.riders.get(:clover)?.name == "ann"
 
   _ = here.tell(edit tx, "bo", :clover, "again")
-  expect here.take_news("ann") == "again\n"
+  expect here.take_all_news("ann") == "again\n"
 }
 
 test "news is taken in whole lines, and the rest waits its turn" {
@@ -36,10 +38,10 @@ test "news from before a trial waits until it's over, and news during it is neve
   expect here.tell(edit tx, "bo", none, "before") == 1
   expect here.mount("ann", :clover, :trial)
   expect here.tell(edit tx, "bo", :clover, "during") == 0
-  expect not here.has_news("ann") and here.take_news("ann") == ""
+  expect not here.has_news("ann") and here.take_all_news("ann") == ""
 
   here.dismount("ann")
-  expect here.has_news("ann") and here.take_news("ann") == "before\n"
+  expect here.has_news("ann") and here.take_all_news("ann") == "before\n"
 }
 
 // Has p0 make this many calls at one moment, and returns how many were heard.
@@ -60,7 +62,7 @@ test "calls to over 100 reach 50,000 listeners in a burst and 5,000 a second, in
 
   expect here.calls_heard(600, now) == at_once
   expect here.calls_heard(600, now + 1s) == a_second_later
-  expect here.take_news("p1") == "boo\n".repeat(at_once + a_second_later)
+  expect here.take_all_news("p1") == "boo\n".repeat(at_once + a_second_later)
 
   for number in 0..=listeners { here.stand("p{number}", :clover) }
   expect here.calls_heard(600, now + 1s) == at_once
@@ -153,7 +155,7 @@ test "whoever comes, moves or speaks, each hears their news in order, or is told
 
   for name in listeners.keys() {
     here.dismount(name)
-    listeners[name].hear(here.take_news(name), told)
+    listeners[name].hear(here.take_all_news(name), told)
     listeners[name].skip(listeners[name].owed.size, told)
     expect not here.has_news(name)
   }
