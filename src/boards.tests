@@ -1,5 +1,6 @@
 import random
 import ./model { Mount, Scorebook }
+import ./scenes/replies { rows_of }
 
 // Few scores and many riders make for ties, and for places below the ten.
 test "a crowded board is what a plain model gives, whoever looks" (seed: u64) {
@@ -19,5 +20,3 @@ test "a crowded board is what a plain model gives, whoever looks" (seed: u64) {
 }
 
 fn real(broom: Mount) -> Broom { Broom.from_name(broom.name) else panic("no such broom") }
-
-fn rows_of(board: Str) -> List<Text> { board.lines()[1..].map(row => row.words().list().join(" ")) }

@@ -11,6 +11,7 @@ import server/scenarios {
 }
 import ./habits { Lean }
 import ./model { Allowance, Crowd, Model, Mount, Person }
+import ./scenes/replies { rows_of, seals_in, shed_lines, single_spaced }
 
 with scenarios
 
@@ -27,6 +28,19 @@ fn send(connection: Str, line: Str) -> Text {
 
 // Returns what has arrived unasked.
 fn heard(connection: Str) -> Text { write_bytes(connection, "", 200ms).bytes().utf8_lossy() }
+
+// Sends `after`, and returns all that arrives in this time. Unlike `send`, it skips no earlier
+// news and reads on through pauses.
+fn read_for(time: Duration, connection: Str, after: Str = "") -> Text {
+  write_bytes_until(connection, after, time, _ => false).bytes().utf8_lossy()
+}
+
+// Returns all that the server says until it hangs up.
+fn read_to_end(connection: net.Conn) -> Text {
+  var told = List<u8>()
+  while connection.next() is some(bytes) { told.append(bytes) }
+  told.utf8_lossy()
+}
 
 // Asks for more than the connection can hold, so that the server has to wait to send the rest.
 fn stop_reading(connection: Str) { _ = write_bytes(connection, "help\n".repeat(500), 0s) }
@@ -122,9 +136,7 @@ fn visit_from(machine: Str, lines: Str) -> Text {
   host(machine).run_function(() => {
     connection = net.connect("server", 8090)
     connection.add("{lines}\n")
-    var told = List<u8>()
-    while connection.next() is some(bytes) { told.append(bytes) }
-    told.utf8_lossy()
+    read_to_end(connection)
   })
 }
 
@@ -150,8 +162,7 @@ test "a heckler who keeps coming back under new names is heard 600 times" {
       wait(30ms)
     }
 
-    expect write_bytes_until("ann", "", 5s, _ => false).bytes().utf8_lossy().count("calls: boo")
-      == 600
+    expect read_for(5s, "ann").count("calls: boo") == 600
   })
 }
 
@@ -549,10 +560,6 @@ test "a ride that was saved when seals were shorter opens to the same texts, wit
 
 // ## The secret of the buck
 
-fn seals_in(told: Str) -> List<Text> {
-  told.lines().filter_map(line => Text(try line.cut_text("buck sealed ").1))
-}
-
 // Has Clover expect this lean, or none, and returns all that ann can get the server to say before
 // she leans, without the seal's digits.
 fn told_before_leaning(expected: Lean?) -> Text {
@@ -693,7 +700,7 @@ test "ranks lists ten riders, the most trusted first and the rest by name" {
     }
 
     expected: List<Text> = ["p12 0 of 6 1"] + names[..9].map(name => "{name} 0 of 6 0")
-    expect board("p12", "ranks") == expected
+    expect rows_of(send("p12", "ranks")) == expected
   })
 }
 
@@ -843,7 +850,7 @@ test "however much is called, a rider's leans are played, and no call is missed 
       expect send("bo", "study clover ann").contains(counts)
     }
 
-    told.add(write_bytes_until("ann", "", 5s, _ => false).bytes().utf8_lossy())
+    told.add(read_for(5s, "ann"))
     call = "heckler calls: {"o".repeat(size)}"
     calls = told.lines().count(line => line == call)
     has_missed_news = told.contains("(You fell behind, and missed some news.)\n")
@@ -873,8 +880,7 @@ test "a class that calls at once hears every call in order, and all of it before
     var told = class.map(name => write_bytes(name, calls, 0s).bytes().utf8_lossy())
     wait(1s)
     for at, name in class {
-      reply = write_bytes_until(name, "quit\n", 5s, _ => false)
-      told[at].add(reply.bytes().utf8_lossy())
+      told[at].add(read_for(5s, name, after: "quit\n"))
       expect told[at].ends_with("Mind the gate on your way out.\n")
       for caller in class.filter(it => it != name) {
         words = told[at].lines().filter_map(line => line.strip_prefix("{caller} calls: "))
@@ -932,8 +938,7 @@ test "a study counts a broom's tricks with its own leans, and names their teache
     _ = ride("ann", "clover", "ffff")
     _ = ride("ann", "bramble", "l")
     _ = send("bo", "watch bramble")
-    expect send("bo", "study bramble").lines()[2].words().list().join(" ")
-      == "ann at any time forward 54% 1 0 4 0 Clover"
+    expect rows_of(send("bo", "study bramble"))[1] == "ann at any time forward 54% 1 0 4 0 Clover"
   })
 }
 
@@ -959,7 +964,7 @@ test "a study with too few leans says how many to give" {
         .ends_with("\n{longer_patterns("Thistle", 4)}\n")
     }
 
-    expect board("ann", "study thistle ann after ll")[1].starts_with("ann after LL right ")
+    expect rows_of(send("ann", "study thistle ann after ll"))[1].starts_with("ann after LL right ")
     for ending in [" after ll", " after llrr", " after f", ""] {
       expect not send("ann", "study thistle ann{ending}").contains("longer patterns")
     }
@@ -1159,7 +1164,7 @@ test "no command gets a rider on trial any word that another player has typed bu
     _ = send("bo", "call psst\nride nettle\ncall psst\nl\noff\nwatch clover\ncall psst\npsst")
     _ = send("bo", "study bramble psst\nreplay psst\nsign psst")
     commands = every_command_but_a_lean + ["seals bo", "trials clover", "r", "off"]
-    told = write_bytes_until("ann", "{commands.join("\n")}\n", 5s, _ => false).bytes().utf8_lossy()
+    told = read_for(5s, "ann", after: "{commands.join("\n")}\n")
     expect told.contains("ann scores 2 ") and not told.contains("psst")
   })
 }
@@ -1190,7 +1195,7 @@ test "a call that races the start of a trial is heard before it, after it or not
     _ = send("ann", "watch clover") + send("bo", "watch clover")
     lines: List<(Str, Str)> = [("ann", "trial clover\n"), ("bo", "call psst\n")]
     replies = simulate(only: [], () => tasks.map(lines, ((name, line)) => {
-      write_bytes_until(name, line, 1s, _ => false).bytes().utf8_lossy()
+      read_for(1s, name, after: line)
     }))
 
     expect replies[0].cut_text("for a trial.").1?.contains("psst") == false
@@ -1226,11 +1231,6 @@ fn score(name: Str, ticks: Size) -> Text {
   told.lines().first_where(line => line.starts_with("{name} scores ")) else panic("no score")
 }
 
-// Returns a board's rows, with single spaces between their words.
-fn board(name: Str, line: Str) -> List<Text> {
-  send(name, line).lines()[1..].map(row => row.words().list().join(" "))
-}
-
 test "the tick that throws a rider doesn't count, and all who hear of the fall hear the score" {
   with_server(() => {
     join(["ann", "bo", "cy"])
@@ -1262,9 +1262,9 @@ test "a score is praised if it beats everyone's or the rider's own, and a tie be
     expect score("bo", 3) == "bo scores 3 in a trial on Clover."
     qualify("ann")
     expect score("bo", 6) == "bo scores 6 in a trial on Clover."
-    expect board("ann", "trials clover") == ["1 bo 6", "2 ann 6"]
+    expect rows_of(send("ann", "trials clover")) == ["1 bo 6", "2 ann 6"]
     expect score("ann", 9) == "ann scores 9 in a trial on Clover. A paddock record!"
-    expect board("ann", "trials clover") == ["1 ann 9", "2 bo 6"]
+    expect rows_of(send("ann", "trials clover")) == ["1 ann 9", "2 bo 6"]
   })
 }
 
@@ -1307,7 +1307,7 @@ test "a trial's score stands after a crash, which opens its broom again" {
     start([])
     close("ann")
     join(["ann"])
-    expect board("ann", "trials clover") == ["1 ann 9"]
+    expect rows_of(send("ann", "trials clover")) == ["1 ann 9"]
 
     // Its totals are level, so it has no habit to list.
     expect send("ann", "study clover") == "Clover doesn't know what to expect of ann yet.\n"
@@ -1334,9 +1334,9 @@ test "a board lists ten riders, and then the viewer if they have a score further
     }
 
     ten = List.filled_by(10, at => "{at + 1} {names[11 - at]} {12 - at}")
-    expect board("ann", "trials clover") == ten + ["12 ann 1"]
-    expect board("p2", "trials clover") == ten + ["11 p2 2"]
-    for name in ["bo", "p3"] { expect board(name, "trials clover") == ten }
+    expect rows_of(send("ann", "trials clover")) == ten + ["12 ann 1"]
+    expect rows_of(send("p2", "trials clover")) == ten + ["11 p2 2"]
+    for name in ["bo", "p3"] { expect rows_of(send(name, "trials clover")) == ten }
     expect send("bo", "trials thistle") == "Place  Apprentice  Score\n1      ann         14\n"
     expect send("bo", "trials nettle") == no_scores
     expect send("ann", "trials").lines()[..3] == [
@@ -1344,7 +1344,7 @@ test "a board lists ten riders, and then the viewer if they have a score further
       "1      ann         15     1       14       -       -        -       -",
       "2      bo          12     12      -        -       -        -       -",
     ]
-    expect board("p2", "trials")[9..] == ["10 p4 4 4 - - - - -", "12 p2 2 2 - - - - -"]
+    expect rows_of(send("p2", "trials"))[9..] == ["10 p4 4 4 - - - - -", "12 p2 2 2 - - - - -"]
   })
 }
 
@@ -1413,7 +1413,7 @@ test "who lists riders and then the rest, each by name with digits before letter
   with_server(() => {
     join(["zed", "ab", "a9", "yo", "a10", "a", "7up"])
     _ = ride("zed", "clover", "") + ride("yo", "hemlock", "") + send("a9", "watch clover")
-    expect board("ab", "who") == [
+    expect rows_of(send("ab", "who")) == [
       "yo riding Hemlock",
       "zed riding Clover",
       "7up at the fence",
@@ -1432,11 +1432,11 @@ test "who lists 30 at most, and counts the others" {
     _ = ride("p33", "clover", "")
     thirty: List<Text> = ["p33 riding Clover"] + names[..29].map(name => "{name} at the fence")
     for (name, more) in [("p30", 3), ("p31", 2), ("p32", 1)] {
-      expect board("p01", "who") == thirty + ["And {more} more."]
+      expect rows_of(send("p01", "who")) == thirty + ["And {more} more."]
       _ = send(name, "quit")
     }
 
-    expect board("p01", "who") == thirty
+    expect rows_of(send("p01", "who")) == thirty
   })
 }
 
@@ -1466,17 +1466,17 @@ test "five minutes after players lose their networks, they're gone and their nam
     ]
     join(["cy", "di"])
     _ = send("cy", "watch nettle") + send("di", "watch sorrel")
-    expect board("cy", "who").size == 4
+    expect rows_of(send("cy", "who")).size == 4
     partition([host("ann"), host("bo")])
     for _ in 0..10 {
       _ = send("cy", "call anyone there?")
       wait(29s)
     }
 
-    expect board("cy", "who") == ["cy watching Nettle", "di watching Sorrel"]
+    expect rows_of(send("cy", "who")) == ["cy watching Nettle", "di watching Sorrel"]
     join(["ann"])
-    expect board("ann", "who")[0] == "ann at the fence"
-    expect board("ann", "replay ann")[1..] == ["1 left -"]
+    expect rows_of(send("ann", "who"))[0] == "ann at the fence"
+    expect rows_of(send("ann", "replay ann"))[1..] == ["1 left -"]
     _ = afar
   })
 }
@@ -1519,11 +1519,11 @@ test "a player who is silent but reads may stay, however seldom or much they're 
     for _ in 0..3 {
       call_around(visits)
       wait(pause)
-      expect write_bytes_until("bo", "", 5s, _ => false).bytes().contains("cy calls: ")
+      expect read_for(5s, "bo").contains("cy calls: ")
       wait(each(0s, 10m))
     }
 
-    expect board("bo", "who") == ["bo at the fence"]
+    expect rows_of(send("bo", "who")) == ["bo at the fence"]
   })
 }
 
@@ -1535,16 +1535,14 @@ test "a rider who reads nothing stays on, and has a minute afterward to see thei
     for _ in 0..4 {
       call_around(8)
       wait(100s)
-      expect board("bo", "who")[0] == "ann riding Clover"
+      expect rows_of(send("bo", "who"))[0] == "ann riding Clover"
       host("ann").run_function(() => ann.add("l\n"))
     }
 
     wait(55s)
     told = host("ann").run_function(() => {
       ann.add("quit\n")
-      var bytes = List<u8>()
-      while ann.next() is some(more) { bytes.append(more) }
-      bytes.utf8_lossy()
+      read_to_end(ann)
     })
 
     expect told.contains("What gave ann away") and told.ends_with("on your way out.\n")
@@ -1591,9 +1589,9 @@ test "a sign can be replaced or taken down, and neither it nor who takes any bre
   with_server(() => {
     join(["ann", "bo"])
     _ = send("ann", "sign one\nsign two")
-    expect board("bo", "who") == ["ann at the fence two", "bo at the fence"]
+    expect rows_of(send("bo", "who")) == ["ann at the fence two", "bo at the fence"]
     for _ in 0..2 { expect send("ann", "sign") == "Your sign is down.\n" }
-    expect board("bo", "who") == ["ann at the fence", "bo at the fence"]
+    expect rows_of(send("bo", "who")) == ["ann at the fence", "bo at the fence"]
 
     told = send("ann", "{"sign again\nwho\n".repeat(20)}ride clover")
     expect told.count(sign_is_up) == 20 and told.count("again") == 20
@@ -1625,18 +1623,19 @@ test "a sign goes when its holder quits or drops, or the server restarts" {
     for name in ["ann", "bo"] { expect send(name, "sign hello") == sign_is_up }
     _ = send("ann", "quit")
     close("bo")
-    expect board("cy", "who") == ["cy at the fence"]
+    expect rows_of(send("cy", "who")) == ["cy at the fence"]
 
     close("ann")
     join(["ann", "bo"])
     _ = send("cy", "sign hello")
-    expect board("cy", "who") == ["ann at the fence", "bo at the fence", "cy at the fence hello"]
+    expect rows_of(send("cy", "who"))
+      == ["ann at the fence", "bo at the fence", "cy at the fence hello"]
 
     send_sigterm()
     start([])
     close("cy")
     join(["cy"])
-    expect board("cy", "who") == ["cy at the fence"]
+    expect rows_of(send("cy", "who")) == ["cy at the fence"]
   })
 }
 
@@ -1650,12 +1649,12 @@ test "a rider who leaves is gone from who at once, however long their ride takes
       line => _ = write_bytes("ann", "{line}\n", 0s)
     }
 
-    expect board("bo", "who") == ["bo watching Clover"]
+    expect rows_of(send("bo", "who")) == ["bo watching Clover"]
     expect send("bo", "ride clover") == "Someone is riding Clover already.\n"
 
     wait(10s)
     expect send("again", "ann").contains("Welcome, ann.")
-    expect board("bo", "who") == ["ann at the fence", "bo watching Clover"]
+    expect rows_of(send("bo", "who")) == ["ann at the fence", "bo watching Clover"]
   })
 }
 
@@ -1665,10 +1664,10 @@ test "a rider can put up a sign and read the others, and the buck stays sealed" 
     _ = send("bo", "sign I can call")
     [seal] = seals_in(ride("ann", "clover", "")) else panic("one buck is sealed")
     expect send("ann", "sign thanks") == sign_is_up
-    expect board("ann", "who") == ["ann riding Clover thanks", "bo at the fence I can call"]
+    expect rows_of(send("ann", "who")) == ["ann riding Clover thanks", "bo at the fence I can call"]
 
     _ = send("ann", "l\noff")
-    rows = board("ann", "seals")
+    rows = rows_of(send("ann", "seals"))
     expect rows.size == 1 and rows[0].starts_with("1 {seal} ")
   })
 }
@@ -1693,9 +1692,9 @@ test "a rider on trial sees no sign but their own until it's over, and others se
       "cy riding Nettle before",
       "bo watching Clover not left",
     ]
-    for name in ["bo", "cy"] { expect board(name, "who") == in_full }
+    for name in ["bo", "cy"] { expect rows_of(send(name, "who")) == in_full }
     _ = send("ann", "off\nride clover")
-    expect board("ann", "who") == in_full
+    expect rows_of(send("ann", "who")) == in_full
   })
 }
 
@@ -1775,7 +1774,7 @@ test "whatever fails, a trial's tick and its score are saved together, and no be
     close("ann")
     join(["bo"])
     has_tick = send("bo", "study clover ann").contains("13  12  12")
-    expect board("bo", "trials clover") == ["1 ann {if has_tick { 4 } else { 3 }}"]
+    expect rows_of(send("bo", "trials clover")) == ["1 ann {if has_tick { 4 } else { 3 }}"]
     expect has_tick or not reply.contains("ann leans left")
   })
 }
@@ -1794,7 +1793,7 @@ test "two trials at once each keep their own broom shut, and their own score" {
     expect send("cy", "study thistle") == "Thistle is on trial. Study it afterward.\n"
     expect send("bo", "off").contains("bo scores 3 in a trial on Thistle. A paddock record!")
     (anns, bos) = ("ann 3 3 - - - - -", "bo 3 - 3 - - - -")
-    totals = board("cy", "trials")
+    totals = rows_of(send("cy", "trials"))
     expect totals == ["1 {anns}", "2 {bos}"] or totals == ["1 {bos}", "2 {anns}"]
   })
 }
@@ -1811,7 +1810,7 @@ test "of players who sign and reach for one broom at once, each keeps their sign
     rows: List<Text> = ["{rider} riding Nettle by {rider}"]
       + names.filter(name => name != rider).map(name => "{name} at the fence by {name}")
     expect replies.all(reply => reply.count("  riding Nettle  ") == 1)
-    for name in names { expect board(name, "who") == rows }
+    for name in names { expect rows_of(send(name, "who")) == rows }
   })
 }
 
@@ -1921,7 +1920,7 @@ test "every replay and every trick is what a plain model gives" (seed: u64) {
       outcome = model.ride(broom, name, letters, is_trial: false)
       told = send(name, "ride {broom.name}\n{leans(letters.first_bytes(outcome.ticks))}off")
       replay = send(name, "replay")
-      expect replay.lines().map(line => line.words().list().join(" ")) == outcome.replay
+      expect single_spaced(replay) == outcome.replay
       expect told.contains(replay) == outcome.has_fallen
       expect shed_lines(told) == outcome.shed
     }
@@ -1952,7 +1951,7 @@ test "a study with no warning shows first what's expected after any ride that en
       given = List.filled_by(1 + dice.below(4), _ => Lean.all[dice.below(3)].letter).join("")
       study = send("bo", "study {broom.name} {name} after {given}")
       if not study.contains("longer patterns") {
-        first_row = study.lines().get(2).map(row => row.words().list().join(" "))
+        first_row = rows_of(study).get(1)
         for whole in rides_ending_in(given) {
           match model.expectation(broom, name, whole) {
             some(expected) => expect first_row?.starts_with("{expected} ") == true
@@ -1995,11 +1994,10 @@ test "every trial, score and board is what a plain model gives" (seed: u64) {
       told = send(name, "{mount}\n{leans(letters.first_bytes(outcome.ticks))}off")
       expect told.lines().map(line => copy line).filter(line => line.contains(" scores "))
         == outcome.score
-      expect send(name, "replay").lines().map(line => line.words().list().join(" "))
-        == outcome.replay
+      expect single_spaced(send(name, "replay")) == outcome.replay
       expect shed_lines(told) == outcome.shed
-      expect board(name, "trials {broom.name}") == model.trials.board([broom], name)
-      expect board(name, "trials") == model.trials.board(Mount.all, name)
+      expect rows_of(send(name, "trials {broom.name}")) == model.trials.board([broom], name)
+      expect rows_of(send(name, "trials")) == model.trials.board(Mount.all, name)
     }
   })
 }
@@ -2055,11 +2053,7 @@ test "whoever comes, moves, signs or goes, who is what a plain model gives" (see
       }
 
       viewer = names[dice.below(4)]
-      if crowd.people.has(viewer) { expect board(viewer, "who") == crowd.who(viewer) }
+      if crowd.people.has(viewer) { expect rows_of(send(viewer, "who")) == crowd.who(viewer) }
     }
   })
-}
-
-fn shed_lines(told: Str) -> List<Text> {
-  told.lines().filter(line => line.starts_with("In the shed")).map(line => copy line)
 }
