@@ -158,7 +158,7 @@ test "a heckler who keeps coming back under new names is heard 600 times" {
     join(["ann"])
     _ = ride("ann", "nettle", "")
     for number in 0..100 {
-      _ = visit_from("heckler", "h{number}\nwatch nettle\n{"call boo\n".repeat(10)}quit")
+      _ = heckle("h{number}", "watch nettle", "boo")
       wait(30ms)
     }
 
@@ -262,11 +262,22 @@ test "whoever comes and goes, each address gets just the arrivals that a model g
 
 // ## Riding
 
-// Mounts the broom and sends each letter as a lean. Returns all that the rider is told.
-fn ride(name: Str, broom: Str, letters: Str) -> Text {
-  var told = send(name, "ride {broom}")
-  for letter in letters.chars { told.add(send(name, "{letter}")) }
+// Sends a command to mount, each letter as a lean, and the lines in `then`, all at once. Returns
+// all that the rider is told.
+fn mount_and_lean(name: Str, mount: Str, letters: Str, then: Str) -> Text {
+  var lines = [Text(mount)] + letters.chars.map(letter => "{letter}")
+  if then != "" { lines.push(then) }
+  told = send(name, lines.join("\n"))
+  expect not told.starts_with("Catch your breath")
   told
+}
+
+fn ride(name: Str, broom: Str, letters: Str, then: Str = "") -> Text {
+  mount_and_lean(name, "ride {broom}", letters, then)
+}
+
+fn trial(name: Str, broom: Str, letters: Str, then: Str = "") -> Text {
+  mount_and_lean(name, "trial {broom}", letters, then)
 }
 
 test "a rider who keeps leaning one way is thrown, and the broom is free again" {
@@ -523,7 +534,7 @@ test "every seal that a rider or a spectator sees is 32 digits of the hash of it
     join(["ann", "bo"])
     (broom, letters) = (each(Mount.all).name, each("l", "lrl", "ffff", "lrf".repeat(14)))
     _ = send("bo", "watch {broom}")
-    told = ride("ann", broom, letters) + send("ann", "off")
+    told = ride("ann", broom, letters, then: "off")
     seen = seals_in(told)
     expect seals_in(heard("bo")) == seen
 
@@ -566,8 +577,8 @@ fn told_before_leaning(expected: Lean?) -> Text {
   var told = ""
   with_server(() => {
     join(["bo"])
-    _ = ride("bo", "clover", expected.map(lean => lean.letter) else "") + send("bo", "off")
-    _ = ride("bo", "nettle", "l") + send("bo", "off")
+    _ = ride("bo", "clover", expected.map(lean => lean.letter) else "", then: "off")
+    _ = ride("bo", "nettle", "l", then: "off")
 
     join(["ann"])
     told = send("ann", "ride clover")
@@ -666,11 +677,9 @@ test "a long ride earns trust, which outlasts a fall and a restart, and then giv
 test "a broom is tame at 10 trust, and then gives 5 grip" {
   with_server(() => {
     join(["ann"])
-    for _ in 0..3 {
-      _ = ride("ann", "clover", "lrf".repeat(10)) + send("ann", "off")
-    }
+    for _ in 0..3 { _ = ride("ann", "clover", "lrf".repeat(10), then: "off") }
 
-    told = ride("ann", "clover", "lrflrflrfl") + send("ann", "off")
+    told = ride("ann", "clover", "lrflrflrfl", then: "off")
     expect told.contains("Tick 1  grip ####  ")
     expect told.contains("rises to 10. Clover is now tame, and will allow 5 grip.")
     expect ride("ann", "clover", "").contains("grip #####  ")
@@ -681,10 +690,7 @@ test "a broom is tame at 10 trust, and then gives 5 grip" {
 test "short rides earn nothing, however many there are, and nor does a fall on the tenth tick" {
   with_server(() => {
     join(["ann"])
-    for _ in 0..2 {
-      _ = ride("ann", "clover", "lrflrflrf")
-      _ = send("ann", "off")
-    }
+    for _ in 0..2 { _ = ride("ann", "clover", "lrflrflrf", then: "off") }
 
     expect ride("ann", "clover", "lrflrfllll").contains("throws ann into the hay on tick 10!")
     expect send("ann", "ranks").ends_with("0 of 6  0\n")
@@ -696,7 +702,7 @@ test "ranks lists ten riders, the most trusted first and the rest by name" {
     names = List.filled_by(12, at => "p{(at + 1).zero_pad(2)}")
     for name in names {
       join([name])
-      _ = ride(name, "clover", "lrf".repeat(if name == "p12" { 4 } else { 1 })) + send(name, "off")
+      _ = ride(name, "clover", "lrf".repeat(if name == "p12" { 4 } else { 1 }), then: "off")
     }
 
     expected: List<Text> = ["p12 0 of 6 1"] + names[..9].map(name => "{name} 0 of 6 0")
@@ -709,7 +715,7 @@ test "ranks lists ten riders, the most trusted first and the rest by name" {
 test "a broom catches a rider that it has never carried, by its stablemate's trick" {
   with_server(() => {
     join(["ann"])
-    told = ride("ann", "bramble", "llrrffllrrf") + send("ann", "off")
+    told = ride("ann", "bramble", "llrrffllrrf", then: "off")
     expect told.contains("In the shed, Bramble shows Clover a trick: watch ann after LR (1 catch).")
 
     // Clover couldn't have found a pattern of two leans by itself.
@@ -745,7 +751,7 @@ test "a broom that is out on a ride hears no tricks" {
     join(["ann", "bo"])
     _ = ride("bo", "bramble", "")
     expect not ride("ann", "clover", "ffff").contains("In the shed")
-    expect not (ride("ann", "clover", "f") + send("ann", "off")).contains("In the shed")
+    expect not ride("ann", "clover", "f", then: "off").contains("In the shed")
 
     // Nor does it hear from a broom that is moved in beside it.
     _ = ride("ann", "nettle", "ffff")
@@ -815,12 +821,19 @@ test "a heckler runs out of breath, and the ride goes on" {
   })
 }
 
-// Makes ten calls of this size beside Clover on each visit, since a new connection has new breath.
-fn heckle(visits: Int, size: Int) {
-  for _ in 0..visits {
-    join(["heckler"])
-    _ = send("heckler", "watch clover" + "\ncall {"o".repeat(size)}".repeat(10))
-    close("heckler")
+const long_call: Text = "o".repeat(990)
+
+// Arrives from town, types `move`, calls these words ten times and quits. Returns whether the name
+// was accepted. No time passes.
+fn heckle(name: Str, move: Str, words: Str) -> Bool {
+  calls = "call {words}\n".repeat(10)
+  visit_from("town", "{name}\n{move}\n{calls}quit").contains("Welcome, {name}.")
+}
+
+// Heckles this many times after each move, since a new connection has new breath.
+fn keep_heckling(times: Int, moves: [Str], words: Str) {
+  for _ in 0..times {
+    for move in moves { expect heckle("heckler", move, words) }
   }
 }
 
@@ -828,8 +841,8 @@ test "a heckler can't knock off a rider who has fallen behind" {
   with_server(() => {
     join(["ann", "bo"])
     _ = ride("ann", "clover", "l")
-    heckle(20, 990)
-    wait(90s)
+    keep_heckling(20, ["watch clover"], long_call)
+    wait(105s)
     expect send("bo", "brooms").contains("out with ann")
   })
 }
@@ -843,7 +856,7 @@ test "however much is called, a rider's leans are played, and no call is missed 
     // Ann reads nothing between her leans.
     var told = ""
     for (letter, counts) in [("l", "1  0  0"), ("l", "2  0  0"), ("r", "2  1  0")] {
-      heckle(visits, size)
+      keep_heckling(visits, ["watch clover"], "o".repeat(size))
       wait(pause)
       told.add(write_bytes("ann", "{letter}\n", 0s).bytes().utf8_lossy())
       wait(1s)
@@ -896,10 +909,9 @@ test "while memory is short, those who are in can move, call and get off without
     _ = ride("ann", "clover", "l")
     runtime.simulate_memory_shortage(true)
     _ = send("bo", "watch nettle\nwatch clover")
-    call = "o".repeat(990)
     for _ in 0..10 {
-      expect send("bo", "call {call}") == "Heard by 1.\n"
-      expect heard("ann") == "bo calls: {call}\n"
+      expect send("bo", "call {long_call}") == "Heard by 1.\n"
+      expect heard("ann") == "bo calls: {long_call}\n"
     }
 
     expect send("ann", "off").starts_with("ann slides off Clover after 1 tick.")
@@ -945,7 +957,7 @@ test "a study counts a broom's tricks with its own leans, and names their teache
 // ann rides Hemlock five times, and it teaches Thistle longer patterns than Thistle would find.
 fn teach_thistle() {
   for _ in 0..5 {
-    expect send("ann", "ride hemlock\n{leans("llrr".repeat(10))}").contains("throws ann")
+    expect ride("ann", "hemlock", "llrr".repeat(10)).contains("throws ann")
   }
 }
 
@@ -974,7 +986,7 @@ test "a study with too few leans says how many to give" {
 test "a study lists 12 habits, and says how to narrow the rest" {
   with_server(() => {
     join(["ann"])
-    _ = ride("ann", "hemlock", "llrfl") + send("ann", "off")
+    _ = ride("ann", "hemlock", "llrfl", then: "off")
     lines = send("ann", "study hemlock").lines()
     expect lines.size == 15 and lines[2..14].all(line => line.contains("%"))
     expect lines[14]
@@ -985,7 +997,7 @@ test "a study lists 12 habits, and says how to narrow the rest" {
 test "a study in which no habit fits still says that there are longer patterns" {
   with_server(() => {
     join(["ann"])
-    _ = ride("ann", "bramble", "lrf".repeat(3)) + send("ann", "off")
+    _ = ride("ann", "bramble", "lrf".repeat(3), then: "off")
     expect send("ann", "study clover after r") == """
       Clover doesn't know what to expect of ann yet.
       Clover also knows longer patterns. If the ride has had more leans, give the last 2.
@@ -1000,19 +1012,14 @@ const no_scores = "Nobody has a trial score here yet.\n"
 
 // Earns 3 trust from Clover, which never catches a rider who keeps all three leans level.
 fn qualify(name: Str) {
-  expect send(name, "ride clover\n{leans("lrf".repeat(10))}off").contains("after 30 ticks.")
+  expect ride(name, "clover", "lrf".repeat(10), then: "off").contains("after 30 ticks.")
 }
-
-// Puts each letter on a line.
-fn leans(letters: Str) -> Text { letters.chars.map(letter => "{letter}\n").join("") }
-
-// Begins a trial on Clover, and sends each letter as a lean. Returns all that the rider is told.
-fn trial(name: Str, letters: Str) -> Text { send(name, "trial clover\n{leans(letters)}") }
 
 test "a trial takes 3 trust from that broom, and has 3 grip whatever the trust" {
   with_server(() => {
     join(["ann", "bo"])
-    expect trial("ann", "") == "Clover doesn't trust you enough for a trial. It takes 3 trust.\n"
+    expect trial("ann", "clover", "")
+      == "Clover doesn't trust you enough for a trial. It takes 3 trust.\n"
     expect send("ann", "l").starts_with("You aren't on a broom.")
     qualify("ann")
     expect send("ann", "trial thistle")
@@ -1020,10 +1027,10 @@ test "a trial takes 3 trust from that broom, and has 3 grip whatever the trust" 
 
     _ = heard("bo")
     news = "ann swings onto Clover, a dozy hearth brush, for a trial."
-    told = trial("ann", "")
+    told = trial("ann", "clover", "")
     expect told.starts_with(news) and told.contains("Tick 1  grip ###  ")
     expect heard("bo") == "{news} To see it, type: watch clover\n"
-    expect trial("bo", "") == "Someone is riding Clover already.\n"
+    expect trial("bo", "clover", "") == "Someone is riding Clover already.\n"
     expect send("bo", "brooms").contains("on trial with ann")
     expect send("ann", "off") == "ann slides off Clover after 0 ticks.\n"
     expect send("ann", "trials") == no_scores
@@ -1034,8 +1041,8 @@ test "a trial takes 3 trust from that broom, and has 3 grip whatever the trust" 
 test "2 trust is too little for a trial, and a refusal leaves a spectator where they were" {
   with_server(() => {
     join(["ann", "bo"])
-    _ = send("ann", "ride clover\n{leans("lrf".repeat(9))}off\nwatch nettle")
-    expect trial("ann", "").starts_with("Clover doesn't trust you enough")
+    _ = ride("ann", "clover", "lrf".repeat(9), then: "off\nwatch nettle")
+    expect trial("ann", "clover", "").starts_with("Clover doesn't trust you enough")
     expect send("bo", "watch nettle\ncall hello").ends_with("Heard by 1.\n")
     expect ride("bo", "clover", "").contains("Tick 1")
   })
@@ -1060,7 +1067,7 @@ test "a trial's replay says that it was one, even after a restart" {
   with_server(() => {
     join(["ann"])
     qualify("ann")
-    _ = trial("ann", "l")
+    _ = trial("ann", "clover", "l")
     send_sigterm()
 
     start([])
@@ -1073,7 +1080,7 @@ test "a trial gives 20 seconds for each lean, and the next ordinary ride has its
   with_server(() => {
     join(["ann"])
     qualify("ann")
-    _ = trial("ann", "")
+    _ = trial("ann", "clover", "")
     for lean in ["l", "r", "f"] {
       wait(19s)
       expect send("ann", lean).starts_with("ann leans ")
@@ -1099,7 +1106,7 @@ test "no line but a lean keeps a trial going past 20 seconds, however many go un
   with_server(() => {
     join(["ann", "bo"])
     qualify("ann")
-    _ = trial("ann", "l")
+    _ = trial("ann", "clover", "l")
     wait(12s)
     _ = write_bytes("ann", "{each(every_command_but_a_lean)}\n".repeat(each(1, 4000)), 0s)
     wait(5s)
@@ -1117,7 +1124,7 @@ test "a trial shuts out studies and calls, and the next ordinary ride doesn't" {
     qualify("ann")
     for name in ["bo", "cy"] { _ = send(name, "watch clover") }
     bramble = send("bo", "study bramble")
-    _ = trial("ann", "")
+    _ = trial("ann", "clover", "")
     for form in ["", " ann", " after l", " bo after l"] {
       expect send("bo", "study clover{form}") == on_trial
     }
@@ -1146,7 +1153,7 @@ test "a rider on trial can still call, and a rider elsewhere is told of the tria
   with_server(() => {
     join(["ann", "bo"])
     qualify("ann")
-    _ = trial("ann", "") + send("bo", "watch clover")
+    _ = trial("ann", "clover", "") + send("bo", "watch clover")
     expect send("bo", "call hello") == "Nobody is near enough to hear.\n"
     expect send("ann", "call quiet") == "Heard by 1.\n"
     _ = ride("bo", "nettle", "")
@@ -1160,7 +1167,7 @@ test "no command gets a rider on trial any word that another player has typed bu
   with_server(() => {
     join(["ann", "bo"])
     qualify("ann")
-    _ = trial("ann", "l")
+    _ = trial("ann", "clover", "l")
     _ = send("bo", "call psst\nride nettle\ncall psst\nl\noff\nwatch clover\ncall psst\npsst")
     _ = send("bo", "study bramble psst\nreplay psst\nsign psst")
     commands = every_command_but_a_lean + ["seals bo", "trials clover", "r", "off"]
@@ -1208,7 +1215,7 @@ test "however a trial ends, its broom can be studied again" {
   with_server(() => {
     join(["ann", "bo"])
     qualify("ann")
-    _ = trial("ann", "l")
+    _ = trial("ann", "clover", "l")
     match each("off", "quit", "l\nl\nl", "hang up", "sit still", "full disk") {
       "hang up" => close("ann")
       "sit still" => wait(20s)
@@ -1227,7 +1234,7 @@ test "however a trial ends, its broom can be studied again" {
 
 // Repeats l, r, f in a trial on Clover for this many ticks, gets off, and returns the score's line.
 fn score(name: Str, ticks: Size) -> Text {
-  told = trial(name, "lrf".repeat(14).first_bytes(ticks)) + send(name, "off")
+  told = trial(name, "clover", "lrf".repeat(14).first_bytes(ticks), then: "off")
   told.lines().first_where(line => line.starts_with("{name} scores ")) else panic("no score")
 }
 
@@ -1236,7 +1243,7 @@ test "the tick that throws a rider doesn't count, and all who hear of the fall h
     join(["ann", "bo", "cy"])
     qualify("ann")
     _ = send("bo", "watch clover")
-    told = trial("ann", "lrflrflrfllll")
+    told = trial("ann", "clover", "lrflrflrfllll")
     expect told.contains("10 ticks! Clover's trust in ann rises to 4.\nTick 11  grip ###  ")
     expect told.count("CAUGHT!") == 3
     for news in [told, heard("bo"), heard("cy")] {
@@ -1272,7 +1279,7 @@ test "spectators hear the score of a rider who leaves, and it stands" {
   with_server(() => {
     join(["ann", "bo", "cy"])
     for name in ["ann", "bo"] { qualify(name) }
-    _ = send("bo", "watch clover") + trial("ann", "lrf")
+    _ = send("bo", "watch clover") + trial("ann", "clover", "lrf")
     if each(false, true) { close("ann") } else { _ = send("ann", "quit") }
     for name in ["bo", "cy"] {
       expect heard(name)
@@ -1289,7 +1296,7 @@ test "a trial that a failed save calls off scores the ticks before it" {
     qualify("ann")
     (letters, line) =
       each(("", ""), ("lrf", "ann scores 3 in a trial on Clover. A paddock record!\n"))
-    _ = send("bo", "watch clover") + trial("ann", letters) + heard("bo")
+    _ = send("bo", "watch clover") + trial("ann", "clover", letters) + heard("bo")
     set_disk_fault(:full)
     expect send("ann", "l")
       == "That tick may not have been saved, so the ride is called off.\n{line}"
@@ -1301,7 +1308,7 @@ test "a trial's score stands after a crash, which opens its broom again" {
   with_server(() => {
     join(["ann"])
     qualify("ann")
-    _ = trial("ann", "lrflrflrf")
+    _ = trial("ann", "clover", "lrflrflrf")
     if each(false, true) { kill() } else { power_loss() }
 
     start([])
@@ -1311,7 +1318,7 @@ test "a trial's score stands after a crash, which opens its broom again" {
 
     // Its totals are level, so it has no habit to list.
     expect send("ann", "study clover") == "Clover doesn't know what to expect of ann yet.\n"
-    expect trial("ann", "lrf".repeat(13) + "l")
+    expect trial("ann", "clover", "lrf".repeat(13) + "l")
       .contains("ann rode all 40 ticks!\nann scores 40 in a trial on Clover. A paddock record!\n")
   })
 }
@@ -1323,14 +1330,14 @@ test "a board lists ten riders, and then the viewer if they have a score further
   with_server(() => {
     names: List<Text> = ["ann"] + List.filled_by(10, at => "p{at + 2}") + ["bo"]
     for name in names { join([name]) }
-    _ = send("ann", "ride thistle\n{leans(past_thistle.0)}off")
-    _ = send("ann", "trial thistle\n{leans(past_thistle.1)}off")
+    _ = ride("ann", "thistle", past_thistle.0, then: "off")
+    _ = trial("ann", "thistle", past_thistle.1, then: "off")
     for at, name in names {
       qualify(name)
       _ = score(name, at + 1)
 
       // This levels Clover's totals again.
-      _ = send(name, "ride clover\n{leans("lrf"[(at + 1) % 3..])}off")
+      _ = ride(name, "clover", "lrf"[(at + 1) % 3..], then: "off")
     }
 
     ten = List.filled_by(10, at => "{at + 1} {names[11 - at]} {12 - at}")
@@ -1446,6 +1453,8 @@ test "who lists 30 at most, and counts the others" {
 // keepalive. slow/lost_networks.py has players who are sent a line, or nothing at all.
 const fill_buffer: Text = "\nhelp".repeat(28)
 
+const clover_and_fence: [Str; 2] = ["watch clover", "unwatch"]
+
 // Connects from a machine of the player's own, sends their name and these lines, and reads nothing.
 fn join_from_afar(name: Str, lines: Str) -> net.Conn {
   connection = host(name).run_function(() => {
@@ -1481,14 +1490,6 @@ test "five minutes after players lose their networks, they're gone and their nam
   })
 }
 
-// Sends this many times 10 KB of calls to Clover, and as much to the fence.
-fn call_around(visits: Int) {
-  calls = "call {"o".repeat(990)}\n".repeat(10)
-  for _ in 0..visits {
-    for place in ["watch clover", "unwatch"] { _ = visit_from("town", "cy\n{place}\n{calls}quit") }
-  }
-}
-
 test "whatever a player was doing, and whatever news follows, a lost network frees their name" {
   with_server(() => {
     join(["ann"])
@@ -1501,8 +1502,10 @@ test "whatever a player was doing, and whatever news follows, a lost network fre
     // The first news may come as late as keepalive would have noticed, and a flood may follow it.
     (first_news, flood) = (each(25, 90, 200), each(none, some(0), some(55)))
     for second in 0..295 by 5 {
-      if second == first_news { call_around(4) }
-      if flood is some(later) and second == first_news + later { call_around(12) }
+      if second == first_news { keep_heckling(4, clover_and_fence, long_call) }
+      if flood is some(later) and second == first_news + later {
+        keep_heckling(12, clover_and_fence, long_call)
+      }
 
       wait(5s)
     }
@@ -1517,9 +1520,9 @@ test "a player who is silent but reads may stay, however seldom or much they're 
     join(["bo"])
     (pause, visits) = (each(1s, 50s), each(1, 8))
     for _ in 0..3 {
-      call_around(visits)
+      keep_heckling(visits, clover_and_fence, long_call)
       wait(pause)
-      expect read_for(5s, "bo").contains("cy calls: ")
+      expect read_for(5s, "bo").contains("heckler calls: ")
       wait(each(0s, 10m))
     }
 
@@ -1533,7 +1536,7 @@ test "a rider who reads nothing stays on, and has a minute afterward to see thei
     _ = send("bo", "watch sorrel")
     ann = join_from_afar("ann", "ride clover")
     for _ in 0..4 {
-      call_around(8)
+      keep_heckling(8, clover_and_fence, long_call)
       wait(100s)
       expect rows_of(send("bo", "who"))[0] == "ann riding Clover"
       host("ann").run_function(() => ann.add("l\n"))
@@ -1676,7 +1679,7 @@ test "a rider on trial sees no sign but their own until it's over, and others se
   with_server(() => {
     join(["ann", "bo", "cy"])
     qualify("ann")
-    _ = send("cy", "sign before\nride nettle") + trial("ann", "l")
+    _ = send("cy", "sign before\nride nettle") + trial("ann", "clover", "l")
     _ = send("bo", "watch clover\nsign not left")
     expect send("ann", "sign hush") == sign_is_up
     expect send("ann", "who") == """
@@ -1768,7 +1771,7 @@ test "whatever fails, a trial's tick and its score are saved together, and no be
   with_server(() => {
     join(["ann"])
     qualify("ann")
-    _ = score("ann", 3) + trial("ann", "lrf")
+    _ = score("ann", 3) + trial("ann", "clover", "lrf")
     reply = simulate(() => send("ann", "l"))
 
     close("ann")
@@ -1783,8 +1786,8 @@ test "two trials at once each keep their own broom shut, and their own score" {
   with_server(() => {
     join(["ann", "bo", "cy"])
     qualify("ann")
-    _ = send("bo", "ride thistle\n{leans(past_thistle.0)}off")
-    _ = trial("ann", "lr") + send("bo", "trial thistle\n{leans(past_thistle.1.first_bytes(2))}")
+    _ = ride("bo", "thistle", past_thistle.0, then: "off")
+    _ = trial("ann", "clover", "lr") + trial("bo", "thistle", past_thistle.1.first_bytes(2))
     expect send("ann", "study thistle") == "You can't study from up there.\n"
     names: List<Str> = ["ann", "bo"]
     _ = simulate(only: [], () => tasks.map(names, name => send(name, "f")))
@@ -1854,7 +1857,7 @@ fn paddock_after(ann: Act, bo: Act, order: [Str], gap: Duration) -> Text {
     join(["ann", "bo", "cy"])
 
     // So that a new rider is caught by what a broom knows of anyone, which makes that a trick.
-    for broom in ["clover", "bramble", "nettle"] { _ = send("cy", "ride {broom}\nl\noff") }
+    for broom in ["clover", "bramble", "nettle"] { _ = ride("cy", broom, "l", then: "off") }
 
     (anns_line, bos_line) = (prepare("ann", ann), prepare("bo", bo))
     set_disk_fault(:slow(1s), optional: true)
@@ -1889,8 +1892,7 @@ test "each broom remembers as many leans as the model's does" {
   with_server(() => {
     join(["ann"])
     broom = each(Mount.all)
-    _ = ride("ann", broom.name, "llrfl")
-    _ = send("ann", "off")
+    _ = ride("ann", broom.name, "llrfl", then: "off")
     study = send("ann", "study {broom.name} after llrf")
     for size in 1..=4 {
       expect study.contains("ann after {"LLRF".last_bytes(size)} ") == (size <= broom.span)
@@ -1918,7 +1920,7 @@ test "every replay and every trick is what a plain model gives" (seed: u64) {
       routine = List.filled_by(1 + dice.below(20), _ => Lean.all[dice.below(3)].letter).join("")
       letters = routine.repeat(60).first_bytes(1 + dice.below(60))
       outcome = model.ride(broom, name, letters, is_trial: false)
-      told = send(name, "ride {broom.name}\n{leans(letters.first_bytes(outcome.ticks))}off")
+      told = ride(name, broom.name, letters.first_bytes(outcome.ticks), then: "off")
       replay = send(name, "replay")
       expect single_spaced(replay) == outcome.replay
       expect told.contains(replay) == outcome.has_fallen
@@ -1943,7 +1945,7 @@ test "a study with no warning shows first what's expected after any ride that en
       routine = List.filled_by(1 + dice.below(6), _ => Lean.all[dice.below(3)].letter).join("")
       letters = routine.repeat(20).first_bytes(1 + dice.below(20))
       outcome = model.ride(broom, name, letters, is_trial: false)
-      _ = send(name, "ride {broom.name}\n{leans(letters.first_bytes(outcome.ticks))}off")
+      _ = ride(name, broom.name, letters.first_bytes(outcome.ticks), then: "off")
     }
 
     for _ in 0..20 {
@@ -1991,7 +1993,7 @@ test "every trial, score and board is what a plain model gives" (seed: u64) {
       letters = List.filled_by(size, _ => Lean.all[dice.below(3)].letter).join("")
       outcome = model.ride(broom, name, letters, is_trial)
       mount = "{if is_trial { "trial" } else { "ride" }} {broom.name}"
-      told = send(name, "{mount}\n{leans(letters.first_bytes(outcome.ticks))}off")
+      told = mount_and_lean(name, mount, letters.first_bytes(outcome.ticks), then: "off")
       expect told.lines().map(line => copy line).filter(line => line.contains(" scores "))
         == outcome.score
       expect single_spaced(send(name, "replay")) == outcome.replay
