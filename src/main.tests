@@ -7,51 +7,17 @@ import sha256
 import tasks
 import server/scenarios {
   close, host, kill, partition, power_loss, send_sigterm, set_disk_fault, start, wait, write_bytes,
-  write_bytes_until,
 }
 import ./habits { Lean }
 import ./model { Allowance, Crowd, Model, Mount, Person }
-import ./scenes/replies { rows_of, seals_in, shed_lines, single_spaced }
+import ./scenes/players {
+  every_command_but_a_lean, heard, heckle, join, keep_heckling, long_call, mount_and_lean,
+  past_thistle, qualify, read_for, read_to_end, ride, score, send, stop_reading, trial, visit_from,
+  with_server,
+}
+import ./scenes/replies { longer_patterns, no_scores, rows_of, seals_in, shed_lines, single_spaced }
 
 with scenarios
-
-fn with_server(scenario: fn()) {
-  scenarios.run(main, settings: ["--listen", ":8090"], scenario)
-}
-
-// Sends a line on the named connection, which stays open, and returns the reply. Earlier news is
-// skipped.
-fn send(connection: Str, line: Str) -> Text {
-  _ = heard(connection)
-  write_bytes(connection, "{line}\n", 5s).bytes().utf8_lossy()
-}
-
-// Returns what has arrived unasked.
-fn heard(connection: Str) -> Text { write_bytes(connection, "", 200ms).bytes().utf8_lossy() }
-
-// Sends `after`, and returns all that arrives in this time. Unlike `send`, it skips no earlier
-// news and reads on through pauses.
-fn read_for(time: Duration, connection: Str, after: Str = "") -> Text {
-  write_bytes_until(connection, after, time, _ => false).bytes().utf8_lossy()
-}
-
-// Returns all that the server says until it hangs up.
-fn read_to_end(connection: net.Conn) -> Text {
-  var told = List<u8>()
-  while connection.next() is some(bytes) { told.append(bytes) }
-  told.utf8_lossy()
-}
-
-// Asks for more than the connection can hold, so that the server has to wait to send the rest.
-fn stop_reading(connection: Str) { _ = write_bytes(connection, "help\n".repeat(500), 0s) }
-
-// Connects a player for each name, on a connection of that name.
-fn join(names: [Str]) {
-  for name in names {
-    expect heard(name).ends_with("What's your name, apprentice?\n")
-    expect send(name, name).starts_with("Welcome, {name}.")
-  }
-}
 
 test "a name belongs to one connection at a time" {
   with_server(() => {
@@ -129,16 +95,6 @@ test "a shutdown says goodbye" {
 // ## Arrivals
 
 const too_many_arrivals = "Too many arrivals from your address. Try again in a minute.\n"
-
-// Connects from the named machine, which has an address of its own, and sends these lines. Returns
-// all that the server says until it hangs up. No time passes.
-fn visit_from(machine: Str, lines: Str) -> Text {
-  host(machine).run_function(() => {
-    connection = net.connect("server", 8090)
-    connection.add("{lines}\n")
-    read_to_end(connection)
-  })
-}
 
 // Gives a good name and quits, and returns whether the name was accepted.
 fn arrive_from(machine: Str) -> Bool {
@@ -261,24 +217,6 @@ test "whoever comes and goes, each address gets just the arrivals that a model g
 }
 
 // ## Riding
-
-// Sends a command to mount, each letter as a lean, and the lines in `then`, all at once. Returns
-// all that the rider is told.
-fn mount_and_lean(name: Str, mount: Str, letters: Str, then: Str) -> Text {
-  var lines = [Text(mount)] + letters.chars.map(letter => "{letter}")
-  if then != "" { lines.push(then) }
-  told = send(name, lines.join("\n"))
-  expect not told.starts_with("Catch your breath")
-  told
-}
-
-fn ride(name: Str, broom: Str, letters: Str, then: Str = "") -> Text {
-  mount_and_lean(name, "ride {broom}", letters, then)
-}
-
-fn trial(name: Str, broom: Str, letters: Str, then: Str = "") -> Text {
-  mount_and_lean(name, "trial {broom}", letters, then)
-}
 
 test "a rider who keeps leaning one way is thrown, and the broom is free again" {
   with_server(() => {
@@ -598,30 +536,6 @@ fn told_before_leaning(expected: Lean?) -> Text {
   told
 }
 
-const every_command_but_a_lean: List<Text> = [
-  "sign hello",
-  "who",
-  "sign",
-  "brooms",
-  "ranks",
-  "trials",
-  "help",
-  "ride clover",
-  "ride nettle",
-  "trial clover",
-  "watch clover",
-  "unwatch",
-  "study clover",
-  "study clover bo after l",
-  "study bramble",
-  "call hello",
-  "replay",
-  "seals",
-  "replay bo",
-  "swap clover nettle",
-  "what",
-]
-
 test "apart from the seal's digits, a rider is told the same whatever the buck is" {
   expect told_before_leaning(each(Lean.all)) == told_before_leaning(none)
 }
@@ -821,22 +735,6 @@ test "a heckler runs out of breath, and the ride goes on" {
   })
 }
 
-const long_call: Text = "o".repeat(990)
-
-// Arrives from town, types `move`, calls these words ten times and quits. Returns whether the name
-// was accepted. No time passes.
-fn heckle(name: Str, move: Str, words: Str) -> Bool {
-  calls = "call {words}\n".repeat(10)
-  visit_from("town", "{name}\n{move}\n{calls}quit").contains("Welcome, {name}.")
-}
-
-// Heckles this many times after each move, since a new connection has new breath.
-fn keep_heckling(times: Int, moves: [Str], words: Str) {
-  for _ in 0..times {
-    for move in moves { expect heckle("heckler", move, words) }
-  }
-}
-
 test "a heckler can't knock off a rider who has fallen behind" {
   with_server(() => {
     join(["ann", "bo"])
@@ -961,10 +859,6 @@ fn teach_thistle() {
   }
 }
 
-fn longer_patterns(title: Str, size: Int) -> Text {
-  "{title} also knows longer patterns. If the ride has had more leans, give the last {size}."
-}
-
 test "a study with too few leans says how many to give" {
   with_server(() => {
     join(["ann"])
@@ -1007,13 +901,6 @@ test "a study in which no habit fits still says that there are longer patterns" 
 }
 
 // ## Trials
-
-const no_scores = "Nobody has a trial score here yet.\n"
-
-// Earns 3 trust from Clover, which never catches a rider who keeps all three leans level.
-fn qualify(name: Str) {
-  expect ride(name, "clover", "lrf".repeat(10), then: "off").contains("after 30 ticks.")
-}
 
 test "a trial takes 3 trust from that broom, and has 3 grip whatever the trust" {
   with_server(() => {
@@ -1232,12 +1119,6 @@ test "however a trial ends, its broom can be studied again" {
 
 // ## Scores
 
-// Repeats l, r, f in a trial on Clover for this many ticks, gets off, and returns the score's line.
-fn score(name: Str, ticks: Size) -> Text {
-  told = trial(name, "clover", "lrf".repeat(14).first_bytes(ticks), then: "off")
-  told.lines().first_where(line => line.starts_with("{name} scores ")) else panic("no score")
-}
-
 test "the tick that throws a rider doesn't count, and all who hear of the fall hear the score" {
   with_server(() => {
     join(["ann", "bo", "cy"])
@@ -1322,9 +1203,6 @@ test "a trial's score stands after a crash, which opens its broom again" {
       .contains("ann rode all 40 ticks!\nann scores 40 in a trial on Clover. A paddock record!\n")
   })
 }
-
-// Thistle never catches these leans, for 30 ticks and then for 14.
-const past_thistle = ("lrlfrrfllrlffrrfllrllffrrflrll", "ffrrflfflrrllf")
 
 test "a board lists ten riders, and then the viewer if they have a score further down" {
   with_server(() => {

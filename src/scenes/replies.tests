@@ -1,4 +1,4 @@
-// Helpers that pick apart what the server has said.
+// Helpers that pick apart what the server has said, and words that several files expect of it.
 
 // Each line, with single spaces between its words.
 pub fn single_spaced(told: Str) -> List<Text> {
@@ -14,4 +14,10 @@ pub fn seals_in(told: Str) -> List<Text> {
 
 pub fn shed_lines(told: Str) -> List<Text> {
   told.lines().filter(line => line.starts_with("In the shed")).map(line => copy line)
+}
+
+pub const no_scores = "Nobody has a trial score here yet.\n"
+
+pub fn longer_patterns(title: Str, size: Int) -> Text {
+  "{title} also knows longer patterns. If the ride has had more leans, give the last {size}."
 }
