@@ -1,7 +1,7 @@
 // What has lately been told in each place. It's kept once, however many have yet to read it, so a
 // crowd's news takes no more memory than one listener's.
 import shared_state { Table, Visitor }
-import ./herd { Broom }
+import ./places { Place }
 
 // A guest who falls further behind than this may miss news, but keeps their place and their ride.
 pub const max_backlog = 64 << 10
@@ -40,23 +40,21 @@ fn Feed.lines_at(self, position: Size) -> Str {
 }
 
 // The whole lines between two positions in a place's feed.
-pub data Stretch { place: Broom?, from: Size, to: Size }
+pub data Stretch { place: Place, from: Size, to: Size }
 
-// A place is a broom, or none for the fence.
-pub type News { feeds: Table<Broom?, Feed> = Table() }
+pub type News { feeds: Table<Place, Feed> = Table() }
 
 pub fn News.new() -> News {
   var news = News {}
-  news.feeds.put(none, Feed {})
-  for broom in Broom.all { news.feeds.put(broom, Feed {}) }
+  for place in places.all { news.feeds.put(place, Feed {}) }
   news
 }
 
 pub fn News.visit_tables(edit self, edit visitor: Visitor) { @feeds.visit(edit visitor) }
 
-pub fn News.end(self, place: Broom?) -> Size { @feeds.at(place).end }
+pub fn News.end(self, place: Place) -> Size { @feeds.at(place).end }
 
-pub fn News.add(edit self, place: Broom?, text: Str) { @feeds.at_to_edit(place).add("{text}\n") }
+pub fn News.add(edit self, place: Place, text: Str) { @feeds.at_to_edit(place).add("{text}\n") }
 
 // Takes as many whole lines from the start of `unread` as fit in `max_size` bytes. A notice stands
 // in for those that are no longer kept.

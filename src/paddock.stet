@@ -7,6 +7,7 @@ import ./arrivals { Gate, Refusal }
 import ./herd { Broom }
 import ./memory
 import ./news { News, Stretch }
+import ./places { Place }
 import ./rides { RideKind }
 
 // A call that more than `small_audience` would hear costs its place one token for each of them.
@@ -19,9 +20,8 @@ const visit_ended = tasks.Notify.new()
 // The news that a guest has yet to be sent: `earlier`, and then their place's from `since` on.
 data Outbox { earlier: List<Stretch> = [], since: Size }
 
-// `beside` is the broom that the guest is riding or watching, or none for one at the fence.
 data Guest {
-  beside: Broom? = none,
+  place: Place = :fence,
   sign: Text? = none,
   has_left: Bool = false,
   outbox: Outbox,
@@ -39,8 +39,8 @@ pub type Paddock {
   pub readonly riders: Map<Broom, Rider> = Map(),
 
   // By place. The guests there are counted as they move, so that a call needn't go through them.
-  headcounts: Map<Broom?, Size> = Map(),
-  noise: Map<Broom?, Bucket> = Map(),
+  headcounts: Map<Place, Size> = Map(),
+  noise: Map<Place, Bucket> = Map(),
 }
   claim every method except [mount, dismount, leave] { identical(@riders, old @riders) }
   claim every method except [set_sign, leave] {
@@ -109,8 +109,8 @@ pub fn Paddock.enter(edit self, name: Str) {
     other == name or @guests.get(other) == (old @guests).get(other)
   }
 
-  @guests.put(name, Guest { outbox: Outbox { since: @news.end(none) } })
-  @headcounts.get_or_insert(none, 0) += 1
+  @guests.put(name, Guest { outbox: Outbox { since: @news.end(:fence) } })
+  @headcounts.get_or_insert(:fence, 0) += 1
 }
 
 // Takes a guest off the roll. They keep their name and their broom until `leave`, since a ride may
@@ -134,7 +134,7 @@ pub fn Paddock.leave(edit self, name: Str) {
 
   @dismount(name)
   @guests.remove(name)
-  @headcounts[none] -= 1
+  @headcounts[:fence] -= 1
 }
 
 // Returns false if the broom has a rider.
@@ -146,7 +146,7 @@ pub fn Paddock.mount(edit self, name: Str, broom: Broom, kind: RideKind) -> Bool
   claim every ridden, rider in old @riders { @riders.get(ridden) == rider }
 
   if @riders.has(broom) { return false }
-  @stand(name, broom)
+  @stand(name, :beside(broom))
   @riders[broom] = Rider { name, kind }
   true
 }
@@ -160,7 +160,7 @@ pub fn Paddock.dismount(edit self, name: Str) {
   // Moving leaves a rider on trial with no news of it, so that has to come before it ends.
   claim if (old @guests).has(name) { @unread(name) == (old self).unread(name) }
 
-  @stand(name, none)
+  @stand(name, :fence)
   @riders.retain((_, rider) => rider.name != name)
 }
 
@@ -181,19 +181,19 @@ fn Paddock.is_rider_on_trial(self, name: Str) -> Bool {
   @riders.any((_, rider) => rider.kind is :trial and rider.name == name)
 }
 
-pub fn Paddock.stand(edit self, name: Str, beside: Broom?) {
+pub fn Paddock.stand(edit self, name: Str, place: Place) {
   claim every other: Text {
     other == name or @guests.get(other) == (old @guests).get(other)
   }
 
   unread = @unread(name)
   @headcounts[@place_of(name)] -= 1
-  @headcounts.get_or_insert(beside, 0) += 1
-  @guests.at_to_edit(name).beside = beside
+  @headcounts.get_or_insert(place, 0) += 1
+  @guests.at_to_edit(name).place = place
   @set_unread(name, unread)
 }
 
-pub fn Paddock.place_of(self, name: Str) -> Broom? { @guests.at(name).beside }
+pub fn Paddock.place_of(self, name: Str) -> Place { @guests.at(name).place }
 
 // ## Who is here
 
@@ -231,9 +231,9 @@ pub fn Paddock.roll(self, viewer: Str, max_listed: Size) -> Roll {
     match row.whereabouts {
       :riding(broom) => @riders.get(broom)?.name == row.name
       :watching(broom) => {
-        @guests.get(row.name)?.beside == broom and @riders.get(broom)?.name != row.name
+        @guests.get(row.name)?.place == :beside(broom) and @riders.get(broom)?.name != row.name
       }
-      :at_the_fence => @guests.get(row.name)?.beside is none
+      :at_the_fence => @guests.get(row.name)?.place == :fence
     }
   }
 
@@ -261,7 +261,7 @@ fn Paddock.sighting(self, viewer: Str, name: Str) -> Sighting {
 }
 
 fn Paddock.whereabouts(self, name: Str) -> Whereabouts {
-  broom = @place_of(name) else return :at_the_fence
+  :beside(broom) = @place_of(name) else return :at_the_fence
   if @riders.get(broom)?.name == name { :riding(broom) } else { :watching(broom) }
 }
 
@@ -316,7 +316,7 @@ fn Paddock.unread(self, name: Str) -> List<Stretch> {
 
   guest = @guests.at(name)
   if @is_rider_on_trial(name) { return guest.outbox.earlier }
-  latest = Stretch { place: guest.beside, from: guest.outbox.since, to: @news.end(guest.beside) }
+  latest = Stretch { place: guest.place, from: guest.outbox.since, to: @news.end(guest.place) }
   if latest.from == latest.to { guest.outbox.earlier } else { guest.outbox.earlier + [latest] }
 }
 
@@ -332,10 +332,10 @@ fn Paddock.set_unread(edit self, name: Str, take unread: List<Stretch>) {
 }
 
 // How many are in one place, apart from the speaker and a rider on trial.
-fn Paddock.audience_size(self, speaker: Str, place: Broom?) -> Size {
+fn Paddock.audience_size(self, speaker: Str, place: Place) -> Size {
   var size = @headcounts.get(place) else 0
   if @place_of(speaker) == place { size -= 1 }
-  if place is some(broom) and @is_broom_on_trial(broom) and @riders[broom].name != speaker {
+  if place is :beside(broom) and @is_broom_on_trial(broom) and @riders[broom].name != speaker {
     size -= 1
   }
 
@@ -366,7 +366,7 @@ pub fn Paddock.call(edit self, edit tx: Tx, caller: Str, text: Str, now: Monoton
 
 // Sends text to everyone in one place but the speaker and a rider on trial, and returns how many
 // that is.
-pub fn Paddock.tell(edit self, edit tx: Tx, speaker: Str, place: Broom?, text: Str) -> Size {
+pub fn Paddock.tell(edit self, edit tx: Tx, speaker: Str, place: Place, text: Str) -> Size {
   // Nothing is kept for a rider on trial, so it can't reach them later either.
   claim every _, rider in @riders {
     if rider.kind is :trial and @guests.has(rider.name) {
@@ -383,9 +383,7 @@ pub fn Paddock.tell(edit self, edit tx: Tx, speaker: Str, place: Broom?, text: S
   listeners
 }
 
-pub fn news_at(place: Broom?) -> tasks.Notify {
-  news_added.derive_from_text(place?.name else "fence")
-}
+pub fn news_at(place: Place) -> tasks.Notify { news_added.derive_from_text(place.label()) }
 
 pub fn Paddock.has_news(self, name: Str) -> Bool {
   not @is_rider_on_trial(name) and not @unread(name).is_empty()

@@ -8,14 +8,16 @@ test "a rider who is sent too much misses some of it, and stays on the broom" {
   var here = Paddock {}, tx = Tx.for_test()
   for name in ["ann", "bo"] { here.enter(name) }
   expect here.mount("ann", :clover, :ordinary)
-  for _ in 0..1000 { _ = here.tell(edit tx, "bo", :clover, "boo".repeat(100)) }
+  for _ in 0..1000 {
+    _ = here.tell(edit tx, "bo", :beside(:clover), "boo".repeat(100))
+  }
 
   text = here.take_all_news("ann")
   expect (64 << 10) <= text.size < (67 << 10)
   expect text.starts_with("{missed_news}\n{"boo".repeat(100)}\n")
   expect here.riders.get(:clover)?.name == "ann"
 
-  _ = here.tell(edit tx, "bo", :clover, "again")
+  _ = here.tell(edit tx, "bo", :beside(:clover), "again")
   expect here.take_all_news("ann") == "again\n"
 }
 
@@ -23,7 +25,7 @@ test "news is taken in whole lines, and the rest waits its turn" {
   var here = Paddock {}, tx = Tx.for_test()
   for name in ["ann", "bo"] { here.enter(name) }
 
-  for line in ["olé", "hop", "là"] { _ = here.tell(edit tx, "bo", none, line) }
+  for line in ["olé", "hop", "là"] { _ = here.tell(edit tx, "bo", :fence, line) }
 
   expect here.take_news("ann", each(0..5)) == ""
   expect here.take_news("ann", each(5..9)) == "olé\n"
@@ -35,9 +37,9 @@ test "news from before a trial waits until it's over, and news during it is neve
   var here = Paddock {}, tx = Tx.for_test()
   for name in ["ann", "bo"] { here.enter(name) }
 
-  expect here.tell(edit tx, "bo", none, "before") == 1
+  expect here.tell(edit tx, "bo", :fence, "before") == 1
   expect here.mount("ann", :clover, :trial)
-  expect here.tell(edit tx, "bo", :clover, "during") == 0
+  expect here.tell(edit tx, "bo", :beside(:clover), "during") == 0
   expect not here.has_news("ann") and here.take_all_news("ann") == ""
 
   here.dismount("ann")
@@ -64,22 +66,22 @@ test "calls to over 100 reach 50,000 listeners in a burst and 5,000 a second, in
   expect here.calls_heard(600, now + 1s) == a_second_later
   expect here.take_all_news("p1") == "boo\n".repeat(at_once + a_second_later)
 
-  for number in 0..=listeners { here.stand("p{number}", :clover) }
+  for number in 0..=listeners { here.stand("p{number}", :beside(:clover)) }
   expect here.calls_heard(600, now + 1s) == at_once
 }
 
 // A line that a guest should hear. `told_before` is how many bytes had been told in its place.
-data Owed { line: Text, place: Broom?, told_before: Int }
+data Owed { line: Text, place: Place, told_before: Int }
 
 data Listener {
-  place: Broom? = none,
+  place: Place = :fence,
   is_on_trial: Bool = false,
   was_warned: Bool = false,
   owed: List<Owed> = [],
 }
 
 // Each line has to be the next that's owed, unless the notice has come before it.
-fn Listener.hear(edit self, text: Str, told: Map<Broom?, Int>) {
+fn Listener.hear(edit self, text: Str, told: Map<Place, Int>) {
   for line in text.lines() {
     if line == missed_news {
       @was_warned = true
@@ -92,7 +94,7 @@ fn Listener.hear(edit self, text: Str, told: Map<Broom?, Int>) {
 }
 
 // The notice stands for one line at least, and only for those that 64 KB has followed.
-fn Listener.skip(edit self, count: Size, told: Map<Broom?, Int>) {
+fn Listener.skip(edit self, count: Size, told: Map<Place, Int>) {
   expect @was_warned == (count > 0)
   expect @owed[..count].all(it => told[it.place] - it.told_before > 65_536)
   @owed.remove_range(0, count)
@@ -103,10 +105,10 @@ test "whoever comes, moves or speaks, each hears their news in order, or is told
   seed: u64,
 ) {
   var here = Paddock {}, tx = Tx.for_test(), dice = random.new(seed)
-  var listeners = Map<Text, Listener>(), told = Map<Broom?, Int>()
-  places: List<Broom?> = [none, :clover]
+  var listeners = Map<Text, Listener>(), told = Map<Place, Int>()
+  choices: List<Place> = [:fence, :beside(:clover)]
   for step in 0..120 {
-    (name, place) = (["ann", "bo", "cy"][dice.below(3)], places[dice.below(2)])
+    (name, place) = (["ann", "bo", "cy"][dice.below(3)], choices[dice.below(2)])
     if not listeners.has(name) {
       here.enter(name)
       listeners[name] = Listener {}
@@ -120,10 +122,10 @@ test "whoever comes, moves or speaks, each hears their news in order, or is told
       }
       1 | 2 if is_on_trial => {
         here.dismount(name)
-        listeners[name] = Listener { ..listeners[name], place: none, is_on_trial: false }
+        listeners[name] = Listener { ..listeners[name], place: :fence, is_on_trial: false }
       }
       1 => if here.mount(name, :clover, :trial) {
-        listeners[name] = Listener { ..listeners[name], place: :clover, is_on_trial: true }
+        listeners[name] = Listener { ..listeners[name], place: :beside(:clover), is_on_trial: true }
       }
       2 | 3 if not is_on_trial => {
         here.stand(name, place)

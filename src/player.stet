@@ -12,6 +12,7 @@ import ./herd { Broom }
 import ./memories { Lesson, Memories }
 import ./narration
 import ./paddock { Paddock, Present }
+import ./places { Place }
 import ./replays { Replay }
 import ./rides { Buck, Ride, RideKind, Turn }
 import ./scores { Marks }
@@ -67,8 +68,8 @@ pub fn Player.run(edit self, wish: Command) -> Text {
     :replay(rider) => show_latest_ride(rider else @name, replay => replay.text())
     :seals(rider) => show_latest_ride(rider else @name, replay => replay.seals())
     :swap(one, other) => @swap(one, other)
-    :watch(broom) => @watch(broom)
-    :unwatch => @watch(none)
+    :watch(broom) => @walk_to(:beside(broom))
+    :unwatch => @walk_to(:fence)
     :call(words) => @call(words)
     :study(broom, rider, after) => @study(broom, rider, after)
     :who => shared_state.read(Present, here => boards.who(here, @name))
@@ -127,8 +128,8 @@ fn Player.mount(edit self, broom: Broom, kind: RideKind) -> Text {
   @marks = database.state().scores.marks(@name, broom)
   news = narration.mounting(ride)
   prompt = @begin_turn(ride)
-  @tell(none, "{news} To see it, type: watch {broom.name}")
-  @tell(broom, "{news}\n{prompt}")
+  @tell(:fence, "{news} To see it, type: watch {broom.name}")
+  @tell(:beside(broom), "{news}\n{prompt}")
   "{news} Lean l, r or f, but not the way it expects.\n{prompt}"
 }
 
@@ -185,12 +186,12 @@ fn Player.lean(edit self, lean: Lean) -> Text {
 
   broom = ride.broom
   if ride.is_over() {
-    @tell(broom, story)
+    @tell(:beside(broom), story)
     return "{story}\n{@end_ride(ride, lessons)}"
   }
 
   story.add("\n{@begin_turn(ride)}")
-  @tell(broom, story)
+  @tell(:beside(broom), story)
   story
 }
 
@@ -229,7 +230,7 @@ pub fn Player.dismount(edit self) -> Text {
 
 fn Player.end_ride(self, ride: Ride, lessons: [Lesson]) -> Text {
   var story = narration.ending(ride) + narration.score(ride, @marks)
-  @tell(none, story)
+  @tell(:fence, story)
   if ride.has_fallen() { story.add("\n{Replay.of(ride).text()}") }
   story.add(narration.lessons(lessons))
   @step_down(ride.broom, story)
@@ -253,15 +254,14 @@ fn Player.swap(self, one: Broom, other: Broom) -> Text {
   }
 
   news = "{@name} has {one.title} and {other.title} trade stalls.{narration.lessons(lessons)}"
-  @tell(none, news)
+  @tell(:fence, news)
   news
 }
 
-// With none, the player goes back to the fence.
-fn Player.watch(self, place: Broom?) -> Text {
+fn Player.walk_to(self, place: Place) -> Text {
   if @turn is not none { return "You need both eyes on your own broom." }
   shared_state.change(Present, (here, _) => here.stand(@name, place))
-  broom = place else return "You wander back to the fence."
+  :beside(broom) = place else return "You wander back to the fence."
   match rider_of(broom) {
     some(rider) => "You're watching {rider} on {broom.title}."
     none => "You're watching {broom.title}, who has no rider yet."
@@ -303,8 +303,8 @@ fn Player.set_sign(self, words: Text?) -> Text {
   if words is none { "Your sign is down." } else { "Your sign is up." }
 }
 
-// Tells the others who are beside a broom, or with none, those at the fence.
-fn Player.tell(self, place: Broom?, text: Str) {
+// Tells the others who are in that place.
+fn Player.tell(self, place: Place, text: Str) {
   _ = shared_state.change(Present, (here, tx) => here.tell(edit tx, @name, place, text))
 }
 
@@ -320,6 +320,6 @@ fn Player.trust_of(self, broom: Broom) -> Size {
 fn Player.step_down(self, broom: Broom, story: Str) {
   claim before Paddock.dismount(_, name) { name == @name }
 
-  @tell(broom, story)
+  @tell(:beside(broom), story)
   shared_state.change(Present, (here, _) => here.dismount(@name))
 }
