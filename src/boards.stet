@@ -3,7 +3,7 @@ import unicode
 import ./habits { Prediction }
 import ./herd { Broom }
 import ./paddock { Paddock, Rider, Whereabouts }
-import ./scores { Scores }
+import ./scores { Board, Scores }
 import ./state { State }
 import ./trust
 
@@ -123,14 +123,13 @@ pub fn ranks(state: State) -> Text {
   lined_up(rows)
 }
 
-// The best trials on one broom, or with none, the best totals.
-pub fn trials(scores: Scores, board: Broom?, viewer: Str) -> Text {
+pub fn trials(scores: Scores, board: Board, viewer: Str) -> Text {
   var placings = scores.leaders(board, trials_shown)
   if placings.is_empty() { return "Nobody has a trial score here yet." }
   if scores.placing(board, viewer) is some(own) and own.place > trials_shown { placings.push(own) }
 
-  columns: List<Broom> = if board is none { copy Broom.all } else { [] }
-  heading: List<Text> = ["Place", "Apprentice", if board is none { "Total" } else { "Score" }]
+  columns: List<Broom> = if board is :totals { copy Broom.all } else { [] }
+  heading: List<Text> = ["Place", "Apprentice", if board is :totals { "Total" } else { "Score" }]
   var rows = List<List<Text>>()
   rows.push(heading + columns.map(broom => Text(broom.title)))
   for placing in placings {

@@ -13,9 +13,9 @@ test "a crowded board is what a plain model gives, whoever looks" (seed: u64) {
   }
 
   viewer = "p{dice.below(15)}"
-  expect rows_of(trials(scores, none, viewer)) == book.board(Mount.all, viewer)
+  expect rows_of(trials(scores, :totals, viewer)) == book.board(Mount.all, viewer)
   for broom in Mount.all {
-    expect rows_of(trials(scores, real(broom), viewer)) == book.board([broom], viewer)
+    expect rows_of(trials(scores, :broom(real(broom)), viewer)) == book.board([broom], viewer)
   }
 }
 

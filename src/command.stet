@@ -2,6 +2,7 @@
 import ./habits { Lean }
 import ./herd { Broom }
 import ./rides { RideKind }
+import ./scores { Board }
 
 const max_name_size = 16
 const max_sign_chars = 60
@@ -21,7 +22,7 @@ pub type Command =
   | sign(Text?)
   | brooms
   | ranks
-  | trials(Broom?)
+  | trials(Board)
   | help
   | quit
 
@@ -129,8 +130,8 @@ pub fn parse(line: Str) -> Command fails Unclear {
     ["sign", _, ..] => :sign(parse_sign(line.trim()["sign".size..].trim()))
     ["brooms"] => :brooms
     ["ranks"] => :ranks
-    ["trials"] => :trials(none)
-    ["trials", broom] => :trials(parse_broom(broom))
+    ["trials"] => :trials(:totals)
+    ["trials", broom] => :trials(:broom(parse_broom(broom)))
     ["help"] | ["?"] => :help
     ["quit"] => :quit
     else => fail Unclear { hint: "That isn't a command. Type help to see them." }
@@ -140,7 +141,7 @@ pub fn parse(line: Str) -> Command fails Unclear {
 expect parse("  BROOMS ") == :brooms
 expect parse("Ride Nettle") == :mount(:nettle, :ordinary)
 expect parse("Trial Nettle") == :mount(:nettle, :trial)
-expect parse("trials") == :trials(none) and parse("trials nettle") == :trials(:nettle)
+expect parse("trials") == :trials(:totals) and parse("trials nettle") == :trials(:broom(:nettle))
 expect parse("ride mop") fails Unclear { .. }
 expect parse(" Call  Go LEFT! ") == :call("Go LEFT!")
 expect parse("call a\rTick 2") fails Unclear { .. }

@@ -78,7 +78,7 @@ pub fn Player.run(edit self, wish: Command) -> Text {
       boards.brooms(database.state(), shared_state.read(Present, here => here.riders), @name)
     }
     :ranks => boards.ranks(database.state())
-    :trials(broom) => boards.trials(database.state().scores, broom, @name)
+    :trials(board) => boards.trials(database.state().scores, board, @name)
     :help => command.help
     :quit => {
       @see_off()

@@ -11,19 +11,27 @@ pub data Card { bests: Map<Text, Best> = Map() }
 
 pub fn Card.best(self, broom: Broom) -> Size { @bests.get(broom.name)?.score else 0 }
 
-// Each broom has a board, and none stands for the board of totals.
-fn board_name(board: Broom?) -> Text { board?.name else "" }
+// Each broom has a board, and there's one more for the totals over all of them.
+pub type Board = totals | broom(Broom)
+
+// A board's keys in the saved index begin with this.
+fn board_name(board: Board) -> Text {
+  match board {
+    :totals => ""
+    :broom(broom) => broom.name
+  }
+}
 
 // A total was reached when the latest of its bests was.
-pub fn Card.on_board(self, board: Broom?) -> Best {
+pub fn Card.on_board(self, board: Board) -> Best {
   bests = Broom.all
-    .filter(broom => board is none or board == broom)
+    .filter(broom => board is :totals or board == :broom(broom))
     .map(broom => @bests.get(broom.name) else Best {})
   Best { score: bests.sum(it => it.score), reached: bests.map(it => it.reached).max() else 0 }
 }
 
 // A board is in the order of these keys. A rider with no score there has none.
-fn Card.key(self, board: Broom?) -> (Text, Int, Int)? {
+fn Card.key(self, board: Board) -> (Text, Int, Int)? {
   best = @on_board(board)
   if best.score == 0 { none } else { (board_name(board), -best.score, best.reached) }
 }
@@ -32,7 +40,7 @@ data Boards { places: store.Index<(Text, Int, Int)> }
 
 Boards is store.Indexes<Text, Card> {
   fn add_keys(edit self, _name: Text, card: Card) {
-    for board in Broom.all.map(broom => some(broom)) + [none] {
+    for board in Broom.all.map(broom => Board.broom(broom)) + [:totals] {
       if card.key(board) is some(key) { @places.add(key) }
     }
   }
@@ -77,19 +85,19 @@ pub fn Scores.keeps_bests(self, before: Scores) -> Bool {
 pub data Marks { record: Size = 0, own_best: Size = 0 }
 
 pub fn Scores.marks(self, rider: Str, broom: Broom) -> Marks {
-  record = @leaders(broom, 1).first()?.card.best(broom) else 0
+  record = @leaders(:broom(broom), 1).first()?.card.best(broom) else 0
   Marks { record, own_best: @best(rider, broom) }
 }
 
 pub data Placing { place: Int, rider: Text, card: Card }
 
-pub fn Scores.leaders(self, board: Broom?, count: Size) -> List<Placing> {
+pub fn Scores.leaders(self, board: Board, count: Size) -> List<Placing> {
   rows = @cards.all_by(it => it.places).under(board_name(board)).limit(count).to_list()
   List.filled_by(rows.size, at => Placing { place: at + 1, rider: rows[at].0, card: rows[at].1 })
 }
 
 // Returns none if the rider has no score on that board.
-pub fn Scores.placing(self, board: Broom?, rider: Str) -> Placing? {
+pub fn Scores.placing(self, board: Board, rider: Str) -> Placing? {
   card = try @cards.get(rider)
   key = try card.key(board)
   ahead = @cards.all_by(it => it.places).under(board_name(board)).before(key).count()
