@@ -8,6 +8,7 @@ import system
 import tasks
 import server/listener
 import server/saved_state
+import ./admission
 import ./arrivals { Arrivals, Gate }
 import ./memories { Memories }
 import ./paddock { Paddock, Present }
@@ -48,9 +49,9 @@ claim never uses Paddock.roll except [Player.run]
 claim never uses Paddock.leave except [talk.leave]
 
 // The limit on arrivals is only asked at the gate, so it can't end a visit that has begun.
-claim never uses Gate except [paddock.admit]
-claim never uses Paddock.enter except [paddock.admit]
-claim never uses paddock.admit except [talk.admit]
+claim never uses Gate except [admission.admit]
+claim never uses Paddock.enter except [admission.admit]
+claim never uses admission.admit except [talk.ask_name]
 
 data Options is cli.Cli {
   listen: net.Address,  // where players connect

@@ -3,6 +3,7 @@ import net
 import shared_state
 import tasks
 import server/listener
+import ./admission
 import ./command
 import ./delivery { Delivery }
 import ./news
@@ -39,9 +40,9 @@ fn leave(name: Str) { shared_state.change(Present, (here, _) => here.leave(name)
 
 // Asks for a name until it gets one that's free. Returns none if the player quits or is turned
 // away.
-fn admit(edit connection: listener.Connection) -> Pass? {
+fn ask_name(edit connection: listener.Connection) -> Pass? {
   claim if succeeds and result is some(pass) {
-    last paddock.admit(name, _, _) returned :welcome and name == pass.name
+    last admission.admit(name, _, _) returned :welcome and name == pass.name
   }
 
   address = connection.address() else fail listener.EndReason.closed
@@ -57,7 +58,7 @@ fn admit(edit connection: listener.Connection) -> Pass? {
       continue
     }
 
-    match paddock.admit(name, address, Clock.monotonic()) {
+    match admission.admit(name, address, Clock.monotonic()) {
       :welcome => return Pass { name }
       :name_in_use => remark = "Someone called {name} is here already."
       :turned_away(:full) => fail listener.EndReason.full
@@ -70,7 +71,7 @@ fn admit(edit connection: listener.Connection) -> Pass? {
 }
 
 pub fn handle_connection(edit connection: listener.Connection) {
-  pass = admit(edit connection) else return
+  pass = ask_name(edit connection) else return
   connection.send("Welcome, {pass.name}.\n{command.help}\n")
   var player = Player(pass.name)
   converse(edit connection, edit player) catch reason {
