@@ -40,8 +40,8 @@ claim never uses Scores.raise except [State.record]
 claim never uses State.record except [State.advance]
 claim never uses State.advance except [Player.lean]
 
-// A broom is only freed by its own rider's connection.
-claim never uses Paddock.dismount except [Player.step_down, talk.leave]
+// A broom is only freed by its own rider's connection, as their ride or their visit ends.
+claim never uses Paddock.dismount except [Player.step_down]
 
 // A sign is only set or shown for a player's command, and only removed with its holder's Pass.
 claim never uses Paddock.set_sign except [Player.run]

@@ -4,7 +4,7 @@ import shared_state { SharedState, Table, Tx, Visitor }
 import tasks
 import ./herd { Broom }
 import ./news { News, Stretch }
-import ./places { Place }
+import ./places { Headcounts, Place }
 import ./rides { RideKind }
 
 // A call that more than `small_audience` would hear costs its place one token for each of them.
@@ -18,7 +18,7 @@ const visit_ended = tasks.Notify.new()
 data Outbox { earlier: List<Stretch> = [], since: Size }
 
 data Guest {
-  place: Place = :fence,
+  place: Place,
   sign: Text? = none,
   has_left: Bool = false,
   outbox: Outbox,
@@ -34,10 +34,11 @@ pub type Paddock {
   guests: Table<Text, Guest> = Table(),
   news: News = News(),
   pub readonly riders: Map<Broom, Rider> = Map(),
-
-  // By place. The guests there are counted as they move, so that a call needn't go through them.
-  headcounts: Map<Place, Size> = Map(),
   noise: Map<Place, Bucket> = Map(),
+
+  // A tally of the guests' places, so that a call needn't go through every guest. `enter`, `stand`
+  // and `leave` keep it, and nothing else adds, moves or removes a guest.
+  headcounts: Headcounts = Headcounts(),
 }
   claim every method except [mount, dismount, leave] { identical(@riders, old @riders) }
   claim every method except [set_sign, leave] {
@@ -67,8 +68,8 @@ pub fn Paddock.enter(edit self, name: Str) {
     other == name or @guests.get(other) == (old @guests).get(other)
   }
 
-  @guests.put(name, Guest { outbox: Outbox { since: @news.end(:fence) } })
-  @headcounts.get_or_insert(:fence, 0) += 1
+  @guests.put(name, Guest { place: :fence, outbox: Outbox { since: @news.end(:fence) } })
+  @headcounts.count_in(:fence)
 }
 
 // Takes a guest off the roll. They keep their name and their broom until `leave`, since a ride may
@@ -90,9 +91,9 @@ pub fn Paddock.leave(edit self, name: Str) {
     other == name or @guests.get(other) == (old @guests).get(other)
   }
 
-  @dismount(name)
+  @headcounts.count_out(@place_of(name))
   @guests.remove(name)
-  @headcounts[:fence] -= 1
+  @riders.retain((_, rider) => rider.name != name)
 }
 
 // Returns false if the broom has a rider.
@@ -145,8 +146,8 @@ pub fn Paddock.stand(edit self, name: Str, place: Place) {
   }
 
   unread = @unread(name)
-  @headcounts[@place_of(name)] -= 1
-  @headcounts.get_or_insert(place, 0) += 1
+  @headcounts.count_out(@place_of(name))
+  @headcounts.count_in(place)
   @guests.at_to_edit(name).place = place
   @set_unread(name, unread)
 }
@@ -291,7 +292,7 @@ fn Paddock.set_unread(edit self, name: Str, take unread: List<Stretch>) {
 
 // How many are in one place, apart from the speaker and a rider on trial.
 fn Paddock.audience_size(self, speaker: Str, place: Place) -> Size {
-  var size = @headcounts.get(place) else 0
+  var size = @headcounts.at(place)
   if @place_of(speaker) == place { size -= 1 }
   if place is :beside(broom) and @is_broom_on_trial(broom) and @riders[broom].name != speaker {
     size -= 1

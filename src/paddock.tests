@@ -114,6 +114,10 @@ test "whoever comes, moves or speaks, each hears their news in order, or is told
       listeners[name] = Listener {}
     }
 
+    for counted in choices {
+      expect here.headcounts.at(counted) == listeners.count((_, it) => it.place == counted)
+    }
+
     is_on_trial = listeners[name].is_on_trial
     match dice.below(12) {
       0 => {

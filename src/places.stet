@@ -12,3 +12,14 @@ pub fn Place.label(self) -> Str {
     :beside(broom) => broom.name
   }
 }
+
+// How many guests are in each place.
+pub type Headcounts { by_place: Map<Place, Size> = Map() }
+
+pub fn Headcounts.new() -> Headcounts { Headcounts {} }
+
+pub fn Headcounts.at(self, place: Place) -> Size { @by_place.get(place) else 0 }
+
+pub fn Headcounts.count_in(edit self, place: Place) { @by_place.get_or_insert(place, 0) += 1 }
+
+pub fn Headcounts.count_out(edit self, place: Place) { @by_place[place] -= 1 }
