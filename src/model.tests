@@ -110,7 +110,7 @@ pub fn Model.ride(edit self, broom: Mount, rider: Str, letters: Str, is_trial: B
     []
   }
 
-  Outcome { ticks, has_fallen, score, replay, shed: @visit_shed(broom, rider) }
+  Outcome { ticks, has_fallen, score, replay, shed: @go_to_shed(broom, rider) }
 }
 
 // Counts a lean, and returns the note that the broom had acted on.
@@ -171,10 +171,10 @@ fn verdict(broom: Mount, rider: Str, catches: [Catch]) -> List<Text> {
 pub fn Model.swap(edit self, one: Mount, other: Mount, rider: Str) -> List<Text> {
   if @stalls[Int(one)] == @stalls[Int(other)] { return [] }
   @stalls.swap(Int(one), Int(other))
-  @visit_shed(one, rider) + @visit_shed(other, rider)
+  @go_to_shed(one, rider) + @go_to_shed(other, rider)
 }
 
-fn Model.visit_shed(edit self, broom: Mount, rider: Str) -> List<Text> {
+fn Model.go_to_shed(edit self, broom: Mount, rider: Str) -> List<Text> {
   mate = Mount.all.first_where(it => it != broom and @stalls[Int(it)] == @stalls[Int(broom)])
     else panic("a stall holds two")
   var lines = List<Text>()

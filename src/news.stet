@@ -50,7 +50,7 @@ pub fn News.new() -> News {
   news
 }
 
-pub fn News.visit_tables(edit self, edit visitor: Visitor) { @feeds.visit(edit visitor) }
+pub fn News.list_tables(edit self, edit visitor: Visitor) { @feeds.visit(edit visitor) }
 
 pub fn News.end(self, place: Place) -> Size { @feeds.at(place).end }
 

@@ -12,7 +12,7 @@ const small_audience = 100
 const noise_limit = BucketLimit { n: 5_000, per: 1s, burst: 50_000 }
 
 const news_added = tasks.Notify.new()
-const visit_ended = tasks.Notify.new()
+const trip_ended = tasks.Notify.new()
 
 // The news that a guest has yet to be sent: `earlier`, and then their place's from `since` on.
 data Outbox { earlier: List<Stretch> = [], since: Size }
@@ -22,7 +22,7 @@ data Guest {
   sign: Text? = none,
   has_left: Bool = false,
   outbox: Outbox,
-  shed_visit: List<Broom>? = none,  // The `out` of the ShedVisit that they hold.
+  shed_trip: List<Broom>? = none,  // The `out` of the ShedTrip that they hold.
 }
 
 pub data Rider { name: Text, kind: RideKind }
@@ -45,12 +45,12 @@ pub type Paddock {
     every name: Text { @guests.get(name)?.sign == (old @guests).get(name)?.sign }
   }
 
-fn Paddock.visit_tables(edit self, edit visitor: Visitor) {
+fn Paddock.list_tables(edit self, edit visitor: Visitor) {
   @guests.visit(edit visitor)
-  @news.visit_tables(edit visitor)
+  @news.list_tables(edit visitor)
 }
 
-pub fn new() -> SharedState<Paddock> { shared_state.new(Paddock {}, Paddock.visit_tables) }
+pub fn new() -> SharedState<Paddock> { shared_state.new(Paddock {}, Paddock.list_tables) }
 
 pub fn Paddock.guest_count(self) -> Size { @guests.size() }
 
@@ -228,13 +228,13 @@ fn Paddock.whereabouts(self, name: Str) -> Whereabouts {
 
 // A player holds this while a swap or the end of a ride is being saved. `out` is the brooms that
 // were away on rides when it began.
-pub unique type ShedVisit { name: Text, pub readonly out: List<Broom> } cleanup end_visit(name)
+pub unique type ShedTrip { name: Text, pub readonly out: List<Broom> } cleanup end_trip(name)
 
-pub fn visit_shed(name: Str) -> ShedVisit {
-  ShedVisit { name, out: shared_state.change(Present, (here, _) => here.enter_shed(name)) }
+pub fn go_to_shed(name: Str) -> ShedTrip {
+  ShedTrip { name, out: shared_state.change(Present, (here, _) => here.enter_shed(name)) }
 }
 
-fn end_visit(name: Str) {
+fn end_trip(name: Str) {
   shared_state.change(Present, (here, tx) => here.leave_shed(edit tx, name))
 }
 
@@ -243,26 +243,26 @@ fn Paddock.enter_shed(edit self, name: Str) -> List<Broom> {
   out = Broom.all.filter(broom => {
     @riders.get(broom)?.name is some(rider)
       and rider != name
-      and @guests.at(rider).shed_visit is none
+      and @guests.at(rider).shed_trip is none
   })
 
-  @guests.at_to_edit(name).shed_visit = out
+  @guests.at_to_edit(name).shed_trip = out
   out
 }
 
 fn Paddock.leave_shed(edit self, edit tx: Tx, name: Str) {
-  if edit @guests.get_to_edit(name) is some(guest) { guest.shed_visit = none }
-  tx.wake_all(visit_ended)
+  if edit @guests.get_to_edit(name) is some(guest) { guest.shed_trip = none }
+  tx.wake_all(trip_ended)
 }
 
-// Waits until a broom that has just been mounted can hear no more tricks. Only the visits that
+// Waits until a broom that has just been mounted can hear no more tricks. Only the trips that
 // began before then can teach it, so later ones don't hold it up. Like a save, it outlasts a
 // cancel.
 pub fn wait_until_out(broom: Broom) {
-  _ = as_cleanup(() => visit_ended.wait_until(forever, () => {
+  _ = as_cleanup(() => trip_ended.wait_until(forever, () => {
     shared_state.read(
       Present,
-      here => not here.guests.any((_, guest) => guest.shed_visit?.has(broom) == false),
+      here => not here.guests.any((_, guest) => guest.shed_trip?.has(broom) == false),
     )
   }))
 }

@@ -205,16 +205,16 @@ fn save_tick(before: Ride, after: Ride) -> List<Lesson> {
   }
 
   // Only a ride's last tick takes its broom to the shed.
-  visit = if after.is_over() { some(paddock.visit_shed(after.rider)) } else { none }
-  out = visit?.out else []
+  trip = if after.is_over() { some(paddock.go_to_shed(after.rider)) } else { none }
+  out = trip?.out else []
   as_cleanup(
     () => database.change(rules.no_caller(), (state, _) => state.advance(before, after, out))
   )
 }
 
 fn save_dismount(ride: Ride) -> List<Lesson> {
-  visit = paddock.visit_shed(ride.rider)
-  as_cleanup(() => database.change(rules.no_caller(), (state, _) => state.finish(ride, visit.out)))
+  trip = paddock.go_to_shed(ride.rider)
+  as_cleanup(() => database.change(rules.no_caller(), (state, _) => state.finish(ride, trip.out)))
 }
 
 pub fn Player.dismount(edit self) -> Text {
@@ -239,9 +239,9 @@ fn Player.end_ride(self, ride: Ride, lessons: [Lesson]) -> Text {
 
 fn Player.swap(self, one: Broom, other: Broom) -> Text {
   if @turn is not none { return "You can't reach the shed from up there." }
-  visit = paddock.visit_shed(@name)
+  trip = paddock.go_to_shed(@name)
   lessons = database.change(rules.no_caller(), (state, _) => {
-    state.swap(one, other, @name, visit.out)
+    state.swap(one, other, @name, trip.out)
   }) catch e {
     return match e {
       SwapRefusal(:same_stall) => "Pick brooms from two different stalls."

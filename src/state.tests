@@ -109,7 +109,7 @@ fn Diary.audit(self, broom: Broom, rider: Str, earlier: Str, prediction: Predict
   }
 }
 
-fn Diary.visit_shed(edit self, state: State, broom: Broom, lessons: [Lesson]) {
+fn Diary.go_to_shed(edit self, state: State, broom: Broom, lessons: [Lesson]) {
   for mate in Broom.all.filter(it => it != broom and state.stall_of(it) == state.stall_of(broom)) {
     @told.extend([(broom, mate, @entries.size), (mate, broom, @entries.size)])
   }
@@ -138,12 +138,12 @@ test "every count behind a prediction can be recounted from the rides" (steps: L
         }
 
         lessons = state.finish(ride, [])
-        diary.visit_shed(state, broom, lessons)
+        diary.go_to_shed(state, broom, lessons)
       }
       :swap(one, other) => {
         if state.stall_of(one) == state.stall_of(other) { continue }
         lessons = state.swap(one, other, "ann", [])
-        for broom in [one, other] { diary.visit_shed(state, broom, lessons) }
+        for broom in [one, other] { diary.go_to_shed(state, broom, lessons) }
       }
     }
 
