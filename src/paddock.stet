@@ -92,9 +92,12 @@ pub fn Paddock.stand(edit self, name: Str, place: Place) {
     other == name or @guests.get(other) == (old @guests).get(other)
   }
 
-  unread = @unread(name)
   @headcounts.count_out(@place_of(name))
   @headcounts.count_in(place)
+
+  // An outbox holds a position in the news of its guest's place, so it's made again for the new
+  // one. They keep what they had yet to hear, and get nothing that was told here before they came.
+  unread = @unread(name)
   @guests.at_to_edit(name).place = place
   @set_unread(name, unread)
 }

@@ -50,6 +50,9 @@ pub fn Paddock.tell(edit self, edit tx: Tx, speaker: Str, place: Place, text: St
 
   listeners = @audience_size(speaker, place)
   if listeners == 0 { return 0 }
+
+  // New text is unread for everyone in that place. Putting the speaker's unread news back as it was
+  // keeps them from being sent their own words.
   unread = @unread(speaker)
   @news.add(place, text)
   @set_unread(speaker, unread)
