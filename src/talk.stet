@@ -5,7 +5,7 @@ import tasks
 import server/listener
 import ./admission
 import ./command
-import ./delivery { Delivery }
+import ./delivery { Delivery, Uptake }
 import ./news
 import ./paddock { Paddock, Present }
 import ./player { Player }
@@ -17,8 +17,10 @@ const min_time_to_send = 1s  // So that a reply just before a rider's time is up
 // News is sent this much at a time, which is more than the longest call. So a connection that has
 // to wait for its client holds little memory.
 const news_batch_size = 8 << 10
-const batches_per_turn = 2 * news.max_backlog / news_batch_size  // Batches may be half empty.
-const room_check_interval = 200ms
+
+// A helping is the news that's sent between two of a player's lines. It's enough for all that a
+// place keeps, even if each batch is half empty.
+const batches_per_helping = 2 * news.max_backlog / news_batch_size
 
 pub const options: listener.Options = listener.Options {
   files_per_connection: 0,
@@ -87,7 +89,7 @@ pub fn handle_connection(edit connection: listener.Connection) {
 fn converse(edit connection: listener.Connection, edit player: Player) {
   claim never uses listener.Connection.send except [say]
 
-  var delivery = Delivery()
+  var delivery = Delivery(connection.socket)
   loop {
     time_left = player.time_left()
     if time_left <= 0s {
@@ -96,50 +98,48 @@ fn converse(edit connection: listener.Connection, edit player: Player) {
       continue
     }
 
-    // A rider needn't read, since their time to lean ends the ride of one who has gone.
-    if player.is_riding() { delivery = Delivery() } else { delivery.check(connection.socket) }
+    delivery.check(player)
     if delivery.has_failed() { fail listener.EndReason.aborted }
+    uptake = delivery.uptake(player, Clock.monotonic())
+    typed = next_line(edit connection, player.name, time_left, uptake)
 
-    has_room = has_room_for_news(connection, player) and not delivery.is_stalled()
-    is_clear = has_room and not delivery.is_waiting()
-    timeout = if is_clear { time_left } else { min(time_left, room_check_interval) }
-    typed = next_line(edit connection, player.name, timeout, wants_news: has_room)
+    // Someone who types is still there. A ride begins with a line, and no wait is counted during
+    // it, so this also gives a rider the whole time to read once their ride is over.
+    if typed is not none { delivery = Delivery(connection.socket) }
 
     // Each line and each helping of news lets others go first. Only a rider skips the crowd.
     if player.is_riding() { turnstile.give_way() } else { turnstile.wait() }
-
-    // Someone who types is still there, and their news comes before the reply.
-    if typed is not none or not delivery.is_stalled() { send_news(edit connection, player) }
-    line = typed else continue
-    delivery = Delivery()
-    if line.trim().is_empty() { continue }
-    wish = command.parse(line.utf8_lossy()) catch unclear {
-      say(edit connection, player, "{unclear.hint}\n")
-      continue
-    }
-
-    reply = player.run(wish)
-    say(edit connection, player, "{reply}\n")
-    if wish is :quit { return }
+    send_news(edit connection, player, delivery)
+    if typed is some(line) and answer(edit connection, edit player, line) is :quits { return }
   }
 }
 
-// Sends the news that's waiting. If more keeps coming, it stops to give the player's lines a turn.
-fn send_news(edit connection: listener.Connection, player: Player) {
-  for _ in 0..batches_per_turn {
-    if not has_news(player.name) or not has_room_for_news(connection, player) { return }
+type Outcome = stays | quits
+
+fn answer(edit connection: listener.Connection, edit player: Player, line: [u8]) -> Outcome {
+  if line.trim().is_empty() { return :stays }
+  wish = command.parse(line.utf8_lossy()) catch unclear {
+    say(edit connection, player, "{unclear.hint}\n")
+    return :stays
+  }
+
+  reply = player.run(wish)
+  say(edit connection, player, "{reply}\n")
+  if wish is :quit { :quits } else { :stays }
+}
+
+// Sends one helping of news at most, and none to a client that's backed up.
+fn send_news(edit connection: listener.Connection, player: Player, delivery: Delivery) {
+  // Time spent in these writes isn't a stall, since one that waits ends when the client reads.
+  began = Clock.monotonic()
+  for _ in 0..batches_per_helping {
+    if not has_news(player.name) or not delivery.uptake(player, began).gets_news { return }
     batch = shared_state.change(Present, (here, _) => here.take_news(player.name, news_batch_size))
     say(edit connection, player, batch)
   }
 }
 
 fn has_news(name: Str) -> Bool { shared_state.read(Present, here => here.has_news(name)) }
-
-// No lean is read while a write waits, so others mustn't be able to fill a rider's connection.
-// Their news stays in the outbox until the client has taken most of what it was sent.
-fn has_room_for_news(connection: listener.Connection, player: Player) -> Bool {
-  not player.is_riding() or Net.unacked_bytes(connection.socket) < news_batch_size
-}
 
 // Sends text at once. Fails if a rider's time to lean runs out first, since a client that reads
 // slowly could otherwise keep its broom for as long as it liked.
@@ -150,18 +150,19 @@ fn say(edit connection: listener.Connection, player: Player, text: Str) {
   })
 }
 
-// Returns none if there's news or the time runs out first, or if only part of a line has come.
+// Waits for a line. Returns none if only part of one has come, there's news to send, the player's
+// time is up, or their uptake is due another look.
 fn next_line(
   edit connection: listener.Connection,
   name: Str,
-  timeout: Duration,
-  wants_news: Bool,
+  time_left: Duration,
+  uptake: Uptake,
 ) -> List<u8>? {
   connection.mark_idle()
   woken_by = connection.wait_for_more_input_or(
     paddock.news_at(shared_state.read(Present, here => here.place_of(name))),
-    timeout,
-    () => wants_news and has_news(name),
+    min(time_left, uptake.look_again_after),
+    () => uptake.gets_news and has_news(name),
   )
   if woken_by is not :input { return none }
   if connection.buffered().has('\n') { return connection.read_line(max_line_size) }
