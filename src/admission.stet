@@ -2,7 +2,7 @@
 import addr { Addr }
 import shared_state
 import ./arrivals { Gate, Refusal }
-import ./memory
+import ./budget
 import ./paddock { Paddock, Present }
 
 pub type Admission = welcome | name_in_use | turned_away(Refusal)
@@ -17,7 +17,7 @@ pub fn admit(name: Str, address: Addr, now: MonotonicTime) -> Admission {
   }
 
   claim if succeeds {
-    after memory.has_room_beside(_) returned true { Gate.spend called }
+    after budget.has_room_beside(_) returned true { Gate.spend called }
   }
 
   claim before Gate.spend(payer, time, _) {
@@ -28,7 +28,7 @@ pub fn admit(name: Str, address: Addr, now: MonotonicTime) -> Admission {
   }
 
   // Old counts are swept before anyone can be refused for lack of room.
-  claim before memory.has_room_beside(_) { Gate.sweep(now) called }
+  claim before budget.has_room_beside(_) { Gate.sweep(now) called }
   claim before Gate.spend(_, _, _) { Gate.sweep(now) called }
 
   // A refusal leaves the name free.
@@ -40,8 +40,8 @@ pub fn admit(name: Str, address: Addr, now: MonotonicTime) -> Admission {
   // This comes first, since it may free the memory that a newcomer needs.
   Gate.sweep(now)
   guests = shared_state.read(Present, here => here.guest_count())
-  if not memory.has_room_beside(guests) { return :turned_away(:full) }
-  if Gate.spend(address, now, memory.spare()) is some(refusal) { return :turned_away(refusal) }
+  if not budget.has_room_beside(guests) { return :turned_away(:full) }
+  if Gate.spend(address, now, budget.spare()) is some(refusal) { return :turned_away(refusal) }
   shared_state.change(Present, (here, _) => here.enter(name))
   :welcome
 }

@@ -1,15 +1,10 @@
 // How many arrivals each address has left. None of this is saved.
 import addr { Addr }
+import ./budget
 
 const burst = 60
 const time_to_earn_one = 30s
 const sweep_interval = 1s
-
-// A row takes about 100 bytes. There's at most one for each KB of the memory limit, and one for
-// each 200 bytes that are spare, so most memory is left for the game however large its store is.
-const memory_per_row = 1 << 10
-const spare_memory_per_row = 200
-const min_rows = 256  // So that players can still come when nothing is spare.
 
 pub type Refusal = too_many_arrivals | full
 
@@ -28,11 +23,11 @@ pub type Arrivals {
   claim every method except [sweep] { @swept_at == old @swept_at }
 
 pub fn Arrivals.new(memory_limit: Size) -> Arrivals {
-  Arrivals { max_rows: memory_limit / memory_per_row }
+  Arrivals { max_rows: budget.max_counts(memory_limit) }
 }
 
 fn Arrivals.row_limit(self, spare_memory: Size) -> Size {
-  min(@max_rows, max(spare_memory / spare_memory_per_row, min_rows))
+  min(@max_rows, budget.room_for_counts(spare_memory))
 }
 
 // An IPv6 /64 counts as one address, where `Connection.source` would take in a whole /48.

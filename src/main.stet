@@ -3,13 +3,13 @@
 // The Unbroken Brooms, a game for a plain line-by-line client. README.md says how to play.
 import cli
 import net
-import runtime
 import system
 import tasks
 import server/listener
 import server/saved_state
 import ./admission
 import ./arrivals { Arrivals, Gate }
+import ./budget
 import ./memories { Memories }
 import ./paddock { Paddock, Present }
 import ./player { Player }
@@ -74,11 +74,10 @@ fn main() {
   system.private_file_modes()
   options = cli.read<Options>("brooms")
   folder: Path = options.data?.path() else "data"
-  memory_limit = runtime.read(:memory_limit) else Size.largest()
   with saved_state.Store = database.open_in(folder, saved_state.Options {}),
       Present = paddock.new(),
       Turnstile = turnstile.new(),
-      Gate = Arrivals(memory_limit) {
+      Gate = Arrivals(budget.limit()) {
     database.upkeep().run(() => run_listener(options.listen))
   }
 }

@@ -7,33 +7,34 @@ import ./places { Place }
 pub const max_backlog = 64 << 10
 const missed_news = "(You fell behind, and missed some news.)\n"
 
-// A change copies the text that it edits, so a new page is begun once the last has this many bytes.
-const page_size = 2 << 10
+// A change copies the text that it edits, so a new chunk is begun once the last has this many
+// bytes.
+const chunk_size = 2 << 10
 
 // The latest lines that were told in one place. A position counts all the bytes ever told there,
-// and the pages hold those from `start` to `end`.
-type Feed { pages: List<Frozen<Text>> = [], start: Size = 0, end: Size = 0 }
+// and the chunks hold those from `start` to `end`.
+type Feed { chunks: List<Frozen<Text>> = [], start: Size = 0, end: Size = 0 }
 
 fn Feed.add(edit self, lines: Str) {
-  if edit @pages.last() is some(page) and page.value.size < page_size {
-    page = Frozen.of(page.value + lines)
+  if edit @chunks.last() is some(chunk) and chunk.value.size < chunk_size {
+    chunk = Frozen.of(chunk.value + lines)
   } else {
-    @pages.push(Frozen.of(Text(lines)))
+    @chunks.push(Frozen.of(Text(lines)))
   }
 
   @end += lines.size
-  while @pages.first()?.value.size is some(size) and @end - (@start + size) >= max_backlog {
-    @pages.remove(0)
+  while @chunks.first()?.value.size is some(size) and @end - (@start + size) >= max_backlog {
+    @chunks.remove(0)
     @start += size
   }
 }
 
-// The lines from this position to the end of its page.
+// The lines from this position to the end of its chunk.
 fn Feed.lines_at(self, position: Size) -> Str {
   var offset = position - @start
-  for page in @pages {
-    if offset < page.value.size { return page.value[offset..] }
-    offset -= page.value.size
+  for chunk in @chunks {
+    if offset < chunk.value.size { return chunk.value[offset..] }
+    offset -= chunk.value.size
   }
 
   panic("a stretch ends within its feed")

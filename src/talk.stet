@@ -4,6 +4,7 @@ import shared_state
 import tasks
 import server/listener
 import ./admission
+import ./budget
 import ./command
 import ./delivery { Delivery, Uptake }
 import ./news
@@ -24,7 +25,7 @@ const batches_per_helping = 2 * news.max_backlog / news_batch_size
 
 pub const options: listener.Options = listener.Options {
   files_per_connection: 0,
-  memory_per_connection: 128 << 10,  // Each MB of the memory limit admits four.
+  memory_per_connection: budget.memory_per_connection,
   idle_timeout: 5m,
   shutdown_timeout: 4s,
 }
