@@ -8,7 +8,8 @@ import sys
 import tempfile
 
 sys.path.append(os.path.join(os.path.dirname(os.path.abspath(__file__)), "../test"))
-from timing import EVERYWHERE, lean_through_calls, make_room_for, real_time, ride_before, spinning
+from harness import EVERYWHERE
+from timing import lean_through_calls, make_room_for, real_time, ride_before, spinning
 
 RIVALS = len(os.sched_getaffinity(0)) * 3 // 2  # Six for four cores.
 

@@ -11,16 +11,10 @@ import tempfile
 import time
 
 sys.path.append(os.path.join(os.path.dirname(os.path.abspath(__file__)), "../test"))
-from harness import Player, Reading, serving, visit
+from harness import Fan, Player, Reading, heckle, serving, visit
 
 SO_ATTACH_FILTER = 26
 RETURN_NOTHING = ctypes.create_string_buffer(struct.pack("HBBI", 6, 0, 0, 0))
-
-
-def join(name, lines):
-    player = Player(name)
-    player.ask(lines)
-    return player
 
 
 def discard_every_packet(player):
@@ -29,14 +23,16 @@ def discard_every_packet(player):
 
 
 with tempfile.TemporaryDirectory() as folder, serving(folder):
+    rider = Player("ann")
+    rider.ask("sign hello\nride clover\nl")
     lost = [
-        join("ann", "sign hello\nride clover\nl"),
-        join("bo", "watch nettle"),
-        join("unsent", "watch thistle"),
-        join("late", "watch hemlock"),
-        join("flooded", "watch bramble"),
+        rider,
+        Fan("bo", "nettle"),
+        Fan("unsent", "thistle"),
+        Fan("late", "hemlock"),
+        Fan("flooded", "bramble"),
     ]
-    cy, di, ed = join("cy", "watch nettle"), join("di", "watch sorrel"), join("ed", "watch bramble")
+    cy, di, ed = Fan("cy", "nettle"), Fan("di", "sorrel"), Fan("ed", "bramble")
     time.sleep(1)
     for player in lost:
         discard_every_packet(player)
@@ -45,9 +41,8 @@ with tempfile.TemporaryDirectory() as folder, serving(folder):
         for second in range(0, 300, 30):
             cy.ask("call anyone there?")
             if second == 90:
-                visit("caller\nwatch hemlock\ncall hello")
-            for _ in range(5):
-                visit("caller\nwatch bramble" + f"\ncall {'x' * 990}" * 10)
+                visit("caller", ["watch hemlock", "call hello"])
+            heckle("bramble", visits=5)
             time.sleep(29.5)
 
     assert [row.split()[0] for row in cy.ask("who").splitlines()[1:]] == ["cy", "di", "ed"]

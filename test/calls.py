@@ -3,9 +3,9 @@
 import random
 import re
 
-from harness import BROOMS, FULL, Player, Reading, fill_store, gather, ride_the_herd, serving, visit
+from harness import BROOMS, EVERYWHERE, FULL, LONG_CALL, SHORT_CALL, Player, Reading
+from harness import fill_store, gather, heckle, ride_the_herd, serving, visit
 
-LONG_CALL = "call " + "x" * 990
 TOO_NOISY = b"It's too noisy here for your call to be heard. Try again in a moment.\n"
 MISSED_NEWS = b"(You fell behind, and missed some news.)\n"
 
@@ -26,19 +26,12 @@ def finish_ride(ann):
     assert "   3  forward" in ann.ask("replay ann")
 
 
-def heckle(visits, place):
-    for number in range(visits):
-        heckler = Player(f"heckler{number}")
-        heckler.ask(place + f"\n{LONG_CALL}" * 10)
-        heckler.quit()
-
-
 def heckle_a_crowd_that_has_stopped_reading():
     with serving("stopped", STET_MEMORY="64M"):
         ann = start_ride()
-        crowd = gather(240, ["watch clover"], receive_buffer=1024)
+        crowd = gather(240, ["clover"], receive_buffer=1024)
         with Reading([ann]):
-            heckle(50, "watch clover")
+            heckle("clover", visits=50)
         finish_ride(ann)
         with Reading(crowd) as reading:
             reading.catch_up()
@@ -47,7 +40,7 @@ def heckle_a_crowd_that_has_stopped_reading():
 def have_a_crowd_make_long_calls_at_once():
     with serving("at_once", STET_MEMORY="64M"):
         ann = start_ride()
-        with Reading(gather(240, ["watch clover"])) as reading:
+        with Reading(gather(240, ["clover"])) as reading:
             reading.send(LONG_CALL)
             reading.catch_up()
             finish_ride(ann)
@@ -57,8 +50,8 @@ def have_a_crowd_make_long_calls_at_once():
 def have_a_class_call():
     with serving("class"):
         ann = start_ride()
-        with Reading([ann]) as riding, Reading(gather(60, ["watch clover"])) as reading:
-            reading.send("\n".join(["call " + "x" * 30] * 10))
+        with Reading([ann]) as riding, Reading(gather(60, ["clover"])) as reading:
+            reading.send("\n".join([SHORT_CALL] * 10))
             for group in [reading, reading, riding]:
                 group.catch_up()
 
@@ -69,20 +62,20 @@ def have_a_class_call():
 
 # Every broom has a rider, and every other connection that the server admits is in one of these
 # places. All of them call, and some read nothing until the rides are over.
-def have_a_full_paddock_call(folder, megabytes, places, dice):
+def have_a_full_paddock_call(folder, megabytes, has_room_for_all, places, dice):
     with serving(folder, STET_MEMORY=f"{megabytes}M"):
         riders = [Player(f"on{broom}") for broom in BROOMS]
         for rider, broom in zip(riders, BROOMS):
             assert "Tick 1" in rider.ask(f"ride {broom}")
 
         # The server admits four connections for each MB, if its store leaves it the room.
-        moves = ["unwatch" if place == "fence" else f"watch {place}" for place in places]
-        is_new = folder == "new"
-        readers = gather(megabytes - len(riders), moves, may_be_full=not is_new)
-        stalled = gather(3 * megabytes, moves, 1024, prefix="dozer", may_be_full=not is_new)
-        assert not is_new or visit("latecomer") == FULL
-        place_of = {fan.name: fan.first_line for fan in readers + stalled}
-        place_of |= {f"on{broom}": f"watch {broom}" for broom in BROOMS}
+        may_be_full = not has_room_for_all
+        readers = gather(megabytes - len(riders), places, may_be_full=may_be_full)
+        stalled = gather(3 * megabytes, places, 1024, prefix="dozer", may_be_full=may_be_full)
+        if has_room_for_all:
+            assert visit("latecomer") == FULL
+        place_of = {fan.name: fan.place for fan in readers + stalled}
+        place_of |= {f"on{broom}": broom for broom in BROOMS}
 
         with Reading(readers) as reading, Reading(riders) as riding:
             for player in riders + readers + stalled:
@@ -108,19 +101,19 @@ def have_a_full_paddock_call(folder, megabytes, places, dice):
             assert heard.count(b" calls: ") == calls or MISSED_NEWS in heard, name
 
 
-def have_full_paddocks_call(folder, megabytes):
-    for seed, places in enumerate([["clover"], ["fence"], BROOMS + ["fence"]]):
-        have_a_full_paddock_call(folder, megabytes, places, random.Random(seed))
+def have_full_paddocks_call(folder, megabytes, has_room_for_all):
+    for seed, places in enumerate([["clover"], ["fence"], EVERYWHERE]):
+        have_a_full_paddock_call(folder, megabytes, has_room_for_all, places, random.Random(seed))
 
 
 heckle_a_crowd_that_has_stopped_reading()
 have_a_crowd_make_long_calls_at_once()
 have_a_class_call()
-have_full_paddocks_call("new", 64)
+have_full_paddocks_call("new", 64, has_room_for_all=True)
 
 # With the code, this store takes over half of the memory, and then about three quarters.
 fill_store("large")
-have_full_paddocks_call("large", 16)
+have_full_paddocks_call("large", 16, has_room_for_all=False)
 with serving("large"):
     ride_the_herd([f"more{number}" for number in range(700)])
-have_full_paddocks_call("large", 16)
+have_full_paddocks_call("large", 16, has_room_for_all=False)

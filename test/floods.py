@@ -3,13 +3,13 @@
 import random
 from types import SimpleNamespace
 
-from harness import BROOMS, Reading, connect
-from timing import EVERYWHERE, SHORT_CALL, make_room_for, ride_before, time_leans, working_time
+from harness import BROOMS, EVERYWHERE, SHORT_CALL, Reading, connect, move_to
+from timing import make_room_for, ride_before, time_leans, working_time
 
 CROWD = 2000
 COMMANDS = [
     *["brooms", "who", "ranks", "trials", "help", "replay ann", "seals ann", "study clover"],
-    *["sign hello", "sign", "l", "off", SHORT_CALL, "swap nettle hemlock", *EVERYWHERE],
+    *["sign hello", "sign", "l", "off", SHORT_CALL, "swap nettle hemlock", *map(move_to, EVERYWHERE)],
     *(f"{mount} {broom}" for mount in ["ride", "trial"] for broom in BROOMS),
 ]
 

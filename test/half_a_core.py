@@ -3,8 +3,8 @@
 # program. slow/busy_machine.py keeps every core busy, which would slow the scripts beside this one.
 import os
 
-from timing import EVERYWHERE, lean_through_calls, make_room_for, ride_before, spinning
-from timing import working_time
+from harness import EVERYWHERE
+from timing import lean_through_calls, make_room_for, ride_before, spinning, working_time
 
 make_room_for(2000)
 with ride_before(2000, EVERYWHERE) as (server, riding, reading), spinning(1) as [rival]:

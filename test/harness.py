@@ -14,6 +14,9 @@ from concurrent.futures import ThreadPoolExecutor
 
 PORT = int(os.environ["PORT"])
 BROOMS = ["clover", "thistle", "sorrel", "bramble", "nettle", "hemlock"]
+EVERYWHERE = BROOMS + ["fence"]  # The places where a player can stand.
+SHORT_CALL = "call " + "x" * 30
+LONG_CALL = "call " + "x" * 990
 FULL = "The paddock is full. Try again soon.\n"
 
 connection_numbers = itertools.count()
@@ -88,11 +91,30 @@ class Player:
         self.socket.close()
 
 
-# Gives a name and quits, and returns all that the server said.
-def visit(name, address=None):
-    with connect(address) as guest, guest.makefile("r") as lines:
-        guest.sendall(f"{name}\nquit\n".encode())
-        return lines.read()
+def move_to(place):
+    return "unwatch" if place == "fence" else f"watch {place}"
+
+
+# A player who goes straight to one place.
+class Fan(Player):
+    def __init__(self, name, place, receive_buffer=None):
+        super().__init__(name, receive_buffer)
+        self.place = place
+        self.ask(move_to(place))
+
+
+# Gives a name, types these lines and quits. Returns all that the server said.
+def visit(name, lines=(), address=None):
+    with connect(address) as guest, guest.makefile("r") as told:
+        guest.sendall("\n".join([name, *lines, "quit\n"]).encode())
+        return told.read()
+
+
+# Makes ten long calls in this place on each visit, since a new connection has new breath.
+def heckle(place, visits):
+    for number in range(visits):
+        told = visit(f"heckler{number}", [move_to(place)] + [LONG_CALL] * 10)
+        assert told.endswith("Mind the gate on your way out.\n"), told
 
 
 # Has each name ride all six brooms, with 12 random leans and `off` for each ride.
@@ -100,8 +122,8 @@ def ride_the_herd(names):
     def ride_as_each(broom):
         dice = random.Random(broom + names[0])
         for name in dice.sample(names, len(names)):
-            leans = "\n".join(dice.choices("lrf", k=12))
-            while "is here already" in (told := visit(f"{name}\nride {broom}\n{leans}\noff")):
+            lines = [f"ride {broom}", *dice.choices("lrf", k=12), "off"]
+            while "is here already" in (told := visit(name, lines)):
                 pass
             assert "Tick 1" in told, told
 
@@ -126,15 +148,12 @@ def fill_store(folder):
             break
 
 
-# Returns this many players, who have each typed one of the lines, in turn. A small buffer makes a
-# player slow to join, so many join at once.
-def gather(count, lines, receive_buffer=None, prefix="fan", may_be_full=False):
+# Returns this many fans, spread evenly over the places. A small buffer makes a fan slow to join, so
+# many join at once.
+def gather(count, places, receive_buffer=None, prefix="fan", may_be_full=False):
     def join(number):
         with contextlib.suppress(TurnedAway if may_be_full else ()):
-            fan = Player(f"{prefix}{number}", receive_buffer)
-            fan.first_line = lines[number % len(lines)]
-            fan.ask(fan.first_line)
-            return fan
+            return Fan(f"{prefix}{number}", places[number % len(places)], receive_buffer)
 
     with ThreadPoolExecutor(16 if receive_buffer else 1) as pool:
         return [fan for fan in pool.map(join, range(count)) if fan]

@@ -8,7 +8,7 @@ import re
 import time
 from concurrent.futures import ThreadPoolExecutor
 
-from harness import BROOMS, Player, connect, start_server, visit
+from harness import BROOMS, Player, connect, heckle, start_server, visit
 
 RIDES_PER_BROOM = 30
 SPECTATORS = 120
@@ -46,7 +46,7 @@ def ride_often(broom):
 
 # Returns whether the name was accepted.
 def arrive_from_school(number):
-    told = visit(f"pupil{number}", "127.0.0.2")
+    told = visit(f"pupil{number}", address="127.0.0.2")
     refusal = "apprentice?\nToo many arrivals from your address. Try again in a minute.\n"
     assert ("Welcome" in told) != told.endswith(refusal), told
     return "Welcome" in told
@@ -68,10 +68,7 @@ try:
         fan.quit()
     rider, judge = Player("heckled"), Player("judge")
     rider.ask("ride nettle")
-    for _ in range(1000):
-        heckler = Player("heckler")
-        heckler.ask("watch nettle" + f"\ncall {'o' * 990}" * 10)
-        heckler.quit()
+    heckle("nettle", visits=1000)
     rider.socket.sendall(b"l\nr\noff\n")
     deadline = time.monotonic() + 20
     while "   2  right" not in judge.ask("replay heckled"):

@@ -9,11 +9,7 @@ import sys
 import time
 from concurrent.futures import ThreadPoolExecutor
 
-from harness import BROOMS, Player, Reading, gather, serving, wait_until
-
-SHORT_CALL = "call " + "x" * 30
-LONG_CALL = "call " + "x" * 990
-EVERYWHERE = [f"watch {broom}" for broom in BROOMS] + ["unwatch"]
+from harness import LONG_CALL, Player, Reading, gather, serving, wait_until
 
 
 # Skips the script if this many players need more open files than it may have.

@@ -7,7 +7,7 @@ from timing import make_room_for, ride_before, time_leans, working_time
 TIMES = int(os.environ.get("TIMES", 2))  # slow/crowds.sh asks for more.
 
 make_room_for(4000)
-with ride_before(4000, ["unwatch"]) as (server, riding, reading):
+with ride_before(4000, ["fence"]) as (server, riding, reading):
     reading.send("\n".join(["who"] * TIMES))
     waited = time_leans(server, riding, 3, working_time)
     assert waited < 2, f"a lean waited for {waited:.1f} s of work"
