@@ -22,19 +22,18 @@ FULL = "The paddock is full. Try again soon.\n"
 connection_numbers = itertools.count()
 
 
-def start_server(folder="data", log=None, **settings):
+# Runs the server inside a `with`. At the end it's killed, unless it's to `shut_down` cleanly.
+@contextlib.contextmanager
+def serving(folder, shut_down=False, log=None, **settings):
     command = [os.environ["PROGRAM"], "--listen", f"127.0.0.1:{PORT}", "--data", folder]
     server = subprocess.Popen(command, stdout=subprocess.PIPE, stderr=log, env=os.environ | settings)
-    assert server.stdout.readline().startswith(b"listening")
-    return server
-
-
-@contextlib.contextmanager
-def serving(folder, **settings):
-    server = start_server(folder, **settings)
     try:
+        assert server.stdout.readline().startswith(b"listening")
         yield server
         assert server.poll() is None, "the server stopped"
+        if shut_down:
+            server.terminate()
+            assert server.wait(10) == 0
     finally:
         server.kill()
         server.wait()
@@ -133,9 +132,9 @@ def ride_the_herd(names):
 
 # With a limit of 16M, the log says how much the store and the code take.
 def megabytes_used(folder):
-    server = start_server(folder, log=subprocess.PIPE, STET_MEMORY="16M")
-    server.terminate()
-    return int(re.search(rb"Data and code now use (\d+) MB", server.communicate()[1])[1])
+    with serving(folder, shut_down=True, log=subprocess.PIPE, STET_MEMORY="16M") as server:
+        pass
+    return int(re.search(rb"Data and code now use (\d+) MB", server.stderr.read())[1])
 
 
 # Has 2,500 names ride, which takes nearly 10 MB with the code. A quick build has more code, and
