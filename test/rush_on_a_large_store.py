@@ -1,5 +1,6 @@
 #!/usr/bin/env python3
-# Has thousands of addresses come and go on the built server, since a scene has no memory limit.
+# Sends a rush of addresses at a server whose store takes most of its memory limit, which a scene
+# doesn't have. A newcomer has to get in afterward.
 import time
 
 from harness import fill_store, rush, serving, visit

@@ -1,7 +1,8 @@
 #!/usr/bin/env python3
-# Sends rushes of addresses at stores from empty to nearly full. It takes about two minutes:
+# Sends two rushes of addresses during a ride, at stores from empty to nearly full. It takes about
+# two minutes:
 #
-#     stet build && PROGRAM=$PWD/tmp/main PORT=7000 slow/rushes.py
+#     stet build && PROGRAM=$PWD/tmp/main PORT=7000 slow/rush_twice_on_each_store.py
 import multiprocessing
 import os
 import shutil

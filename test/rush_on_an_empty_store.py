@@ -1,5 +1,5 @@
 #!/usr/bin/env python3
-# Fills the built server's counts of addresses, and checks that all of that room comes back.
+# Sends a new paddock more addresses than it can count, and checks that all of that room comes back.
 import time
 
 from harness import rush, serving
