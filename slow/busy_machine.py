@@ -1,13 +1,8 @@
 #!/usr/bin/env python3
 # Times a rider's leans on a real clock while a crowd keeps calling, on a machine that's quiet and
-# then busy. Run nothing else meanwhile. It takes about five minutes:
-#
-#     stet build && PROGRAM=$PWD/tmp/main PORT=7000 slow/busy_machine.py
+# then busy. Run nothing else meanwhile. It takes about five minutes.
 import os
-import sys
-import tempfile
 
-sys.path.append(os.path.join(os.path.dirname(os.path.abspath(__file__)), "../test"))
 from harness import EVERYWHERE
 from timing import lean_through_calls, make_room_for, real_time, ride_before, spinning
 
@@ -17,11 +12,9 @@ RIVALS = len(os.sched_getaffinity(0)) * 3 // 2  # Six for four cores.
 CASES = [(4000, 0, 1, 1), (2000, RIVALS, 2, 10), (4000, RIVALS, 4, 10)]
 
 make_room_for(4000)
-with tempfile.TemporaryDirectory() as folder:
-    os.chdir(folder)
-    for crowd, rivals, limit, runs in CASES:
-        for _ in range(runs):
-            with ride_before(crowd, EVERYWHERE) as (server, riding, reading), spinning(rivals):
-                waited = lean_through_calls(server, riding, reading, real_time)
-            print(f"{crowd} callers and {rivals} busy programs: {waited:.2f} s", flush=True)
-            assert waited < limit
+for crowd, rivals, limit, runs in CASES:
+    for _ in range(runs):
+        with ride_before(crowd, EVERYWHERE) as (server, riding, reading), spinning(rivals):
+            waited = lean_through_calls(server, riding, reading, real_time)
+        print(f"{crowd} callers and {rivals} busy programs: {waited:.2f} s", flush=True)
+        assert waited < limit

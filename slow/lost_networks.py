@@ -1,16 +1,10 @@
 #!/usr/bin/env python3
-# Has players lose their networks on the built server, and waits the five minutes on a real clock:
-#
-#     stet build && PROGRAM=$PWD/tmp/main PORT=7000 slow/lost_networks.py
+# Has players lose their networks on the built server, and waits the five minutes on a real clock.
 import ctypes
-import os
 import socket
 import struct
-import sys
-import tempfile
 import time
 
-sys.path.append(os.path.join(os.path.dirname(os.path.abspath(__file__)), "../test"))
 from harness import Fan, Player, Reading, heckle, serving, visit
 
 SO_ATTACH_FILTER = 26
@@ -22,7 +16,7 @@ def discard_every_packet(player):
     player.socket.setsockopt(socket.SOL_SOCKET, SO_ATTACH_FILTER, program)
 
 
-with tempfile.TemporaryDirectory() as folder, serving(folder):
+with serving("data"):
     rider = Player("ann")
     rider.ask("sign hello\nride clover\nl")
     lost = [

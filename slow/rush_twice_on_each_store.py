@@ -1,16 +1,10 @@
 #!/usr/bin/env python3
 # Sends two rushes of addresses during a ride, at stores from empty to nearly full. It takes about
-# two minutes:
-#
-#     stet build && PROGRAM=$PWD/tmp/main PORT=7000 slow/rush_twice_on_each_store.py
+# two minutes.
 import multiprocessing
-import os
 import shutil
-import sys
-import tempfile
 import time
 
-sys.path.append(os.path.join(os.path.dirname(os.path.abspath(__file__)), "../test"))
 import harness
 from harness import Player, ride_the_herd, rush, serving, visit
 
@@ -32,14 +26,12 @@ def rush_twice(names):
         return welcomed
 
 
-with tempfile.TemporaryDirectory() as folder:
-    os.chdir(folder)
-    for first, end in zip([0] + STORE_SIZES, STORE_SIZES):
-        with serving("data"):
-            if end > first:
-                ride_the_herd([f"old{number}" for number in range(first, end)])
-        shutil.copytree("data", f"data{end}")
+for first, end in zip([0] + STORE_SIZES, STORE_SIZES):
+    with serving("data"):
+        if end > first:
+            ride_the_herd([f"old{number}" for number in range(first, end)])
+    shutil.copytree("data", f"data{end}")
 
-    with multiprocessing.get_context("fork").Pool(len(STORE_SIZES)) as pool:
-        outcomes = pool.map(rush_twice, STORE_SIZES, chunksize=1)
-    print(dict(zip(STORE_SIZES, outcomes)))
+with multiprocessing.get_context("fork").Pool(len(STORE_SIZES)) as pool:
+    outcomes = pool.map(rush_twice, STORE_SIZES, chunksize=1)
+print(dict(zip(STORE_SIZES, outcomes)))
