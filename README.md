@@ -1,14 +1,39 @@
 # The Unbroken Brooms
 
-A TCP game about taming six flying brooms that learn your habits. Each tick, the broom seals a buck
-against the lean that it expects, and then you lean left, right or forward.
+This is a game about taming six flying brooms that learn your habits. On each tick of a ride, the broom
+commits to a buck against the lean that it expects, and then you lean left, right or forward. If it
+guesses right too often, you fall, and a replay shows which habit gave you away. Your aim is to be hard
+to predict, since long rides earn a broom's trust and in the end tame it.
+
+The game runs on a TCP server, which is called the paddock. Many people can play at once with any
+line-by-line client, and those who aren't riding can watch and call out advice.
+
+## Your first ride
+Build the server and start it from the top of this project:
 
     stet build
     tmp/main --listen 127.0.0.1:7000 --data data
 
-The brooms' memories are kept in the `--data` folder. Connect with any line client, such as
-`nc 127.0.0.1 7000`, give a name, and type `help` for the commands. On a new paddock, `ride thistle`
-and then `l`, `r`, `l`, `r`, `l`, `r`, `l`, one to a line, ends like this:
+In a second terminal, connect to it:
+
+    nc 127.0.0.1 7000
+
+The server asks for your name. Give the name `ann`, and it lists the commands, as `help` does at any
+time. Then mount the broom called Thistle, and lean left and right by turns. Here is all that you type:
+
+    ann
+    ride thistle
+    l
+    r
+    l
+    r
+    l
+    r
+    l
+
+Before each lean you're shown the tick, your grip and a seal, which is a fingerprint of the buck that
+the broom has already picked. Thistle soon learns your pattern, and on a new paddock the ride ends like
+this:
 
     Thistle throws ann into the hay on tick 7!
     --- Replay: ann on Thistle ---
@@ -25,20 +50,37 @@ and then `l`, `r`, `l`, `r`, `l`, `r`, `l`, one to a line, ends like this:
     In the shed, Thistle shows Hemlock a trick: watch ann after R (2 catches).
     In the shed, Thistle shows Hemlock a trick: watch ann after L (1 catch).
 
+In the replay, `!!` marks a catch. L, R and F are how often Thistle had counted each lean for the habit
+in the last column, where "ann after R" means what ann does after she leans right. You can now ride
+again, type `brooms` to meet the rest of the herd, or type `quit` to leave.
+
+## Running a paddock
+The brooms' memories, and the players' trust, scores and replays, are saved in the `--data` folder.
+Press Ctrl-C to stop the server. It carries on from there when you start it on the same folder, and a
+new folder gives you a new paddock.
+
+The server also holds all of that data, which is called the store, in memory. To set a memory limit,
+start it with the environment variable `STET_MEMORY`:
+
+    STET_MEMORY=256M tmp/main --listen 127.0.0.1:7000 --data data
+
+Without it, the limit is the container's, or else all of the machine's memory. The server takes about
+four connections for each MB of the limit, and the store is full once three quarters of it is in use.
+
 ## How to play
 - **Stay on.** A lean that the broom expected costs one grip, and with none left you fall. Five clean
   ticks in a row win one back. After 40 ticks, the broom gives up and lands.
 - **Know your broom.** It counts what follows each pattern of leans, for you and for all its riders,
   and acts on its surest habit. Clover only knows totals, and Hemlock follows your last four leans.
-- **Tame the herd.** Every 10 ticks of a ride earn 1 trust. You start with 3 grip, and get 4 once a
-  broom's trust is 3. At 10 it's tame, and gives you 5.
+- **Tame the herd.** Every 10 ticks of a ride earn 1 trust, but the tick that throws you earns none. You
+  start with 3 grip, and get 4 once a broom's trust is 3. At 10 it's tame, and gives you 5.
 - **Mind the shed.** After a ride, the broom and its stablemate exchange the tricks that have made
   the most catches. So a broom that you've never ridden may know you. `swap` changes who shares a stall.
 - **Bring a friend.** A rider can't study. A spectator can `watch nettle`, look up the latest leans
   with `study nettle after llf`, and `call not left!`. A trick can be longer than a broom's own memory,
   so a study says if it needs more leans than you gave.
 - **See who's here.** `who` lists riders and then the rest, each by name, with where they are and their
-  sign. It shows 30 at most, and counts the others.
+  sign. Anyone who isn't riding or watching is at the fence. It shows 30 at most, and counts the others.
 - **Hold up a sign.** `sign Need a caller!` puts up to 60 characters of plain text in your row, and a
   bare `sign` takes them down. A sign stays up as you ride, watch and fall, and goes when you leave.
   Like `who`, it works on a broom too, sends no news, and can be used as often as you like.
@@ -97,8 +139,8 @@ broom learns, gives trust and shares tricks as on any ride.
 
 ## What's proved
 The proofs take the store and the standard library at their word. They don't rule out a panic, a long
-wait or running out of memory. Which command a typed line stands for is only tested, and so is the text
-of every reply but the prompt.
+wait or running out of memory. Each proves just what's said here, and
+[Where the proofs stop](#where-the-proofs-stop) lists what they leave to tests, under the same headings.
 
 **The buck**
 - Your lean is played against the buck that was sealed before the server looked at that lean. Until
@@ -112,7 +154,7 @@ of every reply but the prompt.
 
 **Predictions**
 - A prediction carries exactly the counts that the broom has on record, and names the lean that was
-  counted most often. That it's made from the broom's latest record is only tested.
+  counted most often.
 - Its habit is about this rider or anyone, and fits the ride's latest leans. No habit that fits is
   surer, or wins a tie against it. A broom only hovers if none of them favors a lean.
 - Every fall has a habit to blame. It's the one that caught the rider most often on that ride, or of
@@ -134,34 +176,29 @@ of every reply but the prompt.
 
 **Riders**
 - A ride only begins on a broom that was free, and that has been taken for that player.
-- Nobody unseats you by mounting, dismounting or leaving. That they can't end your ride in some other
-  way isn't proved.
-- These go by name. That a name belongs to one connection, which frees just that name when it ends, is
-  only tested.
+- Nobody unseats you by mounting, dismounting or leaving.
+- Both of these know a player only by their name.
 
 **Trials**
 - A trial begins with no ticks and 3 grip, and marks its broom as on trial. The next three rules hold
-  while that mark is there. That it stays until the trial ends is only tested.
+  while that mark is there.
 - Every study first checks that its broom isn't on trial.
 - No call or other news is added to what a rider on trial has yet to be sent, even as the trial ends,
-  and what was already waiting is held back. That just those lines are sent afterward is only tested.
-- Their `who` has no sign but their own. That no other reply passes them another player's words is only
-  tested.
+  and what was already waiting is held back.
+- Their `who` has no sign but their own.
 - Saving a tick of a trial raises that rider's best on that broom to the ticks that they stayed on, if
   that's more. No other best changes, and an ordinary ride changes none.
-- No saved change lowers a best. Places on the boards are only tested.
+- No saved change lowers a best.
 
 **Who and signs**
 - Only your own `sign` command sets your sign, and only to the words that you gave. Nothing else changes
   it until your name is freed, which removes it.
 - `who` agrees with the server's record of who is here and where. It lists nobody who has left, omits
   nobody else unless the list is full, and never puts a sign in another player's row.
-- It's only tested that this record keeps up as players move and leave, and that a sign does go up and
-  get shown. So are the order, the limit of 30 and the count of the others.
 
 **Calls**
 - A call is never refused for noise if the server counts 100 listeners or fewer, and one that's refused
-  is sent to nobody. That count, and the limit for larger crowds, are only tested.
+  is sent to nobody.
 
 **Arrivals**
 - A player is only let in once an arrival has been spent on their name. A name that's in use costs
@@ -172,40 +209,67 @@ of every reply but the prompt.
 - The limit is only checked when someone gives a name, and that changes nothing for those who are in.
 - A new address is only counted while there's room, and is only refused a count when that room is all
   in use. Old counts are swept before a newcomer's room is checked, unless that was done in the last
-  second. How much memory is spare, and that newcomers do get in after a rush, are only tested.
-- These take the address and the time as given, for one run of the server. That they're the
-  connection's own address and the steady clock is only tested.
+  second.
+- These take the address and the time as given, for one run of the server.
 
 ## What's checked on every change
 The rules against losing counts, catches, trust, best scores or tricks, and against false tricks, also
 run before each save, and nothing is saved if one is broken.
 
 ## What's only tested
-- Every line of a replay, and which tricks are shared, against a plain model over generated evenings.
-  The counts behind predictions are also recounted from a diary of generated rides.
-- Scores, their praise, and the boards with their ties, against the same model. The trust that a trial
-  takes, and that its score survives a crash or a power failure.
-- What `who` shows, against a plain model as players come, move, sign and go, and that a rider who
-  leaves is gone from it even while their ride is being saved.
-- That the seal is sent before the lean is read and opens to the same buck, that no salt comes twice,
-  and that apart from the seal's digits a rider's commands get the same replies whatever the buck is.
-- That a ride which a shutdown or a dropped connection cuts short keeps its replay, and that a tick
-  which was shown survives a crash or a power failure.
-- That two falls, dismounts, swaps or mounts at once leave the herd as if one had come first.
-- That calls which a rider hasn't read don't hold up their leans. This needs a system that reports how
-  much a connection has yet to deliver, as Linux and macOS do.
-- That each player gets their news in order, or is told of a gap, against a plain model.
-- That calls cost nobody their connection, ride or replay in a full paddock, with a store that's new or
-  nearly full, and that a class of 60 who each make ten short calls at once misses none.
-- The times in which a lean is answered, and that no flood of commands, mistakes or names from 2,000
+Nothing in this section is proved.
+
+### Where the proofs stop
+- **Commands and replies.** The proofs don't cover which command a typed line stands for, or the text of
+  any reply but the prompt.
+- **The buck.** Tests check that the seal is sent before the lean is read and opens to the same buck,
+  that no salt comes twice, and that apart from the seal's digits a rider's commands get the same
+  replies whatever the buck is.
+- **Predictions.** Tests check that a prediction is made from the broom's latest record, and recount
+  the counts behind it from a diary of generated rides.
+- **Memory and trust.** Tests check that a tick which was shown survives a crash or a power failure,
+  and that a ride which a shutdown or a dropped connection cuts short keeps its replay.
+- **Riders.** Tests check that a name belongs to one connection, which frees just that name when it
+  ends. It isn't proved that others can't end your ride by some means besides mounting, dismounting or
+  leaving.
+- **Trials.** Tests check that the broom stays marked until the trial ends, that its rider is afterward
+  sent just the lines that were held back, and that no other reply passes them another player's words.
+  They also check the places on the boards, the trust that a trial takes, and that its score survives
+  a crash or a power failure.
+- **Who and signs.** Tests check that the server's record keeps up as players move and leave, even
+  while a rider's last ride is being saved, and that a sign does go up and get shown. They also check
+  the order of the list, its limit of 30 and the count of the others.
+- **Calls.** Tests check the count of listeners, and the limit for crowds of more than 100.
+- **Arrivals.** Tests check how much memory is spare, that newcomers do get in after a rush, and that
+  the limit goes by the connection's own address and the steady clock. They also check what a player
+  who's turned away is told, and that a badly formed name costs no arrival.
+
+### Compared with a plain model
+These tests play generated games on both the server and a slow, simple model of it.
+- Every line of a replay is the same, and so are the tricks that are shared.
+- Scores, their praise and the boards are the same, including ties.
+- `who` shows the same as players come, move, sign and go.
+- Each player gets their news in order, or is told of a gap.
+- A study warns when the model does. With no warning, it shows first what the broom expects after any
+  ride that ends in those leans.
+- Each address gets the same arrivals.
+
+### Other tests
+- Two falls, dismounts, swaps or mounts at once leave the herd as if one had come first.
+- Calls which a rider hasn't read don't hold up their leans. This needs a system that reports how much
+  a connection has yet to deliver, as Linux and macOS do.
+- A lost network frees its player's name in five minutes, and a silent reader stays. This too needs a
+  system that reports what's undelivered.
+- Calls cost nobody their connection, ride or replay in a full paddock, with a store that's new or
+  nearly full. A class of 60 who each make ten short calls at once misses none.
+- A lean is answered in the times given above, and no flood of commands, mistakes or names from 2,000
   connections holds it up. The largest crowds and the busy machine are in slow/, which is run by hand.
-- That during a rush of addresses each newcomer is welcomed or told that the paddock is full, and that
-  others get in afterward: all of 300 on a new paddock. This doesn't hold if the limit is lowered until
+- During a rush of addresses, each newcomer is welcomed or told that the paddock is full. Others get in
+  afterward, and on a new paddock all of 300 do. This doesn't hold if the memory limit is lowered until
   the store and the code don't fit in three quarters of it.
-- That a lost network frees its player's name in five minutes, and that a silent reader stays. This too
-  needs a system that reports what's undelivered.
-- That a study with no warning shows first what the broom expects after any ride that ends in those
-  leans, and when the warning comes, against the plain model.
-- What a player who's turned away is told, and that a badly formed name costs no arrival. The whole
-  limit is also compared with a plain model over generated comings and goings.
-- Winning grip back, the grip that trust gives, ranks, swaps, studies, spectators and time limits.
+- Tests also cover winning grip back, the grip that trust gives, ranks, swaps, studies, spectators and
+  time limits.
+
+## Changing the program
+AGENTS.md says where things are and how to run the proofs and tests. NOTES.md has the rules that must
+always hold, and the finer ones that this page leaves out.
