@@ -1,5 +1,5 @@
 // A slow, plain paddock, written from README.md and NOTES.md. It shares no code with the server,
-// and main.tests compares the two. A lean is a letter here, and a count is a string of them.
+// and the tests compare the two. A lean is a letter here, and a count is a string of them.
 
 // In the order that the server lists them.
 pub table Mount | title: Str | span: Int | stall: Int {
